@@ -1,0 +1,98 @@
+// The car, its rails and its counterweight, and the room that they take up in the plan.
+import json { Json }
+import ./geometry { Block, Tenths, half_of, tenths }
+import ./survey { Side }
+
+pub type Length = Int where 300 <= it <= 6000, "must be from 300 to 6000 mm"
+pub type Gap = Int where 0 <= it <= 999, "must be from 0 to 999 mm"
+pub type Thickness = Int where 50 <= it <= 999, "must be from 50 to 999 mm"
+pub type RailSize = Int where 30 <= it <= 140, "must be from 30 to 140 mm"
+pub type Standoff = Int where 5 <= it <= 100, "must be from 5 to 100 mm"
+pub type Offset = Int where -20_000 <= it <= 20_000, "must be within 20000 mm of T1"
+
+// All sizes are in millimeters. A gauge is the distance between the tips of a pair of rails.
+pub data Lift {
+  car_width: Length,
+  car_depth: Length,
+  door_width: Length,
+  gauge: Length,
+  rail_setback: Length,   // From the car's sill to the line of its rails.
+  rail_height: RailSize,  // From a rail's tip to the back of its foot.
+  rail_foot: RailSize,
+  wire_standoff: Standoff,  // From a rail's tip to its plumb wire.
+  has_weight: Bool,
+  weight_gauge: Length,
+  weight_depth: Thickness,
+  weight_gap: Gap,  // From the back of the car to the counterweight.
+  side_room: Gap,
+  front_room: Gap,
+  back_room: Gap,
+}
+
+pub Lift is Json
+
+// Where the middle of the car's sill is, in millimeters to the right of T1 and behind it.
+pub data Position { across: Offset, back: Offset }
+pub Position is Json
+
+pub fn Position.nearest(across: Int, back: Int) -> Position {
+  Position { across: across.clamp(-20_000, 20_000), back: back.clamp(-20_000, 20_000) }
+}
+
+// The least clearance that's allowed on a side.
+pub fn Lift.room_needed(self, side: Side) -> Gap {
+  match side {
+    :left | :right => @side_room
+    :front => @front_room
+    :back => @back_room
+  }
+}
+
+// Sizes that can't be built together. They're reported and not refused, since she has to pass
+// through them while she changes one size after another.
+pub fn Lift.conflicts(self) -> List<Text> {
+  var found = List<Text>()
+  if @gauge < @car_width { found.push("The car is wider than its rail gauge") }
+  if @door_width > @car_width { found.push("The door is wider than the car") }
+  if @rail_setback > @car_depth { found.push("The rails are behind the car") }
+  found
+}
+
+// A lift at one position in the shaft.
+pub data Layout { lift: Lift, position: Position }
+
+pub fn Layout.center_line(self) -> Tenths { tenths(@position.across) }
+pub fn Layout.sill_line(self) -> Tenths { tenths(@position.back) }
+pub fn Layout.rail_line(self) -> Tenths { @sill_line() + tenths(@lift.rail_setback) }
+
+pub fn Layout.weight_line(self) -> Tenths {
+  @sill_line() + tenths(@lift.car_depth + @lift.weight_gap) + half_of(@lift.weight_depth)
+}
+
+pub fn Layout.car(self) -> Block {
+  @block_on(@sill_line() + half_of(@lift.car_depth), @lift.car_width, @lift.car_depth)
+}
+
+pub fn Layout.weight(self) -> Block {
+  @block_on(@weight_line(), @lift.weight_gauge, @lift.weight_depth)
+}
+
+// Everything that has to clear the walls. A pair of rails is one block, from foot to foot.
+pub fn Layout.blocks(self) -> List<Block> {
+  car_rails = @rails_on(@rail_line(), @lift.gauge)
+  if not @lift.has_weight { return [@car(), car_rails] }
+  [@car(), car_rails, @weight(), @rails_on(@weight_line(), @lift.weight_gauge)]
+}
+
+fn Layout.rails_on(self, line: Tenths, gauge: Length) -> Block {
+  @block_on(line, gauge + 2 * @lift.rail_height, @lift.rail_foot)
+}
+
+fn Layout.block_on(self, line: Tenths, width: Int, depth: Int) -> Block {
+  Block {
+    left: @center_line() - half_of(width),
+    right: @center_line() + half_of(width),
+    front: line - half_of(depth),
+    back: line + half_of(depth),
+  }
+}

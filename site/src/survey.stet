@@ -1,0 +1,98 @@
+// What the installer measures. Two trial plumb lines, T1 and T2, hang near the front of the shaft,
+// with T1 on the left as she looks in from a landing. All readings are whole millimeters.
+import fields
+import json { Json }
+
+pub table Side | label: Str {
+  left         | "Left"
+  right        | "Right"
+  front        | "Front"
+  back         | "Back"
+}
+
+pub type Reading = Int where 0 <= it <= 9999, "must be from 0 to 9999 mm"
+pub type Span = Int where 200 <= it <= 9999, "must be from 200 to 9999 mm"
+pub type Name = Text where not it.is_blank() and it.char_count() <= 16, "must be 1 to 16 characters"
+
+// The distances from the trial lines to the walls at one floor. A reading is none until it's taken.
+pub data Landing {
+  key id: u32,
+  name: Name,
+  left: Reading? = none,
+  right: Reading? = none,
+  front_1: Reading? = none,
+  front_2: Reading? = none,
+  back_1: Reading? = none,
+  back_2: Reading? = none,
+}
+
+pub Landing is Json
+pub Landing is fields.Fields
+
+// A straight wall, by how far out it stands from T1 and from T2.
+pub data Wall { at_1: Reading, at_2: Reading }
+
+// A side wall has only one reading, so it's taken to be square to the line from T1 to T2.
+pub fn Landing.wall(self, side: Side) -> Wall? {
+  match side {
+    :left => Wall { at_1: try @left, at_2: try @left }
+    :right => Wall { at_1: try @right, at_2: try @right }
+    :front => Wall { at_1: try @front_1, at_2: try @front_2 }
+    :back => Wall { at_1: try @back_1, at_2: try @back_2 }
+  }
+}
+
+pub fn Landing.is_measured(self) -> Bool {
+  claim result == every side: Side { @wall(side) is not none }
+
+  [@left, @right, @front_1, @front_2, @back_1, @back_2].all(reading => reading is not none)
+}
+
+// `span` is the distance from T1 to T2. The landings run from the top of the shaft down.
+pub data Survey { span: Span, landings: List<Landing> }
+pub Survey is Json
+
+pub type End = top | bottom
+
+// Adds a landing with no readings, since a copied reading could pass for one that was taken.
+pub fn Survey.add_landing(edit self, end: End) {
+  landing = Landing { id: @unused_id(), name: @next_name(end) }
+  match end {
+    :top => @landings.insert(0, landing)
+    :bottom => @landings.push(landing)
+  }
+}
+
+fn Survey.unused_id(self) -> u32 {
+  var id: u32 = 0
+  while @landings.any(landing => landing.id == id) { id += 1 }
+  id
+}
+
+// Counts on from the numbered floor that's nearest to that end.
+fn Survey.next_name(self, end: End) -> Name {
+  numbers = @landings.filter_map(landing => i32.of(try landing.name.to_int()))
+  (nearest, step) = if end == :top { (numbers.first(), 1) } else { (numbers.last(), -1) }
+  var number = Int(nearest else 0) + step
+  while @landings.any(landing => landing.name == "{number}") { number += step }
+  "{number}"
+}
+
+// Puts each of these in place of the landing that has its id.
+pub fn Survey.correct(edit self, corrected: [Landing]) {
+  for edit landing in @landings {
+    if corrected.first_where(other => other.id == landing.id) is some(found) { landing = found }
+  }
+}
+
+// A warning that named one of two landings with the same name would send her to the wrong floor.
+pub fn Survey.repeated_name(self) -> Text? {
+  var seen = Set<Text>()
+  for landing in @landings {
+    name = landing.name.trim()
+    if seen.has(name) { return name }
+    seen.add(name)
+  }
+
+  none
+}

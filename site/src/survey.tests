@@ -1,0 +1,37 @@
+fn named(names: [Str]) -> Survey {
+  Survey {
+    span: 900,
+    landings: List.filled_by(names.size, i => Landing { id: u32(i), name: names[i] }),
+  }
+}
+
+test "a wall is known only once all its readings are taken" {
+  landing = Landing { id: 0, name: "G", left: 410, front_1: 240, back_1: 1500, back_2: 1512 }
+  expect landing.wall(:left) == Wall { at_1: 410, at_2: 410 }
+  expect landing.wall(:back) == Wall { at_1: 1500, at_2: 1512 }
+  expect landing.wall(:right) is none and landing.wall(:front) is none
+  expect not landing.is_measured()
+}
+
+test "a new landing counts on from its neighbors, and has no readings" {
+  var survey = named(["Roof", "7", "3", "Lobby"])
+  survey.add_landing(:top)
+  survey.add_landing(:bottom)
+  expect survey.landings.first() == Landing { id: 4, name: "8" }
+  expect survey.landings.last() == Landing { id: 5, name: "2" }
+}
+
+test "added landings never share a name or an id" (ends: List<End>) {
+  var survey = named(["1", "2", "G"])
+  for end in ends { survey.add_landing(end) }
+  expect survey.repeated_name() is none
+  expect Set.of(survey.landings.map(landing => landing.id)).size == ends.size + 3
+}
+
+test "a correction changes only the landing with its id" {
+  var survey = named(["2", "1"])
+  survey.correct([Landing { id: 1, name: "G", left: 5 }, Landing { id: 9, name: "Gone" }])
+  expect survey.landings == [Landing { id: 0, name: "2" }, Landing { id: 1, name: "G", left: 5 }]
+}
+
+expect named(["2", "G", " G "]).repeated_name() == "G"
