@@ -4,7 +4,9 @@
 pub type Tenths = Int
 
 pub data Point { x: Tenths, y: Tenths }
+
 pub data Block { left: Tenths, right: Tenths, front: Tenths, back: Tenths }
+  where left <= right and front <= back
 
 pub fn tenths(millimeters: Int) -> Tenths { millimeters * 10 }
 pub fn half_of(millimeters: Int) -> Tenths { millimeters * 5 }
