@@ -1,0 +1,80 @@
+// Whether a layout works on every floor, and if not, where it fails.
+import ./clearance { gap_on, is_block_clear }
+import ./lift { Layout }
+import ./survey { Landing, Name, Side, Span, Survey }
+
+pub data Verdict {
+  too_tight: List<Name>,
+  unmeasured: List<Name>,
+  conflicts: List<Text>,
+  has_landings: Bool,
+}
+
+pub fn Verdict.fits(self) -> Bool {
+  @has_landings and @too_tight.is_empty() and @unmeasured.is_empty() and @conflicts.is_empty()
+}
+
+// Whether the whole lift has the room that it needs at each wall that has been measured.
+pub spec fn has_room(landing: Landing, layout: Layout, span: Span) -> Bool {
+  every side: Side {
+    if landing.wall(side) is some(wall) {
+      every block in layout.blocks() {
+        is_block_clear(block, side, wall, span, layout.lift.room_needed(side))
+      }
+    }
+  }
+}
+
+fn is_too_tight(landing: Landing, layout: Layout, span: Span) -> Bool {
+  claim result == not has_room(landing, layout, span)
+
+  Side.all.any(
+    side => gap_on(landing, side, layout, span) is some(gap) and gap < layout.lift.room_needed(side)
+  )
+}
+
+pub fn judge(survey: Survey, layout: Layout) -> Verdict {
+  // The landings that are named are those that fail, and no others.
+  claim result.too_tight
+    == survey.landings.filter(it => not has_room(it, layout, survey.span)).map(it => it.name)
+  claim every landing in survey.landings {
+    landing.is_measured() or result.unmeasured.has(landing.name)
+  }
+
+  // The harm: a lift that's said to fit never runs into a wall, or past one that nobody measured.
+  claim if result.fits() {
+    every landing in survey.landings {
+      every side: Side {
+        landing.wall(side) is some(wall)
+          and every block in layout.blocks() { is_block_clear(block, side, wall, survey.span, 0) }
+      }
+    }
+  }
+
+  Verdict {
+    too_tight: survey.landings
+      .filter(it => is_too_tight(it, layout, survey.span))
+      .map(it => it.name),
+    unmeasured: survey.landings.filter(it => not it.is_measured()).map(it => it.name),
+    conflicts: layout.lift.conflicts(),
+    has_landings: not survey.landings.is_empty(),
+  }
+}
+
+// A sentence for each reason not to cut the template. There are none if it fits.
+pub fn Verdict.warnings(self) -> List<Text> {
+  claim result.is_empty() == @fits()
+
+  var warnings = List<Text>()
+  if not @too_tight.is_empty() { warnings.push("Fails at {name_landings(@too_tight)}") }
+  if not @unmeasured.is_empty() {
+    warnings.push("Readings missing at {name_landings(@unmeasured)}")
+  }
+
+  if not @has_landings { warnings.push("No landing has been measured") }
+  warnings + @conflicts
+}
+
+pub fn name_landings(names: [Name]) -> Text {
+  "{if names.size == 1 { "landing" } else { "landings" }} {names.join(", ")}"
+}
