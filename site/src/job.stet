@@ -1,0 +1,59 @@
+// Everything that the installer has entered for one shaft, and the ways in which she changes it.
+import json { Json }
+import ./centering { best_position }
+import ./lift { Layout, Lift, Position }
+import ./sample
+import ./survey { End, Landing, Span, Survey }
+
+pub type Title = Text where it.char_count() <= 40, "must be at most 40 characters"
+
+pub data Job { title: Title, survey: Survey, lift: Lift, position: Position }
+pub Job is Json
+
+pub const sample_job = Job {
+  title: "Sample shaft",
+  survey: sample.shaft,
+  lift: sample.passenger_lift,
+  position: sample.position,
+}
+
+pub fn Job.layout(self) -> Layout { Layout { lift: @lift, position: @position } }
+
+pub type Change =
+  | move(Position)
+  | nudge(across: i32, back: i32)
+  | center
+  | resize(Lift)
+  | retitle(Title)
+  | set_span(Span)
+  | correct(List<Landing>)
+  | add_landing(End)
+  | remove_landing(id: u32)
+  | open(Job)
+
+pub fn Job.apply(edit self, change: Change) {
+  // Moving the layout changes its position and nothing else.
+  claim if change is :move(_) | :nudge(_, _) | :center {
+    identical(self, Job { ..old self, position: @position })
+  }
+
+  claim if change is :move(position) { @position == position }
+
+  // The harm: nothing alters a measurement unless she set out to.
+  claim identical(@survey, old @survey)
+    or change is :set_span(_) | :correct(_) | :add_landing(_) | :remove_landing(_) | :open(_)
+
+  match change {
+    :move(position) => @position = position
+    :nudge(across, back) =>
+      @position = Position.nearest(@position.across + across, @position.back + back)
+    :center => @position = best_position(@survey, @lift) else @position
+    :resize(lift) => @lift = lift
+    :retitle(title) => @title = title
+    :set_span(span) => @survey.span = span
+    :correct(landings) => @survey.correct(landings)
+    :add_landing(end) => @survey.add_landing(end)
+    :remove_landing(id) => @survey.landings.retain(landing => landing.id != id)
+    :open(job) => self = job
+  }
+}
