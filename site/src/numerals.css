@@ -1,0 +1,11 @@
+.numeral { position: relative }
+svg { display: inline-block; height: 1em; overflow: visible; vertical-align: baseline }
+
+path {
+  fill: none;
+  stroke: currentColor;
+  stroke-width: 1.25px;
+  stroke-linecap: round;
+  stroke-linejoin: round;
+  vector-effect: non-scaling-stroke;
+}

@@ -1,0 +1,44 @@
+.plan {
+  display: grid;
+  grid-template:
+    ".    back  ."
+    "left plan  right"
+    ".    front ." / 7rem minmax(0, max(26rem, 100vh - 16.5rem)) 7rem;
+  gap: .5rem .75rem;
+  justify-content: center;
+  align-items: center;
+}
+
+svg { grid-area: plan; width: 100%; overflow: visible; user-select: none }
+polygon, polyline, path, circle { fill: none; vector-effect: non-scaling-stroke }
+.floor { fill: #f1f1f1 }
+.shared { fill: white; stroke: black; stroke-width: 1.25px }
+.outline { stroke: black; stroke-width: .4px }
+.pinch polyline { stroke: currentColor }
+.pinch circle { fill: currentColor }
+.trial :is(circle, path) { stroke: black; stroke-width: .75px }
+.trial text { text-anchor: middle }
+
+.readout { display: flex; flex-direction: column; gap: .6rem; min-width: 0; font-size: .8125rem; line-height: 1.3 }
+.left { grid-area: left; text-align: right }
+.right { grid-area: right }
+.front { grid-area: front }
+.back { grid-area: back }
+.gap { font-size: 2.25rem; line-height: 1; white-space: nowrap }
+.gap small { font-size: .75rem; color: inherit }
+.need { color: var(--faint) }
+.failing .need { color: inherit }
+
+/* A long tie is cut short, so that the plan stays still under the pointer. */
+.where { display: -webkit-box; -webkit-box-orient: vertical; -webkit-line-clamp: 2; overflow: hidden }
+
+@media (width > 44rem) {
+  .front, .back { display: grid; grid-template-columns: 1fr auto 1fr; align-items: center; gap: 1rem; height: 3.25rem }
+  :is(.front, .back) h3 { text-align: right }
+}
+
+@media (width <= 44rem) {
+  .plan { grid-template: "plan plan plan plan" "left right front back" / repeat(4, minmax(0, 1fr)); align-items: start; row-gap: 1rem }
+  .left { text-align: left }
+  .gap { font-size: 1.375rem }
+}

@@ -1,0 +1,84 @@
+// The shaft from above, with every landing's outline on top of the others.
+import ./clearance { pinch, tightest }
+import ./desk
+import ./lift_drawing { LiftDrawing }
+import ./numerals { Numeral }
+import ./outline { Frame, Spot, corners, onto_wall, spot_of, svg_points }
+import ./survey { Side }
+import ./verdict { name_landings }
+
+live outlines =
+  desk.job.survey.landings.map(it => (it.id, outline.of_landing(it, desk.job.survey.span)))
+
+live shared_space = outline.shared_space(desk.job.survey)
+live trial_lines = [Spot { x: 0.0, y: 0.0 }, Spot { x: F64(desk.job.survey.span), y: 0.0 }]
+
+live frame = Frame.around(
+  @outlines.flat_map(it => it.1) + desk.job.layout().blocks().flat_map(corners) + @trial_lines,
+  0.03,
+)
+
+pub view Plan() {
+  <div class="plan">
+    <svg id="plan" viewBox={@frame.view_box()} role="img" aria-label="Plan of the shaft">
+      <Shaft/>
+      <LiftDrawing layout={desk.layout} text_size={@frame.size / 56.0}/>
+      for side in Side.all { <Pinch side={side}/> }
+      for i, spot in @trial_lines key i { <TrialLine name="T{i + 1}" spot={spot}/> }
+    </svg>
+    for side in Side.all { <Readout side={side}/> }
+  </div>
+}
+
+view Shaft() {
+  for (id, spots) in @outlines key id { <polygon class="floor" points={svg_points(spots)}/> }
+  <polygon class="shared" points={svg_points(@shared_space)}/>
+  for (id, spots) in @outlines key id { <polygon class="outline" points={svg_points(spots)}/> }
+}
+
+// A dimension line across the tightest gap on one side.
+view Pinch(side: Side) {
+  span = desk.job.survey.span
+  worst = tightest(desk.job.survey, desk.layout, side) else return
+  wall = worst.landings[0].wall(side) else return
+  from = spot_of(pinch(desk.layout, side, wall, span).point)
+  to = onto_wall(from, side, wall, span)
+
+  <g class="pinch" class.failing={worst.gap < desk.layout.lift.room_needed(side)}>
+    <polyline points={svg_points([from, to])}/>
+    <circle cx={from.x} cy={from.y} r={@frame.size / 320.0}/>
+    <circle cx={to.x} cy={to.y} r={@frame.size / 320.0}/>
+  </g>
+}
+
+view TrialLine(name: Str, spot: Spot) {
+  <g class="trial" transform="translate({spot.x} {spot.y}) scale({@frame.size / 620.0})">
+    <circle r="4"/>
+    <path d="M-8 0H8M0 -8V8"/>
+    <text y="-14" font-size="11">{name}</text>
+  </g>
+}
+
+view Readout(side: Side) {
+  live worst = tightest(desk.job.survey, desk.layout, side)
+  live needed = desk.layout.lift.room_needed(side)
+
+  <div class="readout {side.name}" class.failing={@worst is some(found) and found.gap < @needed}>
+    <h3 class="caps">{side.label}</h3>
+    if @worst is some(worst) {
+      <p class="gap"><Numeral number={worst.gap}/><small>" mm"</small></p>
+      <div>
+        <p class="where">{name_landings(worst.landings.map(it => it.name))}</p>
+        <p class="need">
+          if worst.gap < @needed {
+            "{@needed - worst.gap} short of {@needed}"
+          } else {
+            "needs {@needed}"
+          }
+        </p>
+      </div>
+    } else {
+      <p class="need">"not measured"</p>
+    }
+  </div>
+}

@@ -1,0 +1,22 @@
+import test_tabs { css, open_tab }
+import ./helpers { gaps, tightest_landings }
+
+with test_tabs
+
+test "the page opens on the sample, with each side's worst landing" {
+  tab = open_tab("/")
+  expect gaps(tab) == ["50", "64", "107", "68"]
+  expect tightest_landings(tab) == ["landing 3", "landing 7", "landing 6", "landing 2"]
+  expect tab.texts(css(".readout .need")) == ["needs 40", "needs 40", "needs 90", "needs 50"]
+}
+
+test "the plan draws each landing, the car and the tightest gap where they are" {
+  tab = open_tab("/")
+  expect tab.count(css("#plan .outline")) == 9
+  expect tab.attribute(css("#plan .car"), "points")
+    == "-159.0,124.0 1241.0,124.0 1241.0,-1226.0 -159.0,-1226.0"
+  expect tab.count(css(`.pinch [points="-256.0,-576.0 -306.0,-576.0"]`)) == 1
+  expect tab.count(css(`.pinch [points="921.0,-1426.0 921.0,-1494.8"]`)) == 1
+  shared = tab.attribute(css("#plan .shared"), "points") else ""
+  expect shared.contains("-306.0,237.1") and shared.contains("1402.0,-1492.6")
+}
