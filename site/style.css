@@ -17,9 +17,34 @@ html, body { background: white; color: black; font-variant-numeric: tabular-nums
 h1, h2, h3, p, figure { margin: 0 }
 
 .page { max-width: 92rem; margin: auto; padding: 0 clamp(1rem, 3.5vw, 3rem) 5rem }
-.masthead { display: flex; flex-wrap: wrap; align-items: center; gap: .75rem 2rem; padding: 1rem 0 }
-.masthead h1 { font-size: 1.125rem; font-weight: 400; letter-spacing: .01em }
 .caps { font-size: .6875rem; font-weight: 400; letter-spacing: .14em; text-transform: uppercase }
+.hint { color: var(--faint); font-size: .8125rem; line-height: 1.45 }
 
 /* The only color on the page is for something that fails. */
 .failing { color: var(--alarm) }
+
+button { font-weight: 400; box-shadow: none }
+button:not([class], [role]) { border: var(--hairline); background: none }
+button:not([class], [role]):hover { background: #f1f1f1 }
+.actions { display: flex; align-items: center; gap: .5rem 1rem; margin-top: 1rem }
+.actions button { flex: none }
+
+.masthead { display: flex; flex-wrap: wrap; align-items: center; gap: .5rem 1rem; margin-bottom: 1.25rem }
+.masthead hgroup { flex: 1 1 14rem; padding-top: 1rem; gap: 0 }
+.masthead h1 { font-size: 1.125rem; font-weight: 400; letter-spacing: .01em }
+.bob { width: 16px; align-self: start; fill: none; stroke: black; stroke-width: .75 }
+.tools { display: flex; flex-wrap: wrap; align-items: center; gap: .25rem; padding-top: .75rem }
+
+.position { display: grid; grid-template-columns: minmax(0, 1fr) 24rem; gap: 2rem 3rem; align-items: start }
+.position aside { display: grid; gap: 1.5rem; padding-top: 1rem }
+.verdict { font-size: 1.375rem; line-height: 1.25; letter-spacing: -.01em }
+
+/* A label on the left and its figure on the right, as on a data sheet. */
+.entry { display: flex; align-items: center; justify-content: space-between; gap: 1rem; min-height: 2.25rem; border-bottom: var(--light-line); font-weight: 400 }
+.entry :is(input:not([type]), select) { flex: none; width: 4.5rem; margin-bottom: -1px; padding-inline: .25rem; border: 0; border-bottom: var(--hairline); box-shadow: none; text-align: right; height: 2.25rem; font-variant-numeric: inherit }
+.entry input:invalid { color: var(--alarm) }
+
+@media (width <= 68rem) {
+  .position { grid-template-columns: minmax(0, 1fr) }
+  .position aside { width: 100%; max-width: 30rem; margin: auto }
+}

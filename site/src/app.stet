@@ -1,8 +1,37 @@
+import widgets/shortcuts { Command }
+import widgets/toasts
+import ./desk
+import ./masthead { Masthead }
+import ./placing { Placing, Status }
 import ./plan { Plan }
 
+type Shortcut = undo | redo
+
+const commands = [
+  Command { id: Shortcut.undo, label: "Undo", keys: "mod+z" },
+  Command { id: Shortcut.redo, label: "Redo", keys: "mod+shift+z" },
+]
+
+var listener = shortcuts.Listener()
+
+fn press(event: KeyEvent) {
+  match @listener.press(event, commands) else return {
+    :undo => desk.step_back()
+    :redo => desk.step_forward()
+  }
+}
+
 view Page() {
-  <div class="page light">
-    <header class="masthead"><h1>"Plumb Line Template"</h1></header>
-    <main><Plan/></main>
+  <div class="light" on.keydown={press(event)}>
+    <div class="page">
+      <Masthead/>
+      <main>
+        <section class="position" aria-label="Position">
+          <Plan/>
+          <aside><Placing/><Status/></aside>
+        </section>
+      </main>
+      <toasts.ToastList/>
+    </div>
   </div>
 }

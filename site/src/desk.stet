@@ -1,5 +1,46 @@
 // The job that's open, and what the installer is doing with it.
-import ./job { sample_job }
+import storage
+import extra/undo { History }
+import ./job { Change, Job, sample_job }
+import ./lift { Layout, Position }
+import ./verdict { judge }
 
-pub live job = sample_job
-pub live layout = @job.layout()
+live saved = storage.slot("job", sample_job, area: :unsent, on.outside_change: forget_history())
+var history = History<Job>.new()
+
+pub live job = @saved.value
+
+// Where the car is while it's being dragged. The job changes only when she lets go.
+pub var held_at: Position? = none
+
+pub live layout = Layout { lift: @job.lift, position: @held_at else @job.position }
+pub live verdict = judge(@job.survey, @layout)
+pub live can_undo = @history.can_undo()
+pub live can_redo = @history.can_redo()
+
+pub fn apply(change: Change) {
+  @held_at = none
+  before = copy @job
+  @saved.change(it => it.apply(change))
+  if @job != before { @history.record(before) }
+}
+
+pub fn hold(position: Position?) { @held_at = position }
+
+pub fn step_back() {
+  var earlier = copy @job
+  if @history.undo(edit earlier) { restore(earlier) }
+}
+
+pub fn step_forward() {
+  var later = copy @job
+  if @history.redo(edit later) { restore(later) }
+}
+
+fn restore(version: Job) {
+  @held_at = none
+  @saved.set(version)
+}
+
+// Otherwise Undo would erase what another tab has saved.
+fn forget_history() { @history.clear() }

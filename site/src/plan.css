@@ -3,13 +3,16 @@
   grid-template:
     ".    back  ."
     "left plan  right"
-    ".    front ." / 7rem minmax(0, max(26rem, 100vh - 16.5rem)) 7rem;
+    ".    front ." / 6rem minmax(0, max(26rem, 100vh - 14.5rem)) 6rem;
   gap: .5rem .75rem;
   justify-content: center;
   align-items: center;
 }
 
-svg { grid-area: plan; width: 100%; overflow: visible; user-select: none }
+svg { grid-area: plan; width: 100%; overflow: visible; user-select: none; touch-action: none; cursor: grab }
+svg.held { cursor: grabbing }
+svg:focus { outline: none }
+svg:focus-visible { outline: 1px dotted black }
 polygon, polyline, path, circle { fill: none; vector-effect: non-scaling-stroke }
 .floor { fill: #f1f1f1 }
 .shared { fill: white; stroke: black; stroke-width: 1.25px }

@@ -4,6 +4,7 @@ import ./desk
 import ./lift_drawing { LiftDrawing }
 import ./numerals { Numeral }
 import ./outline { Frame, Spot, corners, onto_wall, spot_of, svg_points }
+import ./sliding
 import ./survey { Side }
 import ./verdict { name_landings }
 
@@ -13,6 +14,7 @@ live outlines =
 live shared_space = outline.shared_space(desk.job.survey)
 live trial_lines = [Spot { x: 0.0, y: 0.0 }, Spot { x: F64(desk.job.survey.span), y: 0.0 }]
 
+// The frame goes by the saved position, so that it holds still during a drag.
 live frame = Frame.around(
   @outlines.flat_map(it => it.1) + desk.job.layout().blocks().flat_map(corners) + @trial_lines,
   0.03,
@@ -20,7 +22,19 @@ live frame = Frame.around(
 
 pub view Plan() {
   <div class="plan">
-    <svg id="plan" viewBox={@frame.view_box()} role="img" aria-label="Plan of the shaft">
+    <svg
+      id="plan"
+      viewBox={@frame.view_box()}
+      role="application"
+      tabindex="0"
+      aria-label="Plan of the shaft. The arrow keys move the car."
+      class.held={desk.held_at is not none}
+      on.pointerdown={sliding.grab(event)}
+      on.pointermove={sliding.follow(event, @frame.size / event.width)}
+      on.pointerup={sliding.release(event)}
+      on.pointercancel={sliding.cancel()}
+      on.keydown={sliding.press(event)}
+    >
       <Shaft/>
       <LiftDrawing layout={desk.layout} text_size={@frame.size / 56.0}/>
       for side in Side.all { <Pinch side={side}/> }

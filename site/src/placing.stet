@@ -1,0 +1,53 @@
+// What's beside the plan: whether the layout fits, and its position in figures.
+import widgets/toasts
+import ./centering { best_position }
+import ./desk
+import ./lift { Position }
+
+pub view Status() {
+  <div class="verdict" class.failing={not desk.verdict.fits()} role="status">
+    count = desk.job.survey.landings.size
+    if desk.verdict.fits() {
+      <p>
+        if count == 1 { "Fits the only landing" } else { "Fits all {count} landings" }
+      </p>
+    }
+    for warning in desk.verdict.warnings() { <p>{warning}</p> }
+  </div>
+}
+
+pub view Placing() {
+  live position = desk.layout.position
+
+  <div class="placing">
+    <label class="entry">
+      "Car center, right of T1"
+      <input
+        value={@position.across}
+        on.change={desk.apply(:move(Position { ..@position, across: value }))}
+      />
+    </label>
+    <label class="entry">
+      "Car sill, behind T1"
+      <input
+        value={@position.back}
+        on.change={desk.apply(:move(Position { ..@position, back: value }))}
+      />
+    </label>
+    <div class="actions">
+      <button on.click={center()}>"Center the car"</button>
+      <p class="hint">"Or drag it, with Shift for fine moves. Arrow keys move it 1 mm."</p>
+    </div>
+  </div>
+}
+
+fn center() {
+  if best_position(desk.job.survey, desk.job.lift) is none {
+    return toasts.show("Measure all four walls at a landing first.")
+  }
+
+  desk.apply(:center)
+  if not desk.verdict.too_tight.is_empty() {
+    toasts.show("No position leaves enough room at every landing.")
+  }
+}

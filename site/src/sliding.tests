@@ -1,0 +1,81 @@
+import test_tabs { BrowserTab, css, open_blank_tab, open_tab }
+import ./helpers { enter, gaps, position, verdict_lines }
+
+with test_tabs
+
+const plan = css("#plan")
+
+// Presses on the plan and moves the pointer by these many of the plan's millimeters.
+fn pull(tab: BrowserTab, right: F64, back: F64) {
+  tab.point_at(plan, 200.0, 200.0)
+  tab.pointer_down()
+  tab.point_at(plan, 200.0 + right / 2.0, 200.0)
+  tab.point_at(plan, 200.0 + right, 200.0 - back)
+}
+
+test "the car follows the pointer, and the whole drag is one step to undo" {
+  tab = open_tab("/")
+  pull(tab, -20.0, 8.0)
+  expect gaps(tab) == ["30", "84", "115", "60"]
+  expect verdict_lines(tab) == ["Fails at landings 3, 2"]
+  tab.pointer_up()
+  tab.point_at(plan, 10.0, 10.0)
+  expect position(tab) == "521, -116"
+  tab.click("Undo")
+  expect position(tab) == "541, -124" and tab.is_disabled("Undo")
+  tab.click("Redo")
+  expect position(tab) == "521, -116"
+}
+
+test "Escape puts a dragged car back, and a click moves nothing" {
+  tab = open_tab("/")
+  pull(tab, 100.0, 0.0)
+  tab.press("escape")
+  tab.point_at(plan, 10.0, 10.0)
+  tab.pointer_up()
+  tab.click(plan)
+  expect position(tab) == "541, -124" and tab.is_disabled("Undo")
+}
+
+test "a second finger is ignored, and a canceled touch moves nothing" {
+  tab = open_blank_tab()
+  tab.add_touch_screen()
+  tab.visit("/")
+  tab.finger_down(plan, 200.0, 200.0)
+  tab.finger_move(plan, 240.0, 200.0)
+  moved = position(tab)
+  expect moved != "541, -124"
+  tab.finger_down(plan, 50.0, 50.0, finger: 2)
+  tab.finger_move(plan, 50.0, 150.0, finger: 2)
+  expect position(tab) == moved
+  tab.cancel_touch()
+  expect position(tab) == "541, -124"
+}
+
+test "the arrows move the car 1 mm, or 10 with Shift" {
+  tab = open_tab("/")
+  for key in ["shift+left", "left", "up", "up", "down"] { tab.press_in(plan, key) }
+  expect position(tab) == "530, -123"
+  expect tab.texts(css(".readout.failing .need")) == ["1 short of 40"]
+  tab.press("right")
+  expect verdict_lines(tab) == ["Fits all 9 landings"] and tab.count(css(".failing")) == 0
+  tab.press("ctrl+z")
+  expect position(tab) == "530, -123"
+}
+
+test "a typed position outlasts a reload, and the car can be centered from anywhere" {
+  tab = open_tab("/")
+  enter(tab, "Car center, right of T1", "400")
+  tab.reload()
+  expect gaps(tab)[..2] == ["-91", "205"]
+  tab.click("Center the car")
+  expect gaps(tab) == ["57", "57", "107", "68"]
+}
+
+test "two tabs share the job, and neither can undo the other's work" {
+  (first, second) = (open_tab("/"), open_tab("/"))
+  first.press_in(plan, "right")
+  second.press_in(plan, "up")
+  expect position(first) == "542, -123" and position(second) == "542, -123"
+  expect first.is_disabled("Undo")
+}
