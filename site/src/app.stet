@@ -4,6 +4,7 @@ import ./desk
 import ./masthead { Masthead }
 import ./placing { Placing, Status }
 import ./plan { Plan }
+import ./profile { Profile }
 
 type Shortcut = undo | redo
 
@@ -28,7 +29,7 @@ view Page() {
       <main>
         <section class="position" aria-label="Position">
           <Plan/>
-          <aside><Placing/><Status/></aside>
+          <aside><Placing/><Status/><Profile/></aside>
         </section>
       </main>
       <toasts.ToastList/>

@@ -13,6 +13,9 @@ pub live job = @saved.value
 // Where the car is while it's being dragged. The job changes only when she lets go.
 pub var held_at: Position? = none
 
+// The id of the landing whose outline is picked out in the plan.
+pub var pointed_out: u32? = none
+
 pub live layout = Layout { lift: @job.lift, position: @held_at else @job.position }
 pub live verdict = judge(@job.survey, @layout)
 pub live can_undo = @history.can_undo()
@@ -26,6 +29,7 @@ pub fn apply(change: Change) {
 }
 
 pub fn hold(position: Position?) { @held_at = position }
+pub fn point_out(id: u32?) { @pointed_out = id }
 
 pub fn step_back() {
   var earlier = copy @job

@@ -47,7 +47,9 @@ pub view Plan() {
 view Shaft() {
   for (id, spots) in @outlines key id { <polygon class="floor" points={svg_points(spots)}/> }
   <polygon class="shared" points={svg_points(@shared_space)}/>
-  for (id, spots) in @outlines key id { <polygon class="outline" points={svg_points(spots)}/> }
+  for (id, spots) in @outlines key id {
+    <polygon class="outline" class.pointed={desk.pointed_out == id} points={svg_points(spots)}/>
+  }
 }
 
 // A dimension line across the tightest gap on one side.

@@ -1,0 +1,26 @@
+import test_tabs { css, open_tab }
+import ./helpers { enter }
+
+with test_tabs
+
+test "every landing's clearance is listed, with the worst and the failing ones marked" {
+  tab = open_tab("/")
+  enter(tab, "Car center, right of T1", "521")
+
+  // Each is the landing's left reading, less the 276 mm by which the rail's foot passes T1.
+  expect tab.texts(css(".profile .left .gap"))
+    == ["96", "89", "75", "62", "43", "30", "38", "53", "68"]
+  expect tab.texts(css(".profile .worst .gap")) == ["30", "84", "107", "68"]
+  expect tab.texts(css(".profile .failing .gap")) == ["30", "38"]
+
+  // It's 10 mm short, which is the left end of the scale.
+  expect tab.attribute(css(".profile .left .worst circle"), "cx") == "0"
+}
+
+test "pointing at a landing picks out its outline in the plan" {
+  tab = open_tab("/")
+  tab.hover(css(".profile .name", text: "3"))
+  expect (tab.attribute(css("#plan .pointed"), "points") else "").contains("-306.0,265.5")
+  tab.hover(css("h1"))
+  expect tab.count(css("#plan .pointed")) == 0
+}
