@@ -44,7 +44,28 @@ button:not([class], [role]):hover { background: #f1f1f1 }
 .entry :is(input:not([type]), select) { flex: none; width: 4.5rem; margin-bottom: -1px; padding-inline: .25rem; border: 0; border-bottom: var(--hairline); box-shadow: none; text-align: right; height: 2.25rem; font-variant-numeric: inherit }
 .entry input:invalid { color: var(--alarm) }
 
+/* Each part below the plan has its heading and its advice in the margin. */
+.part { display: grid; grid-template-columns: 16rem minmax(0, 1fr); gap: 2rem 5rem; align-items: start; margin-top: 4rem; padding-top: 1.5rem; border-top: var(--hairline) }
+.part > header { display: grid; gap: 1rem; max-width: 26rem }
+.part h2 { font-size: 1.375rem; font-weight: 400; letter-spacing: -.01em }
+
+.legend { width: 13rem; margin-top: .5rem; font-size: 10px; text-anchor: middle }
+.legend path { fill: none; stroke: black; stroke-width: .9 }
+.legend .tape { stroke-width: .6; stroke-dasharray: 1 2.5 }
+
+.readings .scroller { max-height: 80vh }
+.readings table { width: 100%; table-layout: fixed }
+.readings :is(th, td) { padding: 0 }
+.readings th { padding: .5rem; white-space: normal }
+.readings th:last-child { width: 2.5rem }
+.readings input { width: 100%; min-width: 0; height: 2.375rem; padding: 0 .5rem; border: 0; background: none; box-shadow: none; outline-offset: -1px; font-size: 1rem; font-variant-numeric: inherit; text-align: right }
+.readings input:hover { background: #f1f1f1 }
+.readings input.name { text-align: left }
+.readings .actions { flex-wrap: wrap }
+.readings input::placeholder, .readings input:invalid { color: var(--alarm) }
+
 @media (width <= 68rem) {
+  .part { grid-template-columns: minmax(0, 1fr) }
   .position { grid-template-columns: minmax(0, 1fr) }
   .position aside { width: 100%; max-width: 30rem; margin: auto }
 }

@@ -5,6 +5,7 @@ import ./masthead { Masthead }
 import ./placing { Placing, Status }
 import ./plan { Plan }
 import ./profile { Profile }
+import ./readings { HowToMeasure, Readings }
 
 type Shortcut = undo | redo
 
@@ -30,6 +31,10 @@ view Page() {
         <section class="position" aria-label="Position">
           <Plan/>
           <aside><Placing/><Status/><Profile/></aside>
+        </section>
+        <section class="part">
+          <header><h2>"Measurements"</h2><HowToMeasure/></header>
+          <Readings/>
         </section>
       </main>
       <toasts.ToastList/>

@@ -26,7 +26,7 @@ pub type Change =
   | resize(Lift)
   | retitle(Title)
   | set_span(Span)
-  | correct(List<Landing>)
+  | correct(Landing)
   | add_landing(End)
   | remove_landing(id: u32)
   | open(Job)
@@ -51,7 +51,7 @@ pub fn Job.apply(edit self, change: Change) {
     :resize(lift) => @lift = lift
     :retitle(title) => @title = title
     :set_span(span) => @survey.span = span
-    :correct(landings) => @survey.correct(landings)
+    :correct(landing) => @survey.correct(landing)
     :add_landing(end) => @survey.add_landing(end)
     :remove_landing(id) => @survey.landings.retain(landing => landing.id != id)
     :open(job) => self = job

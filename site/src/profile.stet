@@ -12,7 +12,7 @@ const graph_width = 46.0
 const heading_height = 26.0
 
 live landings = desk.job.survey.landings
-live row_height = (300.0 / F64(max(@landings.size, 1))).clamp(15.0, 34.0)
+live row_height = (380.0 / F64(max(@landings.size, 1))).clamp(15.0, 40.0)
 live height = heading_height + @row_height * F64(@landings.size)
 
 // All four walls share one scale. It only widens for a large gap, so a small move shows as a move.
@@ -56,7 +56,7 @@ pub view Profile() {
       for side in Side.all { <WallProfile side={side}/> }
     </svg>
     <figcaption class="hint">
-      "Clearance at each landing, in mm. The dotted line is the least allowed."
+      "Clearance by landing. The dotted line is the least allowed."
     </figcaption>
   </figure>
 }

@@ -29,6 +29,35 @@ pub data Landing {
 pub Landing is Json
 pub Landing is fields.Fields
 
+// The six ways in which she runs the tape at a landing. Each is named for its field.
+pub table Tape | label: Str {
+  left         | "T1 left"
+  right        | "T2 right"
+  front_1      | "T1 front"
+  front_2      | "T2 front"
+  back_1       | "T1 back"
+  back_2       | "T2 back"
+}
+
+pub fn Landing.reading(self, tape: Tape) -> Reading? {
+  [@left, @right, @front_1, @front_2, @back_1, @back_2][Int(tape)]
+}
+
+pub fn Landing.with_reading(self, tape: Tape, reading: Reading?) -> Landing {
+  claim every other: Tape {
+    result.reading(other) == if other == tape { reading } else { @reading(other) }
+  }
+
+  match tape {
+    :left => Landing { ..self, left: reading }
+    :right => Landing { ..self, right: reading }
+    :front_1 => Landing { ..self, front_1: reading }
+    :front_2 => Landing { ..self, front_2: reading }
+    :back_1 => Landing { ..self, back_1: reading }
+    :back_2 => Landing { ..self, back_2: reading }
+  }
+}
+
 // A straight wall, by how far out it stands from T1 and from T2.
 pub data Wall { at_1: Reading, at_2: Reading }
 
@@ -78,10 +107,10 @@ fn Survey.next_name(self, end: End) -> Name {
   "{number}"
 }
 
-// Puts each of these in place of the landing that has its id.
-pub fn Survey.correct(edit self, corrected: [Landing]) {
+// Puts this in place of the landing that has its id.
+pub fn Survey.correct(edit self, corrected: Landing) {
   for edit landing in @landings {
-    if corrected.first_where(other => other.id == landing.id) is some(found) { landing = found }
+    if landing.id == corrected.id { landing = corrected }
   }
 }
 

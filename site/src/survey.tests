@@ -30,7 +30,8 @@ test "added landings never share a name or an id" (ends: List<End>) {
 
 test "a correction changes only the landing with its id" {
   var survey = named(["2", "1"])
-  survey.correct([Landing { id: 1, name: "G", left: 5 }, Landing { id: 9, name: "Gone" }])
+  survey.correct(Landing { id: 1, name: "G", left: 5 })
+  survey.correct(Landing { id: 9, name: "Gone" })
   expect survey.landings == [Landing { id: 0, name: "2" }, Landing { id: 1, name: "G", left: 5 }]
 }
 

@@ -1,0 +1,106 @@
+// The table in which she enters her measurements.
+import icons { Icon }
+import extra/data_table { Table }
+import widgets/toasts
+import ./desk
+import ./survey { Landing, Name, Tape }
+
+live columns = [data_table.column("name", "Landing", sortable: false)]
+  + Tape.all.map(tape => data_table.column(tape.name, tape.label, sortable: false, numeric: true))
+  + [data_table.actions_column("Remove", width: 48)]
+
+fn rename(landing: Landing, name: Name) {
+  var survey = copy desk.job.survey
+  survey.correct(Landing { ..landing, name })
+  if survey.repeated_name() is some(repeated) {
+    return toasts.show("There's already a landing named {repeated}.", kind: :error)
+  }
+
+  desk.apply(:correct(Landing { ..landing, name }))
+}
+
+pub view Readings() {
+  live table =
+    data_table.table(desk.job.survey.landings, it => "{it.id}", @columns, is_paged: false)
+
+  <div class="readings">
+    <Table
+      table={@table}
+      label="Readings"
+      empty="Add a landing, and type in its six readings."
+      cards={false}
+      class="scroller"
+    >
+      view cell(landing, field) { <Cell landing={landing} field={field}/> }
+    </Table>
+    <div class="actions">
+      <button on.click={desk.apply(:add_landing(:top))}>"Add a landing above"</button>
+      <button on.click={desk.apply(:add_landing(:bottom))}>"Add a landing below"</button>
+    </div>
+  </div>
+}
+
+view Cell(landing: Landing, field: Str) {
+  if Tape.from_name(field) is some(tape) {
+    <input
+      aria-label="{tape.label} at landing {landing.name}"
+      inputmode="numeric"
+      placeholder="—"
+      value={landing.reading(tape)}
+      on.change={desk.apply(:correct(landing.with_reading(tape, value)))}
+    />
+  } else if field == "name" {
+    <input
+      class="name"
+      aria-label="Name of landing {landing.name}"
+      value={landing.name}
+      on.change={rename(landing, value)}
+    />
+  } else {
+    <button
+      class="ghost icon small"
+      aria-label="Remove landing {landing.name}"
+      on.click={remove(landing)}
+    >
+      <Icon name={icons.x}/>
+    </button>
+  }
+}
+
+// Without its worst landing a shaft looks roomier than it is, so a removal is never silent.
+fn remove(landing: Landing) {
+  desk.apply(:remove_landing(landing.id))
+  toasts.show("Removed landing {landing.name}. Undo brings it back.")
+}
+
+pub view HowToMeasure() {
+  <p class="hint">
+    "Hang two trial lines near the doors, on a line parallel to the sills. At each landing, "
+    "measure square from them to the walls, in whole millimeters."
+  </p>
+  <svg
+    class="legend"
+    viewBox="0 0 200 150"
+    role="img"
+    aria-label="T1 hangs on the left as you look in from the landing, and T2 on the right."
+  >
+    <path d="M75 130H1V1H199V130H125"/>
+    <path class="tape" d="M1 100H50M150 100H199M50 1V130M150 1V130"/>
+    <circle cx="50" cy="100" r="2.5"/>
+    <circle cx="150" cy="100" r="2.5"/>
+    <text x="64" y="103">"T1"</text>
+    <text x="136" y="103">"T2"</text>
+    <text x="25" y="94">"left"</text>
+    <text x="175" y="94">"right"</text>
+    <text x="100" y="16">"back"</text>
+    <text x="100" y="133">"front"</text>
+  </svg>
+  <label class="entry">
+    "T1 to T2"
+    <input
+      inputmode="numeric"
+      value={desk.job.survey.span}
+      on.change={desk.apply(:set_span(value))}
+    />
+  </label>
+}

@@ -1,0 +1,87 @@
+import test_tabs { BrowserTab, css, open_tab }
+import ./helpers { enter, gaps, tightest_landings, verdict_lines }
+
+with test_tabs
+
+fn readings(tab: BrowserTab) -> List<Text> {
+  "87654321G".chars.list()
+    .flat_map(name => Tape.all.map(tape => tab.value("{tape.label} at landing {name}")))
+}
+
+test "each column is the reading that its heading says" {
+  (label, text, expected) = each(
+    ("T1 left", "290", "34 64 107 68"),
+    ("T2 right", "270", "50 32 107 68"),
+    // 200 - 47 * 159 / 1100 - 124, at the car's left corner.
+    ("T1 front", "200", "50 64 69 68"),
+    // 243 - 43 * 1241 / 1100 - 124, at its right corner.
+    ("T2 front", "200", "50 64 70 68"),
+    // 1431 + 110 * 161 / 1100 - 1426, at the counterweight's left corner.
+    ("T1 back", "1431", "50 64 107 21"),
+    // 1548 - 110 * 921 / 1100 - 1426, at its right corner.
+    ("T2 back", "1438", "50 64 107 29"),
+  )
+
+  tab = open_tab("/")
+  enter(tab, "{label} at landing 5", text)
+  expect gaps(tab).join(" ") == expected
+  expect verdict_lines(tab) == ["Fails at landing 5"]
+}
+
+test "moving the car every way leaves the readings as they were" {
+  tab = open_tab("/")
+  enter(tab, "T1 left at landing 5", "333")
+  before = readings(tab)
+  expect before.size == 54 and before.has("333")
+  tab.press_in(css("#plan"), "shift+up")
+  enter(tab, "Car center, right of T1", "9000")
+  tab.click("Center the car")
+  tab.click("Undo")
+  tab.reload()
+  expect readings(tab) == before and tab.value("T1 to T2") == "1100"
+}
+
+test "a new landing holds up the verdict until its readings are in" {
+  tab = open_tab("/")
+  tab.click("Add a landing above")
+  expect verdict_lines(tab) == ["Readings missing at landing 9"]
+  for i, text in ["306", "330", "260", "260", "1530", "1530"] {
+    enter(tab, "{Tape.all[i].label} at landing 9", text)
+  }
+
+  expect verdict_lines(tab) == ["Fits all 10 landings"]
+  expect tightest_landings(tab)[0] == "landings 9, 3"
+  enter(tab, "T2 back at landing G", "")
+  expect verdict_lines(tab) == ["Readings missing at landing G"]
+}
+
+test "a mistyped reading or a repeated name is refused" {
+  (label, text) = each(
+    ("T1 left at", "3o0"),
+    ("T1 left at", "-4"),
+    ("T1 left at", "30.5"),
+    ("Name of", "G"),
+    ("Name of", " "),
+  )
+  tab = open_tab("/")
+  before = readings(tab)
+  enter(tab, "{label} landing 3", text)
+  tab.press("tab")
+  expect readings(tab) == before and tab.is_disabled("Undo")
+}
+
+test "a removed landing stops counting, until Undo brings it back" {
+  tab = open_tab("/")
+  tab.click("Remove landing 3")
+  expect gaps(tab)[0] == "58" and tightest_landings(tab)[0] == "landing 2"
+  tab.click("Undo")
+  expect gaps(tab)[0] == "50"
+}
+
+test "the span between the trial lines places the right wall" {
+  tab = open_tab("/")
+  enter(tab, "T1 to T2", "1050")
+  expect gaps(tab)[..2] == ["50", "14"]
+  tab.click("Center the car")
+  expect tab.is_visible("No position leaves enough room at every landing.")
+}
