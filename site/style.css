@@ -54,15 +54,19 @@ button:not([class], [role]):hover { background: #f1f1f1 }
 .legend .tape { stroke-width: .6; stroke-dasharray: 1 2.5 }
 
 .readings .scroller { max-height: 80vh }
-.readings table { width: 100%; table-layout: fixed }
+.readings table { width: 100%; min-width: 0; table-layout: fixed }
 .readings :is(th, td) { padding: 0 }
-.readings th { padding: .5rem; white-space: normal }
+.readings th { width: auto; padding: .5rem; white-space: normal }
 .readings th:last-child { width: 2.5rem }
 .readings input { width: 100%; min-width: 0; height: 2.375rem; padding: 0 .5rem; border: 0; background: none; box-shadow: none; outline-offset: -1px; font-size: 1rem; font-variant-numeric: inherit; text-align: right }
 .readings input:hover { background: #f1f1f1 }
 .readings input.name { text-align: left }
 .readings .actions { flex-wrap: wrap }
 .readings input::placeholder, .readings input:invalid { color: var(--alarm) }
+
+.sizes { display: grid; grid-template-columns: repeat(auto-fit, minmax(min(100%, max(17rem, 40%)), 1fr)); gap: 2.5rem 4rem }
+.sizes fieldset { display: block; min-width: 0; margin: 0; padding: 0; border: 0 }
+.sizes legend { margin: 0; padding: .5rem 0 }
 
 @media (width <= 68rem) {
   .part { grid-template-columns: minmax(0, 1fr) }

@@ -6,6 +6,7 @@ import ./placing { Placing, Status }
 import ./plan { Plan }
 import ./profile { Profile }
 import ./readings { HowToMeasure, Readings }
+import ./sizes { Sizes }
 
 type Shortcut = undo | redo
 
@@ -35,6 +36,16 @@ view Page() {
         <section class="part">
           <header><h2>"Measurements"</h2><HowToMeasure/></header>
           <Readings/>
+        </section>
+        <section class="part">
+          <header>
+            <h2>"Car and rails"</h2>
+            <p class="hint">
+              "Copy these from the maker's drawing, in millimeters. The least clearance should leave "
+              "room for the rail brackets and the landing doors."
+            </p>
+          </header>
+          <Sizes/>
         </section>
       </main>
       <toasts.ToastList/>

@@ -5,7 +5,7 @@ import ./lift { Layout, Lift, Position }
 import ./sample
 import ./survey { End, Landing, Span, Survey }
 
-pub type Title = Text where it.char_count() <= 40, "must be at most 40 characters"
+pub type Title = Text where it.char_count() <= 40, "Use at most 40 characters."
 
 pub data Job { title: Title, survey: Survey, lift: Lift, position: Position }
 pub Job is Json

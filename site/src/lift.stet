@@ -3,12 +3,12 @@ import json { Json }
 import ./geometry { Block, Tenths, half_of, tenths }
 import ./survey { Side }
 
-pub type Length = Int where 300 <= it <= 6000, "must be from 300 to 6000 mm"
-pub type Gap = Int where 0 <= it <= 999, "must be from 0 to 999 mm"
-pub type Thickness = Int where 50 <= it <= 999, "must be from 50 to 999 mm"
-pub type RailSize = Int where 30 <= it <= 140, "must be from 30 to 140 mm"
-pub type Standoff = Int where 5 <= it <= 100, "must be from 5 to 100 mm"
-pub type Offset = Int where -20_000 <= it <= 20_000, "must be within 20000 mm of T1"
+pub type Length = Int where 300 <= it <= 6000, "Enter 300 to 6000 mm."
+pub type Gap = Int where 0 <= it <= 999, "Enter 0 to 999 mm."
+pub type Thickness = Int where 50 <= it <= 999, "Enter 50 to 999 mm."
+pub type RailSize = Int where 30 <= it <= 140, "Enter 30 to 140 mm."
+pub type Standoff = Int where 5 <= it <= 100, "Enter 5 to 100 mm."
+pub type Offset = Int where -20_000 <= it <= 20_000, "Stay within 20000 mm of T1."
 
 // All sizes are in millimeters. A gauge is the distance between the tips of a pair of rails.
 pub data Lift {

@@ -2,6 +2,7 @@
 import widgets/toasts
 import ./centering { best_position }
 import ./desk
+import ./entry { MmField }
 import ./lift { Position }
 
 pub view Status() {
@@ -20,20 +21,18 @@ pub view Placing() {
   live position = desk.layout.position
 
   <div class="placing">
-    <label class="entry">
-      "Car center, right of T1"
-      <input
-        value={@position.across}
-        on.change={desk.apply(:move(Position { ..@position, across: value }))}
-      />
-    </label>
-    <label class="entry">
-      "Car sill, behind T1"
-      <input
-        value={@position.back}
-        on.change={desk.apply(:move(Position { ..@position, back: value }))}
-      />
-    </label>
+    <MmField
+      label="Car center, right of T1"
+      mm={@position.across}
+      is_signed={true}
+      on.enter={desk.apply(:move(Position { ..@position, across: value }))}
+    />
+    <MmField
+      label="Car sill, behind T1"
+      mm={@position.back}
+      is_signed={true}
+      on.enter={desk.apply(:move(Position { ..@position, back: value }))}
+    />
     <div class="actions">
       <button on.click={center()}>"Center the car"</button>
       <p class="hint">"Or drag it, with Shift for fine moves. Arrow keys move it 1 mm."</p>

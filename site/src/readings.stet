@@ -3,20 +3,33 @@ import icons { Icon }
 import extra/data_table { Table }
 import widgets/toasts
 import ./desk
-import ./survey { Landing, Name, Tape }
+import ./entry { MmField }
+import ./survey { Landing, Name, Reading, Tape }
 
-live columns = [data_table.column("name", "Landing", sortable: false)]
-  + Tape.all.map(tape => data_table.column(tape.name, tape.label, sortable: false, numeric: true))
+live columns = [data_table.column("name", "Landing", sortable: false, width: 48)]
+  + Tape.all.map(
+    tape => data_table.column(tape.name, tape.label, sortable: false, width: 48, numeric: true)
+  )
   + [data_table.actions_column("Remove", width: 48)]
 
-fn rename(landing: Landing, name: Name) {
+fn rename(landing: Landing, typed: Str) {
+  name = entry.read_text<Name>("The name", typed) else return
   var survey = copy desk.job.survey
   survey.correct(Landing { ..landing, name })
   if survey.repeated_name() is some(repeated) {
-    return toasts.show("There's already a landing named {repeated}.", kind: :error)
+    return entry.refuse("The name", "There's already a landing named {repeated}.")
   }
 
   desk.apply(:correct(Landing { ..landing, name }))
+}
+
+fn record(landing: Landing, tape: Tape, typed: Str) {
+  if typed.is_blank() {
+    return desk.apply(:correct(landing.with_reading(tape, none)))
+  }
+
+  reading = entry.read_mm<Reading>("{tape.label} at landing {landing.name}", typed) else return
+  desk.apply(:correct(landing.with_reading(tape, reading)))
 }
 
 pub view Readings() {
@@ -46,8 +59,8 @@ view Cell(landing: Landing, field: Str) {
       aria-label="{tape.label} at landing {landing.name}"
       inputmode="numeric"
       placeholder="—"
-      value={landing.reading(tape)}
-      on.change={desk.apply(:correct(landing.with_reading(tape, value)))}
+      value={landing.reading(tape).map(mm => "{mm}") else ""}
+      on.change={record(landing, tape, value)}
     />
   } else if field == "name" {
     <input
@@ -95,12 +108,5 @@ pub view HowToMeasure() {
     <text x="100" y="16">"back"</text>
     <text x="100" y="133">"front"</text>
   </svg>
-  <label class="entry">
-    "T1 to T2"
-    <input
-      inputmode="numeric"
-      value={desk.job.survey.span}
-      on.change={desk.apply(:set_span(value))}
-    />
-  </label>
+  <MmField label="T1 to T2" mm={desk.job.survey.span} on.enter={desk.apply(:set_span(value))}/>
 }

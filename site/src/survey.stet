@@ -10,9 +10,9 @@ pub table Side | label: Str {
   back         | "Back"
 }
 
-pub type Reading = Int where 0 <= it <= 9999, "must be from 0 to 9999 mm"
-pub type Span = Int where 200 <= it <= 9999, "must be from 200 to 9999 mm"
-pub type Name = Text where not it.is_blank() and it.char_count() <= 16, "must be 1 to 16 characters"
+pub type Reading = Int where 0 <= it <= 9999, "Enter 0 to 9999 mm."
+pub type Span = Int where 200 <= it <= 9999, "Enter 200 to 9999 mm."
+pub type Name = Text where not it.is_blank() and it.char_count() <= 16, "Use 1 to 16 characters."
 
 // The distances from the trial lines to the walls at one floor. A reading is none until it's taken.
 pub data Landing {

@@ -1,0 +1,45 @@
+// Fields that say why an entry is refused. The limits and their messages belong to each value's
+// type, and reading the entry as JSON is how they're applied to any type.
+import json { Json }
+import widgets/toasts
+
+pub view MmField<T: Json + Copy + Owned + Equal>(
+  label: Str,
+  mm: T,
+  on.enter: T,
+  is_signed: Bool = false,
+) {
+  <label class="entry">
+    {label}
+    // A phone's number pad has no minus sign.
+    <input
+      inputmode={if is_signed { "text" } else { "numeric" }}
+      value={json.encode(mm)}
+      on.change={on.enter(read_mm<T>(label, value) else return)}
+    />
+  </label>
+}
+
+pub fn read_mm<T: Json + Owned>(label: Str, typed: Str) -> T? {
+  number = typed.trim().replace("−", "-").to_int() else {
+    refuse(label, "Enter a whole number of millimeters.")
+    return none
+  }
+
+  decode<T>(label, "{number}")
+}
+
+pub fn read_text<T: Json + Owned>(label: Str, typed: Str) -> T? {
+  decode<T>(label, json.quote(typed.trim()))
+}
+
+fn decode<T: Json + Owned>(label: Str, encoded: Str) -> T? {
+  json.decode<T>(encoded) catch e {
+    refuse(label, "{e}")
+    return none
+  }
+}
+
+pub fn refuse(label: Str, reason: Str) {
+  toasts.show("{label} wasn't changed. {reason}", kind: :error, duration: 10s)
+}

@@ -1,0 +1,104 @@
+// The lift's sizes, which she copies from its maker's drawing.
+import ./desk
+import ./entry { MmField }
+import ./lift { Lift }
+
+live lift = desk.job.lift
+
+fn resize(change: fn(edit Lift)) {
+  var resized = copy @lift
+  change(edit resized)
+  desk.apply(:resize(resized))
+}
+
+pub view Sizes() {
+  <div class="sizes"><Car/><Rails/><Counterweight/><Room/></div>
+}
+
+view Car() {
+  <fieldset>
+    <legend class="caps">"Car"</legend>
+    <MmField label="Car width" mm={@lift.car_width} on.enter={resize(it => it.car_width = value)}/>
+    <MmField label="Car depth" mm={@lift.car_depth} on.enter={resize(it => it.car_depth = value)}/>
+    <MmField
+      label="Door opening"
+      mm={@lift.door_width}
+      on.enter={resize(it => it.door_width = value)}
+    />
+    <MmField
+      label="Sill to rail line"
+      mm={@lift.rail_setback}
+      on.enter={resize(it => it.rail_setback = value)}
+    />
+  </fieldset>
+}
+
+view Rails() {
+  <fieldset>
+    <legend class="caps">"Rails"</legend>
+    <MmField label="Gauge, tip to tip" mm={@lift.gauge} on.enter={resize(it => it.gauge = value)}/>
+    <MmField
+      label="Rail height"
+      mm={@lift.rail_height}
+      on.enter={resize(it => it.rail_height = value)}
+    />
+    <MmField label="Rail foot" mm={@lift.rail_foot} on.enter={resize(it => it.rail_foot = value)}/>
+    <MmField
+      label="Wire to rail tip"
+      mm={@lift.wire_standoff}
+      on.enter={resize(it => it.wire_standoff = value)}
+    />
+  </fieldset>
+}
+
+view Counterweight() {
+  <fieldset>
+    <legend class="caps">"Counterweight"</legend>
+    <label class="entry">
+      "Has a counterweight"
+      <input
+        type="checkbox"
+        checked={@lift.has_weight}
+        on.change={resize(it => it.has_weight = checked)}
+      />
+    </label>
+    if @lift.has_weight {
+      <MmField
+        label="Its rail gauge"
+        mm={@lift.weight_gauge}
+        on.enter={resize(it => it.weight_gauge = value)}
+      />
+      <MmField
+        label="Its thickness"
+        mm={@lift.weight_depth}
+        on.enter={resize(it => it.weight_depth = value)}
+      />
+      <MmField
+        label="Gap behind the car"
+        mm={@lift.weight_gap}
+        on.enter={resize(it => it.weight_gap = value)}
+      />
+    }
+  </fieldset>
+}
+
+view Room() {
+  <fieldset>
+    <legend class="caps">"Least clearance"</legend>
+    <MmField
+      label="At the sides"
+      mm={@lift.side_room}
+      on.enter={resize(it => it.side_room = value)}
+    />
+    <MmField
+      label="At the front"
+      mm={@lift.front_room}
+      on.enter={resize(it => it.front_room = value)}
+    />
+    <MmField
+      label="At the back"
+      mm={@lift.back_room}
+      on.enter={resize(it => it.back_room = value)}
+    />
+  </fieldset>
+}

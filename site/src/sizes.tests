@@ -1,0 +1,47 @@
+import test_tabs { css, open_tab }
+import ./helpers { enter, gaps, verdict_lines }
+
+with test_tabs
+
+test "each size changes the clearances that it should" {
+  tab = open_tab("/")
+  for (label, text, expected) in [
+    ("Gauge, tip to tip", "1480", "45 59 107 68"),
+    ("Rail height", "65", "42 56 107 68"),
+    ("Car depth", "1351", "42 56 107 67"),
+    ("Gap behind the car", "62", "42 56 107 65"),
+    ("Its thickness", "100", "42 56 107 105"),
+    ("Rail foot", "120", "42 56 107 95"),
+  ] {
+    enter(tab, label, text)
+    expect gaps(tab).join(" ") == expected and tab.value(label) == text
+  }
+}
+
+test "each side is held to its own least clearance" {
+  tab = open_tab("/")
+  enter(tab, "At the sides", "51")
+  enter(tab, "At the front", "110")
+  enter(tab, "At the back", "68")
+  expect tab.texts(css(".readout .need"))
+    == ["1 short of 51", "needs 51", "3 short of 110", "needs 68"]
+  expect verdict_lines(tab) == ["Fails at landings 6, 3"]
+}
+
+test "without a counterweight, the back clearance is the car's" {
+  tab = open_tab("/")
+  tab.click("Has a counterweight")
+
+  // 1499 - 5 * 1241 / 1100 - 1226.
+  expect gaps(tab)[3] == "267" and tab.count(css("#plan .rail")) == 2
+}
+
+test "a size that's out of range is refused, and sizes that conflict are reported" {
+  tab = open_tab("/")
+  enter(tab, "Car width", "14")
+  tab.press("tab")
+  expect tab.value("Car width") == "1400"
+    and tab.is_visible("Car width wasn't changed. Enter 300 to 6000 mm.")
+  enter(tab, "Car width", "1500")
+  expect verdict_lines(tab) == ["The car is wider than its rail gauge"]
+}
