@@ -1,0 +1,94 @@
+// The template is a board across the shaft for each pair of wires, and a spine from front to back
+// that holds them apart. A strip is the drawing for one board, and a station is a distance along
+// it.
+import ./geometry { Tenths, half_of, tenths }
+import ./lift { Layout }
+import ./wires { Pair, Wire, pairs }
+
+pub type Feature = notch(Wire) | rail_center | center_line | crossing(Pair)
+pub data Mark { station: Tenths, feature: Feature }
+
+// A check distance. Its figure is always `to - from`, so it can't disagree with the drawing.
+pub data Dimension { from: Tenths, to: Tenths, label: Text }
+
+pub type Strip {
+  pub readonly title: Text,
+  pub readonly length: Tenths,
+  pub readonly marks: List<Mark>,
+  pub readonly dimensions: List<Dimension>,
+}
+  claim @length > 0
+  claim every mark in @marks { 0 < mark.station < @length }
+
+pub fn for_layout(layout: Layout) -> List<Strip> {
+  pairs(layout.lift).map(pair => cross_strip(layout, pair)) + [spine(layout)]
+}
+
+fn cross_strip(layout: Layout, pair: Pair) -> Strip {
+  // Each notch is as far from the middle of the strip as its wire is from the car's center line.
+  claim every mark in result.marks {
+    if mark.feature is :notch(wire) {
+      2 * mark.station - result.length == 2 * (wire.point.x - layout.center_line())
+    }
+  }
+
+  lift = layout.lift
+  (left, right) = pair.wires(layout)
+  middle = half_of(pair.gauge(lift) else lift.door_width) + tenths(lift.rail_height + 18)
+  start = layout.center_line() - middle
+  between = Dimension {
+    from: left.point.x - start,
+    to: right.point.x - start,
+    label: "{left.name} to {right.name}",
+  }
+
+  var dimensions: List<Dimension> = [between]
+  var marks: List<Mark> = [
+    Mark { station: between.from, feature: :notch(left) },
+    Mark { station: middle, feature: :center_line },
+    Mark { station: between.to, feature: :notch(right) },
+  ]
+
+  if pair.gauge(lift) is some(gauge) {
+    (from, to) = (middle - half_of(gauge), middle + half_of(gauge))
+    marks.push(Mark { station: from, feature: :rail_center })
+    marks.push(Mark { station: to, feature: :rail_center })
+    dimensions.push(Dimension { from, to, label: "rail gauge" })
+  }
+
+  Strip { title: "{pair.title} strip", length: 2 * middle, marks, dimensions }
+}
+
+fn spine(layout: Layout) -> Strip {
+  // The boards cross the spine as far apart as their wires hang.
+  claim every near in result.marks {
+    every far in result.marks {
+      if near.feature is :crossing(first) and far.feature is :crossing(second) {
+        far.station - near.station == second.line(layout) - first.line(layout)
+      }
+    }
+  }
+
+  sill = tenths(50)
+  start = layout.sill_line() - sill
+  crossing = pairs(layout.lift)
+  last_line = if layout.lift.has_weight {
+    max(layout.rail_line(), layout.weight_line())
+  } else {
+    layout.rail_line()
+  }
+
+  Strip {
+    title: "Spine",
+    length: last_line - start + tenths(110),
+    marks: crossing.map(pair => Mark {
+      station: pair.line(layout) - start,
+      feature: :crossing(pair),
+    }),
+    dimensions: crossing[1..].map(pair => Dimension {
+      from: sill,
+      to: pair.line(layout) - start,
+      label: "D line to {pair.letter} line",
+    }),
+  }
+}
