@@ -2,12 +2,13 @@
 import json { Json }
 import ./centering { best_position }
 import ./lift { Layout, Lift, Position }
+import ./paper { Paper }
 import ./sample
 import ./survey { End, Landing, Span, Survey }
 
 pub type Title = Text where it.char_count() <= 40, "Use at most 40 characters."
 
-pub data Job { title: Title, survey: Survey, lift: Lift, position: Position }
+pub data Job { title: Title, survey: Survey, lift: Lift, position: Position, paper: Paper }
 pub Job is Json
 
 pub const sample_job = Job {
@@ -15,6 +16,7 @@ pub const sample_job = Job {
   survey: sample.shaft,
   lift: sample.passenger_lift,
   position: sample.position,
+  paper: :a4,
 }
 
 pub fn Job.layout(self) -> Layout { Layout { lift: @lift, position: @position } }
@@ -25,6 +27,7 @@ pub type Change =
   | center
   | resize(Lift)
   | retitle(Title)
+  | choose_paper(Paper)
   | set_span(Span)
   | correct(Landing)
   | add_landing(End)
@@ -50,6 +53,7 @@ pub fn Job.apply(edit self, change: Change) {
     :center => @position = best_position(@survey, @lift) else @position
     :resize(lift) => @lift = lift
     :retitle(title) => @title = title
+    :choose_paper(paper) => @paper = paper
     :set_span(span) => @survey.span = span
     :correct(landing) => @survey.correct(landing)
     :add_landing(end) => @survey.add_landing(end)
