@@ -1,4 +1,5 @@
 @import "stet/look";
+@import "./sheets.css";
 
 @palette { color: #111111; gray: neutral; buttons: ink }
 
@@ -42,7 +43,7 @@ button:not([class], [role]):hover { background: #f1f1f1 }
 /* A label on the left and its figure on the right, as on a data sheet. */
 .entry { display: flex; align-items: center; justify-content: space-between; gap: 1rem; min-height: 2.25rem; border-bottom: var(--light-line); font-weight: 400 }
 .entry :is(input:not([type]), select) { flex: none; width: 4.5rem; margin-bottom: -1px; padding-inline: .25rem; border: 0; border-bottom: var(--hairline); box-shadow: none; text-align: right; height: 2.25rem; font-variant-numeric: inherit }
-.entry input:invalid { color: var(--alarm) }
+.entry > select:last-child { width: 6.5rem; text-align: left }
 
 /* Each part below the plan has its heading and its advice in the margin. */
 .part { display: grid; grid-template-columns: 16rem minmax(0, 1fr); gap: 2rem 5rem; align-items: start; margin-top: 4rem; padding-top: 1.5rem; border-top: var(--hairline) }
@@ -62,7 +63,7 @@ button:not([class], [role]):hover { background: #f1f1f1 }
 .readings input:hover { background: #f1f1f1 }
 .readings input.name { text-align: left }
 .readings .actions { flex-wrap: wrap }
-.readings input::placeholder, .readings input:invalid { color: var(--alarm) }
+.readings input::placeholder { color: var(--alarm) }
 
 .sizes { display: grid; grid-template-columns: repeat(auto-fit, minmax(min(100%, max(17rem, 40%)), 1fr)); gap: 2.5rem 4rem }
 .sizes fieldset { display: block; min-width: 0; margin: 0; padding: 0; border: 0 }

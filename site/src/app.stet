@@ -7,6 +7,7 @@ import ./plan { Plan }
 import ./profile { Profile }
 import ./readings { HowToMeasure, Readings }
 import ./sizes { Sizes }
+import ./template { Preview, PrintControls, PrintedSheets }
 
 type Shortcut = undo | redo
 
@@ -47,8 +48,13 @@ view Page() {
           </header>
           <Sizes/>
         </section>
+        <section class="part" id="template">
+          <header><h2>"Template"</h2><PrintControls/></header>
+          <Preview/>
+        </section>
       </main>
       <toasts.ToastList/>
     </div>
+    <PrintedSheets/>
   </div>
 }

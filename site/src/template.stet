@@ -1,0 +1,79 @@
+// The template on the screen, and the sheets that go to the printer.
+import extra/zoomable { Zoomable }
+import ./desk
+import ./geometry { to_mm }
+import ./paper { Paper }
+import ./placing { Status }
+import ./printout { Printout, Sheet }
+import ./sheet { StripSheet }
+import ./strip_drawing { StripDrawing, board_width }
+
+live printout = Printout(desk.job)
+live longest = @printout.sheets.map(it => it.pieces * @printout.job.paper.step).max() else 1
+
+// The letter of the sheet that's shown large.
+var chosen = "E"
+live shown = @printout.sheets.find_where(it => it.letter == @chosen)
+
+pub view PrintControls() {
+  <p class="hint">
+    "Print at 100%, on one side of the paper, and check the ruler on each sheet. Join the sheets in order, "
+    "paste each strip onto a board, and cut its notches."
+  </p>
+  <label class="entry">
+    "Paper"
+    <select value={desk.job.paper} on.change={desk.apply(:choose_paper(value))}>
+      for size in Paper.all { <option value={size.name}>{size.label}</option> }
+    </select>
+  </label>
+  <button class="primary" on.click={Window.print()}>"Print {@printout.sheets.size} sheets"</button>
+  <Status/>
+}
+
+pub view Preview() {
+  <div class="preview">
+    for index, sheet in @printout.sheets {
+      if sheet.piece == 0 {
+        <Assembled sheets={@printout.sheets[index..index + sheet.pieces]}/>
+      }
+    }
+    <Zoomable label="The chosen sheet" class="chosen" key={@chosen}>
+      <StripSheet printout={@printout} index={@shown else 0}/>
+    </Zoomable>
+  </div>
+}
+
+// A whole strip, with a button over each of its sheets.
+view Assembled(sheets: [Sheet]) {
+  strip = sheets.first()?.strip else return
+
+  <div class="assembled">
+    <svg class="drawing" viewBox="0 0 {@longest} {board_width}" aria-hidden="true">
+      <StripDrawing strip={strip} job={@printout.job} from={0} to={0}/>
+    </svg>
+    <h3>
+      <span class="caps">{strip.title}</span>
+      <span class="hint">" {to_mm(strip.length)} × {board_width} mm"</span>
+    </h3>
+    <div class="letters">
+      for sheet in sheets {
+        <button
+          class="plain"
+          style.width="{100.0 * F64(@printout.job.paper.step) / F64(@longest)}%"
+          aria-label="Show sheet {sheet.letter}"
+          aria-pressed={sheet.letter == @chosen}
+          on.click={@chosen = sheet.letter}
+        >
+          {sheet.letter}
+        </button>
+      }
+    </div>
+  </div>
+}
+
+// These are always in the page, so that the browser's own Print command gets them too.
+pub view PrintedSheets() {
+  <div class="printed">
+    for index in 0..@printout.sheets.size { <StripSheet printout={@printout} index={index}/> }
+  </div>
+}

@@ -1,0 +1,71 @@
+import test_tabs { BrowserTab, css, open_tab }
+import ./helpers { enter }
+
+with test_tabs
+
+// The middle of each match, in millimeters from the left edge of the paper.
+fn centers(tab: BrowserTab, letter: Str, selector: Str) -> List<F64> {
+  boxes = tab.bounding_boxes(css(".printed [aria-label='Sheet {letter}'] {selector}"))
+  boxes.map(box => (box.x + box.width / 2.0) * 25.4 / 96.0)
+}
+
+// Pastes these sheets together by their drawn join lines, and measures between a pair of marks.
+fn pasted_distance(tab: BrowserTab, letters: Str, selector: Str) -> Text {
+  sheets = letters.words().list()
+  (first, last) = (sheets[0], sheets[sheets.size - 1])
+  var distance = centers(tab, first, ".join")[0] - centers(tab, first, selector)[0]
+  for letter in sheets[1..sheets.size - 1] {
+    joins = centers(tab, letter, ".join")
+    distance += joins[1] - joins[0]
+  }
+
+  distance += centers(tab, last, selector)[1] - centers(tab, last, ".join")[0]
+  distance.to_fixed(1)
+}
+
+test "pasted sheets keep the wires and the rails their true distance apart" {
+  (size, letters) = each(
+    ("A4", "E F G H J K L"),
+    ("Letter", "F G H J K L M"),
+    ("A3", "D E F G H"),
+    ("Tabloid", "D E F G H"),
+  )
+  tab = open_tab("/")
+  enter(tab, "Gauge, tip to tip", "1475")
+  tab.type("Paper", size)
+  tab.set_printing(true)
+  expect pasted_distance(tab, letters, ".wire") == "1425.0"
+  expect pasted_distance(tab, letters, ".rail-center") == "1475.0"
+}
+
+test "the sheets are all that's printed, and each has a ruler" {
+  tab = open_tab("/")
+  expect tab.is_visible("Print 22 sheets")
+  tab.set_printing(true)
+  expect not tab.is_visible("Print 22 sheets")
+  rulers = tab.bounding_boxes(css(".printed .sheet .ruler"))
+  expect rulers.size == 22 and rulers.all(box => (box.width * 25.4 / 96.0).to_fixed(1) == "200.0")
+}
+
+test "a notch's check distances follow the car" {
+  tab = open_tab("/")
+  enter(tab, "Car center, right of T1", "530")
+  enter(tab, "Sill to rail line", "924")
+  enter(tab, "Gauge, tip to tip", "1480")
+  enter(tab, "Wire to rail tip", "30")
+  tab.click("Show sheet E")
+
+  // R1 is at (-180, 800). From it, T2 is (1280, -800), D2 is (1110, -924) and W2 is (1060, 556).
+  expect tab.texts(css(".chosen .check"))[..4]
+    == ["to T1 820.0", "to T2 1509.4", "to D2 1444.3", "to W2 1197.0"]
+}
+
+test "a sheet names its neighbors, and its scale counts on from theirs" {
+  tab = open_tab("/")
+  enter(tab, "Door opening", "900")
+  tab.click("Show sheet B")
+  expect tab.texts(css(".chosen .join-note"))
+    == ["Trim on this line, and lay it on sheet A", "Sheet C begins on this line"]
+  expect tab.texts(css(".chosen .station")) == ["250", "300", "350", "400", "450", "500"]
+  expect tab.texts(css(".chosen .dimension"))[0] == "900.0 D1 to D2"
+}
