@@ -17,6 +17,8 @@
 .drawing .sheet-letter { font-size: 15px; font-weight: 200 }
 .drawing .middle { text-anchor: middle }
 .drawing .flush { text-anchor: end }
+.drawing .stamp { text-anchor: middle }
+.drawing .stamp rect { stroke-width: .5 }
 
 @page a4 { size: A4 landscape; margin: 0 }
 @page letter { size: letter landscape; margin: 0 }

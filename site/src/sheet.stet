@@ -3,13 +3,14 @@ import ./geometry { to_mm }
 import ./paper { bleed }
 import ./printout { Printout }
 import ./ruler { Ruler }
+import ./stamp { Stamp }
 import ./strip_drawing { StripDrawing, board_width }
 
 // Every sheet is laid out for the lowest paper, and is centered on a taller one.
 const layout_height = 210
 const strip_top = 50
 
-// What every sheet has: its heading and its ruler.
+// What every sheet has: its heading, its ruler, and the stamp if the template fails.
 pub view Leaf(printout: Printout, letter: Str, title: Str, note: Str, children: view()) {
   size = printout.job.paper
   (left, right) = (to_mm(size.left_join()), to_mm(size.right_join()))
@@ -27,6 +28,7 @@ pub view Leaf(printout: Printout, letter: Str, title: Str, note: Str, children: 
     children()
     <Ruler x={left} y={188.0}/>
     <text class="small flush job" x={right} y="185.5">{printout.job.title}</text>
+    <Stamp verdict={printout.verdict} x={(left + right) / 2.0} y={F64(strip_top + 54)}/>
   </svg>
 }
 

@@ -1,0 +1,53 @@
+import json
+import test_tabs { BrowserTab, css, open_tab }
+import ./helpers { enter }
+import ./job { Job, sample_job }
+import ./survey { Landing, Survey }
+
+fn printed_stamps(tab: BrowserTab) -> Text {
+  tab.set_printing(true)
+  lines = tab.texts(css(".printed .stamp text"))
+  tab.set_printing(false)
+  lines.map(line => "{line} ").join("")
+}
+
+test "a failing landing is named on every sheet, until the layout fits" with test_tabs {
+  tab = open_tab("/")
+  sheets = 22
+  enter(tab, "Name of landing 3", "Mezzanine")
+  enter(tab, "Car center, right of T1", "530")
+  expect printed_stamps(tab) == "Fails at landing Mezzanine Do not cut ".repeat(sheets)
+  enter(tab, "Car center, right of T1", "531")
+  expect printed_stamps(tab) == ""
+  enter(tab, "T1 back at landing G", "")
+  expect printed_stamps(tab) == "Readings missing at landing G Do not cut ".repeat(sheets)
+}
+
+test "sixty failing landings are all named within the strip" with test_tabs {
+  landings = List.filled_by(60, i => Landing {
+    ..sample_job.survey.landings[0],
+    id: u32(i),
+    name: "WWWWWWWWWWWWWW{i}",
+    left: 200,
+  })
+
+  tab = open_tab("/")
+  tab.store(:unsent, "job", json.encode(Job {
+    ..sample_job,
+    survey: Survey { span: 1100, landings },
+  }))
+
+  expect printed_stamps(tab)
+    .starts_with("Fails at landings {landings.map(it => it.name).join(", ")} Do")
+
+  tab.set_printing(true)
+  stamp = tab.bounding_box(css(".printed [aria-label='Sheet B'] .stamp"))
+  strip = tab.bounding_box(css(".printed [aria-label='Sheet B'] rect.cut"))
+  joins = tab.bounding_boxes(css(".printed [aria-label='Sheet B'] .join"))
+  expect strip.y < stamp.y and stamp.y + stamp.height < strip.y + strip.height
+  expect joins[0].x < stamp.x and stamp.x + stamp.width < joins[1].x
+}
+
+test "wrapping loses no word" (sentence: Text, columns: u8) {
+  expect wrap(sentence, columns).join(" ") == sentence.words().list().join(" ")
+}
