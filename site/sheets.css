@@ -17,6 +17,8 @@
 .drawing .sheet-letter { font-size: 15px; font-weight: 200 }
 .drawing .middle { text-anchor: middle }
 .drawing .flush { text-anchor: end }
+.drawing .assembly { overflow: visible }
+.drawing .assembly :is(polygon, rect) { fill: white; stroke-width: inherit }
 .drawing .stamp { text-anchor: middle }
 .drawing .stamp rect { stroke-width: .5 }
 

@@ -47,6 +47,7 @@ button:not([class], [role]):hover { background: #f1f1f1 }
 
 /* Each part below the plan has its heading and its advice in the margin. */
 .part { display: grid; grid-template-columns: 16rem minmax(0, 1fr); gap: 2rem 5rem; align-items: start; margin-top: 4rem; padding-top: 1.5rem; border-top: var(--hairline) }
+.part.template { grid-template-columns: minmax(0, 26rem) minmax(0, 1fr); column-gap: 3rem }
 .part > header { display: grid; gap: 1rem; max-width: 26rem }
 .part h2 { font-size: 1.375rem; font-weight: 400; letter-spacing: -.01em }
 
@@ -70,7 +71,7 @@ button:not([class], [role]):hover { background: #f1f1f1 }
 .sizes legend { margin: 0; padding: .5rem 0 }
 
 @media (width <= 68rem) {
-  .part { grid-template-columns: minmax(0, 1fr) }
+  .part, .part.template { grid-template-columns: minmax(0, 1fr) }
   .position { grid-template-columns: minmax(0, 1fr) }
   .position aside { width: 100%; max-width: 30rem; margin: auto }
 }

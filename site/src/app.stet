@@ -7,7 +7,7 @@ import ./plan { Plan }
 import ./profile { Profile }
 import ./readings { HowToMeasure, Readings }
 import ./sizes { Sizes }
-import ./template { Preview, PrintControls, PrintedSheets }
+import ./template { PrintedSheets, Template }
 
 type Shortcut = undo | redo
 
@@ -48,10 +48,7 @@ view Page() {
           </header>
           <Sizes/>
         </section>
-        <section class="part" id="template">
-          <header><h2>"Template"</h2><PrintControls/></header>
-          <Preview/>
-        </section>
+        <section class="part template" id="template"><Template/></section>
       </main>
       <toasts.ToastList/>
     </div>

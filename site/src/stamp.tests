@@ -13,7 +13,7 @@ fn printed_stamps(tab: BrowserTab) -> Text {
 
 test "a failing landing is named on every sheet, until the layout fits" with test_tabs {
   tab = open_tab("/")
-  sheets = 22
+  sheets = 23
   enter(tab, "Name of landing 3", "Mezzanine")
   enter(tab, "Car center, right of T1", "530")
   expect printed_stamps(tab) == "Fails at landing Mezzanine Do not cut ".repeat(sheets)

@@ -83,7 +83,7 @@ view Crossing(pair: Pair) {
     class="dashed"
     d="M{-notch_depth} {notch_depth}V{-wire_line}M{wire_line} {notch_depth}V{-wire_line}"
   />
-  <text class="large" x="4" y="-15">"{pair.letter} line"</text>
+  <text class="large" x="4" y="-15">{pair.line_name()}</text>
   <text class="small" x="4" y="-8.5">"{pair.title} board goes between the dashed lines,"</text>
   <text class="small" x="4" y="-4.5">"with its center line on the spine's."</text>
 }

@@ -1,7 +1,7 @@
 // The template is a board across the shaft for each pair of wires, and a spine from front to back
 // that holds them apart. A strip is the drawing for one board, and a station is a distance along
 // it.
-import ./geometry { Tenths, half_of, tenths }
+import ./geometry { Point, Tenths, half_of, tenths }
 import ./lift { Layout }
 import ./wires { Pair, Wire, pairs }
 
@@ -13,6 +13,8 @@ pub data Dimension { from: Tenths, to: Tenths, label: Text }
 
 pub type Strip {
   pub readonly title: Text,
+  pub readonly start: Point,     // Where station 0 is in the shaft.
+  pub readonly runs_back: Bool,  // The others run to the right.
   pub readonly length: Tenths,
   pub readonly marks: List<Mark>,
   pub readonly dimensions: List<Dimension>,
@@ -56,7 +58,14 @@ fn cross_strip(layout: Layout, pair: Pair) -> Strip {
     dimensions.push(Dimension { from, to, label: "rail gauge" })
   }
 
-  Strip { title: "{pair.title} strip", length: 2 * middle, marks, dimensions }
+  Strip {
+    title: "{pair.title} strip",
+    start: Point { x: start, y: pair.line(layout) },
+    runs_back: false,
+    length: 2 * middle,
+    marks,
+    dimensions,
+  }
 }
 
 fn spine(layout: Layout) -> Strip {
@@ -69,7 +78,7 @@ fn spine(layout: Layout) -> Strip {
     }
   }
 
-  sill = tenths(50)
+  sill = tenths(70)
   start = layout.sill_line() - sill
   crossing = pairs(layout.lift)
   last_line = if layout.lift.has_weight {
@@ -80,6 +89,8 @@ fn spine(layout: Layout) -> Strip {
 
   Strip {
     title: "Spine",
+    start: Point { x: layout.center_line(), y: start },
+    runs_back: true,
     length: last_line - start + tenths(110),
     marks: crossing.map(pair => Mark {
       station: pair.line(layout) - start,
@@ -88,7 +99,7 @@ fn spine(layout: Layout) -> Strip {
     dimensions: crossing[1..].map(pair => Dimension {
       from: sill,
       to: pair.line(layout) - start,
-      label: "D line to {pair.letter} line",
+      label: "D1–D2 to {pair.line_name()}",
     }),
   }
 }

@@ -11,7 +11,7 @@ fn checks(strip: Strip) -> List<Text> {
 test "the sample's check distances" {
   expect for_layout(layout).flat_map(checks) == [
     "800.0 D1 to D2", "1420.0 R1 to R2", "1470.0 rail gauge", "710.0 W1 to W2", "760.0 rail gauge",
-    "700.0 D line to R line", "1480.0 D line to W line",
+    "700.0 D1–D2 to R1–R2", "1480.0 D1–D2 to W1–W2",
   ]
 }
 
@@ -29,5 +29,5 @@ test "an odd gauge keeps its half millimeter" {
 test "without a counterweight there's no strip for it, and the spine is shorter" {
   strips = for_layout(Layout { lift: Lift { ..passenger_lift, has_weight: false }, position })
   expect strips.map(strip => strip.title) == ["Sill strip", "Car rail strip", "Spine"]
-  expect strips[2].length == 8600
+  expect strips[2].length == 8800
 }

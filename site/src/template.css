@@ -1,11 +1,12 @@
+.row { margin-bottom: .75rem }
 .preview { display: grid; grid-template-columns: minmax(0, 1fr); gap: 1.5rem }
 .chosen { border: var(--hairline) }
 .chosen :global(.sheet) { width: 100%; height: auto }
 
-.assembled { display: grid; grid-template: "title" auto "strip" auto / minmax(0, 1fr); gap: .5rem }
+.assembled { display: grid; grid-template: "title" auto "strip" auto / minmax(0, 1fr); gap: .25rem }
 .assembled h3 { grid-area: title; display: flex; align-items: baseline; gap: 1rem; font-weight: 400 }
-.assembled svg { grid-area: strip; z-index: 1; width: 100%; margin: 1.75rem 0 1.25rem; overflow: visible; pointer-events: none }
-.assembled svg :global(*) { stroke-width: .5px; vector-effect: non-scaling-stroke }
+.assembled svg { grid-area: strip; z-index: 1; width: 100%; margin: 1.6rem 0 .6rem; overflow: visible; pointer-events: none }
+.assembled svg.drawing :global(:is(path, rect, circle, polygon)) { stroke-width: .6px; vector-effect: non-scaling-stroke }
 .assembled svg :global(text) { display: none }
 
 .letters { grid-area: strip; display: flex }

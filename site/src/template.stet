@@ -2,6 +2,7 @@
 import extra/zoomable { Zoomable }
 import ./desk
 import ./geometry { to_mm }
+import ./key_sheet { KeySheet, key_letter }
 import ./paper { Paper }
 import ./placing { Status }
 import ./printout { Printout, Sheet }
@@ -15,31 +16,44 @@ live longest = @printout.sheets.map(it => it.pieces * @printout.job.paper.step).
 var chosen = "E"
 live shown = @printout.sheets.find_where(it => it.letter == @chosen)
 
-pub view PrintControls() {
-  <p class="hint">
-    "Print at 100%, on one side of the paper, and check the ruler on each sheet. Join the sheets in order, "
-    "paste each strip onto a board, and cut its notches."
-  </p>
+pub view Template() {
+  <header>
+    <h2>"Template"</h2>
+    <p class="hint">
+      "Print at 100%, on one side of the paper, and check the ruler on each sheet. "
+      "Join the sheets in order, paste each strip onto a board, and cut its notches."
+    </p>
+    <PrintControls/>
+    for index, sheet in @printout.sheets {
+      if sheet.piece == 0 {
+        <Assembled sheets={@printout.sheets[index..index + sheet.pieces]}/>
+      }
+    }
+  </header>
+  <div class="preview">
+    <Status/>
+    <Zoomable label="The chosen sheet" class="chosen" key={@chosen}>
+      if @shown is some(index) {
+        <StripSheet printout={@printout} index={index}/>
+      } else {
+        <KeySheet printout={@printout}/>
+      }
+    </Zoomable>
+  </div>
+}
+
+view PrintControls() {
   <label class="entry">
     "Paper"
     <select value={desk.job.paper} on.change={desk.apply(:choose_paper(value))}>
       for size in Paper.all { <option value={size.name}>{size.label}</option> }
     </select>
   </label>
-  <button class="primary" on.click={Window.print()}>"Print {@printout.sheets.size} sheets"</button>
-  <Status/>
-}
-
-pub view Preview() {
-  <div class="preview">
-    for index, sheet in @printout.sheets {
-      if sheet.piece == 0 {
-        <Assembled sheets={@printout.sheets[index..index + sheet.pieces]}/>
-      }
-    }
-    <Zoomable label="The chosen sheet" class="chosen" key={@chosen}>
-      <StripSheet printout={@printout} index={@shown else 0}/>
-    </Zoomable>
+  <div class="row">
+    <button class="primary" on.click={Window.print()}>
+      "Print {@printout.sheets.size + 1} sheets"
+    </button>
+    <button on.click={@chosen = key_letter}>"Show the key sheet"</button>
   </div>
 }
 
@@ -74,6 +88,7 @@ view Assembled(sheets: [Sheet]) {
 // These are always in the page, so that the browser's own Print command gets them too.
 pub view PrintedSheets() {
   <div class="printed">
+    <KeySheet printout={@printout}/>
     for index in 0..@printout.sheets.size { <StripSheet printout={@printout} index={index}/> }
   </div>
 }

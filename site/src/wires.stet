@@ -15,6 +15,8 @@ pub fn pairs(lift: Lift) -> List<Pair> {
   if lift.has_weight { [:door, :car, :weight] } else { [:door, :car] }
 }
 
+pub fn Pair.line_name(self) -> Text { "{@letter}1–{@letter}2" }
+
 pub fn Pair.line(self, layout: Layout) -> Tenths {
   match self {
     :door => layout.sill_line()

@@ -1,0 +1,27 @@
+import test_tabs { css, open_tab }
+
+with test_tabs
+
+test "the key gives the check distances and the worst clearances" {
+  tab = open_tab("/")
+  tab.click("Show the key sheet")
+
+  // D1 is at (141, -124), D2 at (941, -124), and R1 at (-169, 576).
+  expect tab.texts(css(".chosen .distances"))[..4]
+    == ["T2 1100.0", "D1 187.8 967.0", "D2 949.1 201.6 800.0", "R1 600.3 1393.6 765.6 1312.3"]
+  expect tab.texts(css(".chosen .worst")) == [
+    "Left 50 needs 40 at landing 3", "Right 64 needs 40 at landing 7",
+    "Front 107 needs 90 at landing 6", "Back 68 needs 50 at landing 2",
+  ]
+}
+
+test "the key shows where each board goes, and which sheets make it" {
+  tab = open_tab("/")
+  tab.click("Show the key sheet")
+  expect tab.texts(css(".chosen .board"))
+    == ["Spine, R–X", "Counterweight strip, M–Q", "Car rail strip, E–L", "Sill strip, A–D"]
+  expect tab.attribute(css(".chosen .board", text: "Car rail strip, E–L"), "transform")
+    == "translate(-274 -576) rotate(0)"
+  expect tab.attribute(css(".chosen .board", text: "Spine, R–X"), "transform")
+    == "translate(541 194) rotate(-90)"
+}
