@@ -35,6 +35,10 @@ button:not([class], [role]):hover { background: #f1f1f1 }
 .masthead h1 { font-size: 1.125rem; font-weight: 400; letter-spacing: .01em }
 .bob { width: 16px; align-self: start; fill: none; stroke: black; stroke-width: .75 }
 .tools { display: flex; flex-wrap: wrap; align-items: center; gap: .25rem; padding-top: .75rem }
+nav.tools { gap: 1.5rem; margin-right: 1.5rem }
+nav.tools a { color: inherit; text-decoration: underline 1px; text-underline-offset: .35em }
+.open { position: relative; font-weight: 400 }
+.open:has(:focus-visible) { outline: 2px solid black }
 
 .position { display: grid; grid-template-columns: minmax(0, 1fr) 24rem; gap: 2rem 3rem; align-items: start }
 .position aside { display: grid; gap: 1.5rem; padding-top: 1rem }
@@ -43,6 +47,7 @@ button:not([class], [role]):hover { background: #f1f1f1 }
 /* A label on the left and its figure on the right, as on a data sheet. */
 .entry { display: flex; align-items: center; justify-content: space-between; gap: 1rem; min-height: 2.25rem; border-bottom: var(--light-line); font-weight: 400 }
 .entry :is(input:not([type]), select) { flex: none; width: 4.5rem; margin-bottom: -1px; padding-inline: .25rem; border: 0; border-bottom: var(--hairline); box-shadow: none; text-align: right; height: 2.25rem; font-variant-numeric: inherit }
+.entry > input.words:last-child { width: 11rem }
 .entry > select:last-child { width: 6.5rem; text-align: left }
 
 /* Each part below the plan has its heading and its advice in the margin. */

@@ -1,3 +1,4 @@
+import widgets/dialog
 import widgets/shortcuts { Command }
 import widgets/toasts
 import ./desk
@@ -34,11 +35,11 @@ view Page() {
           <Plan/>
           <aside><Placing/><Status/><Profile/></aside>
         </section>
-        <section class="part">
+        <section class="part" id="measurements">
           <header><h2>"Measurements"</h2><HowToMeasure/></header>
           <Readings/>
         </section>
-        <section class="part">
+        <section class="part" id="sizes">
           <header>
             <h2>"Car and rails"</h2>
             <p class="hint">
@@ -50,6 +51,7 @@ view Page() {
         </section>
         <section class="part template" id="template"><Template/></section>
       </main>
+      <dialog.ConfirmDialog/>
       <toasts.ToastList/>
     </div>
     <PrintedSheets/>

@@ -5,10 +5,18 @@ import ./job { Change, Job, sample_job }
 import ./lift { Layout, Position }
 import ./verdict { judge }
 
-live saved = storage.slot("job", sample_job, area: :unsent, on.outside_change: forget_history())
+live saved = storage.slot(
+  "job",
+  sample_job,
+  from_text: Job.from_file,
+  area: :unsent,
+  on.outside_change: forget_history(),
+)
+
 var history = History<Job>.new()
 
 pub live job = @saved.value
+pub live is_unreadable = @saved.is_unreadable
 
 // Where the car is while it's being dragged. The job changes only when she lets go.
 pub var held_at: Position? = none

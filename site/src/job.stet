@@ -19,6 +19,22 @@ pub const sample_job = Job {
   paper: :a4,
 }
 
+pub fn Job.from_file(text: Str) -> Job? {
+  job = try json.try_decode<Job>(text)
+  ids = Set.of(job.survey.landings.map(landing => landing.id))
+  if ids.size < job.survey.landings.size or job.survey.repeated_name() is not none { return none }
+  job
+}
+
+// The next shaft in a building usually takes the same lift, so its sizes are kept.
+pub fn Job.for_new_shaft(self) -> Job {
+  Job {
+    ..self,
+    title: "New shaft",
+    survey: Survey { span: @survey.span, landings: [Landing { id: 0, name: "1" }] },
+  }
+}
+
 pub fn Job.layout(self) -> Layout { Layout { lift: @lift, position: @position } }
 
 pub type Change =

@@ -19,3 +19,10 @@ test "centering follows the landings that are left" {
 test "a job reads back as it was saved" (job: Job) {
   expect json.try_decode<Job>(json.encode(job)) == job
 }
+
+test "a file with a repeated landing isn't read" {
+  text = json.encode(sample_job)
+  expect Job.from_file(text) == sample_job
+  expect Job.from_file(text.replace(`"name":"7"`, `"name":"8"`)) is none
+  expect Job.from_file(text.replace(`"id":7`, `"id":8`)) is none
+}

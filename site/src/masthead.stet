@@ -1,4 +1,5 @@
 import ./desk
+import ./job_menu { JobMenu }
 
 pub view Masthead() {
   <header class="masthead">
@@ -11,11 +12,22 @@ pub view Masthead() {
         "Slide the car until it clears every floor, then print the template full size."
       </p>
     </hgroup>
+    <nav class="tools" aria-label="Parts of the page">
+      <a href="#measurements">"Measurements"</a>
+      <a href="#sizes">"Car and rails"</a>
+      <a href="#template">"Template"</a>
+    </nav>
     <div class="tools">
+      <JobMenu/>
       <button class="ghost" disabled={not desk.can_undo} on.click={desk.step_back()}>"Undo"</button>
       <button class="ghost" disabled={not desk.can_redo} on.click={desk.step_forward()}>
         "Redo"
       </button>
     </div>
   </header>
+  if desk.is_unreadable {
+    <p class="failing" role="alert">
+      "The job saved in this browser couldn't be read, so this is the sample."
+    </p>
+  }
 }

@@ -4,6 +4,7 @@ import extra/data_table { Table }
 import widgets/toasts
 import ./desk
 import ./entry { MmField }
+import ./job { Title }
 import ./survey { Landing, Name, Reading, Tape }
 
 live columns = [data_table.column("name", "Landing", sortable: false, width: 48)]
@@ -11,6 +12,10 @@ live columns = [data_table.column("name", "Landing", sortable: false, width: 48)
     tape => data_table.column(tape.name, tape.label, sortable: false, width: 48, numeric: true)
   )
   + [data_table.actions_column("Remove", width: 48)]
+
+fn retitle(typed: Str) {
+  desk.apply(:retitle(entry.read_text<Title>("The job's name", typed) else return))
+}
 
 fn rename(landing: Landing, typed: Str) {
   name = entry.read_text<Name>("The name", typed) else return
@@ -108,5 +113,9 @@ pub view HowToMeasure() {
     <text x="100" y="16">"back"</text>
     <text x="100" y="133">"front"</text>
   </svg>
+  <label class="entry">
+    "Job name"
+    <input class="words" value={desk.job.title} on.change={retitle(value)}/>
+  </label>
   <MmField label="T1 to T2" mm={desk.job.survey.span} on.enter={desk.apply(:set_span(value))}/>
 }

@@ -1,5 +1,5 @@
 // A sheet of paper. One unit of its drawing is one millimeter.
-import ./geometry { to_mm }
+import ./geometry { to_mm, whole_figure }
 import ./paper { bleed }
 import ./printout { Printout }
 import ./ruler { Ruler }
@@ -12,7 +12,7 @@ const strip_top = 50
 
 // What every sheet has: its heading, its ruler, and the stamp if the template fails.
 pub view Leaf(printout: Printout, letter: Str, title: Str, note: Str, children: view()) {
-  size = printout.job.paper
+  (size, position) = (printout.job.paper, printout.job.position)
   (left, right) = (to_mm(size.left_join()), to_mm(size.right_join()))
 
   <svg
@@ -27,7 +27,9 @@ pub view Leaf(printout: Printout, letter: Str, title: Str, note: Str, children: 
     <text class="sheet-letter flush" x={right} y="28.5">{letter}</text>
     children()
     <Ruler x={left} y={188.0}/>
-    <text class="small flush job" x={right} y="185.5">{printout.job.title}</text>
+    <text class="small flush job" x={right} y="185.5">
+      "{printout.job.title} · car at {whole_figure(position.across)}, {whole_figure(position.back)}"
+    </text>
     <Stamp verdict={printout.verdict} x={(left + right) / 2.0} y={F64(strip_top + 54)}/>
   </svg>
 }

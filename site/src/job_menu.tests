@@ -1,0 +1,54 @@
+import test_tabs { css, open_tab }
+import ./helpers { enter, gaps, verdict_lines }
+import ./survey { Tape }
+
+with test_tabs
+
+test "a new shaft goes from no readings to a template that fits" {
+  tab = open_tab("/")
+  tab.click("Job")
+  tab.click("Start a new shaft")
+  expect gaps(tab).is_empty() and verdict_lines(tab) == ["Readings missing at landing 1"]
+  tab.click("Center the car")
+  expect tab.is_visible("Measure all four walls at a landing first.")
+  enter(tab, "T1 to T2", "1000")
+  for i, text in ["500", "300", "300", "300", "1450", "1450"] {
+    enter(tab, "{Tape.all[i].label} at landing 1", text)
+  }
+
+  tab.click("Center the car")
+  expect gaps(tab) == ["103", "103", "120", "80"]
+    and verdict_lines(tab) == ["Fits the only landing"]
+  tab.press_in("Remove landing 1", "enter")
+  expect verdict_lines(tab) == ["No landing has been measured"]
+}
+
+test "her own work isn't replaced unasked, and comes back from its file" {
+  tab = open_tab("/")
+  enter(tab, "Job name", "Mill Street")
+  enter(tab, "T1 left at landing 3", "299")
+  for label in ["Job", "Save to a file", "Job", "Load the sample", "Cancel"] { tab.click(label) }
+  expect gaps(tab)[0] == "43"
+  for label in ["Job", "Load the sample", "Replace"] { tab.click(label) }
+  expect gaps(tab)[0] == "50"
+
+  file = tab.downloads()[0]
+  tab.add_file(file.name, "application/json", file.body)
+  tab.type("Open", "Mill Street.json")
+  expect gaps(tab)[0] == "43"
+  expect tab.texts(css(".chosen .job")) == ["Mill Street · car at 541, −124"]
+}
+
+test "a file that isn't a job changes nothing" {
+  tab = open_tab("/")
+  tab.add_file("other.json", "application/json", `{"title": "x"}`.bytes)
+  tab.type("Open", "other.json")
+  expect tab.is_visible("That file isn't a job saved by this page.") and tab.is_disabled("Undo")
+}
+
+test "she's told if the sample stands in for a saved job that can't be read" {
+  tab = open_tab("/")
+  tab.store(:unsent, "job", "damaged")
+  tab.reload()
+  expect tab.is_visible("The job saved in this browser couldn't be read, so this is the sample.")
+}
