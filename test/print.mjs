@@ -1,0 +1,76 @@
+#!/usr/bin/env node
+// Prints the sample to a PDF on each paper, pastes the pages together by their join lines, and
+// measures the result. Only this shows how the browser really scales and breaks the pages.
+import assert from "node:assert/strict";
+import { setTimeout as sleep } from "node:timers/promises";
+import { withPage } from "./support/chromium.mjs";
+import { readPages } from "./support/pdf.mjs";
+
+// `pieces` counts the sheets of the sill, car rail, counterweight and spine strips.
+const papers = [
+  { name: "a4", width: 297, height: 210, pieces: [4, 7, 4, 7] },
+  { name: "letter", width: 279.4, height: 215.9, pieces: [5, 8, 4, 8] },
+  { name: "a3", width: 420, height: 297, pieces: [3, 5, 3, 5] },
+  { name: "tabloid", width: 431.8, height: 279.4, pieces: [3, 5, 3, 5] },
+];
+
+// Shapes are told apart by their size. Chromium writes a straight dashed line as a filled outline.
+const ruler = { width: 200, height: 0 };
+const joinLine = { width: 0, height: 120 };
+const wire = { width: 5, height: 5 };
+const railCenter = { width: 4, height: 4 };
+const crossing = { width: 0.12, height: 100, filled: true };
+
+const isNear = (a, b, tolerance = 0.05) => Math.abs(a - b) < tolerance;
+
+function places(page, { width, height, filled = false }) {
+  const found = page.shapes.filter((it) => isNear(it.width, width) && isNear(it.height, height));
+  return found.filter((it) => it.filled === filled).map((it) => it.x);
+}
+
+// How far each such shape is from the first, once the pages are trimmed and pasted.
+function pastedDistances(pages, shape) {
+  const found = [];
+  let pasted = 0;
+  for (const [i, page] of pages.entries()) {
+    const joins = places(page, joinLine);
+    const from = i === 0 ? 0 : joins[0];
+    const to = i === pages.length - 1 ? page.width : joins.at(-1);
+    found.push(...places(page, shape).filter((x) => from <= x && x < to).map((x) => pasted + x - from));
+    pasted += to - from;
+  }
+  return found.slice(1).map((x) => (x - found[0]).toFixed(1));
+}
+
+async function printOn(send, paper) {
+  const expression = `{
+    const select = document.querySelector("select");
+    select.value = "${paper.name}";
+    select.dispatchEvent(new Event("change", { bubbles: true }));
+    document.querySelector(".printed .${paper.name}") !== null;
+  }`;
+  while ((await send("Runtime.evaluate", { expression })).result.value !== true) await sleep(100);
+  const { data } = await send("Page.printToPDF", { preferCSSPageSize: true });
+  return readPages(Buffer.from(data, "base64"));
+}
+
+await withPage(process.env.SITE, async (send) => {
+  for (const paper of papers) {
+    const pages = await printOn(send, paper);
+    assert.equal(pages.length, paper.pieces.reduce((sum, count) => sum + count, 1));
+    for (const page of pages) {
+      assert(isNear(page.width, paper.width, 0.5) && isNear(page.height, paper.height, 0.5));
+      assert.equal(places(page, ruler).length, 1, "each page has a ruler of 200 mm");
+    }
+
+    // The first page is the key.
+    const [sill, rail, weight, spine] = paper.pieces.map((count) => pages.splice(1, count));
+    assert.deepEqual(pastedDistances(sill, wire), ["800.0"]);
+    assert.deepEqual(pastedDistances(rail, wire), ["1420.0"]);
+    assert.deepEqual(pastedDistances(rail, railCenter), ["1470.0"]);
+    assert.deepEqual(pastedDistances(weight, wire), ["710.0"]);
+    assert.deepEqual(pastedDistances(weight, railCenter), ["760.0"]);
+    assert.deepEqual(pastedDistances(spine, crossing), ["700.0", "1480.0"]);
+    console.log(`${paper.name} prints true`);
+  }
+});
