@@ -25,8 +25,10 @@ h1, h2, h3, p, figure { margin: 0 }
 .failing { color: var(--alarm) }
 
 button { font-weight: 400; box-shadow: none }
-button:not([class], [role]) { border: var(--hairline); background: none }
-button:not([class], [role]):hover { background: #f1f1f1 }
+.page button:not([class], [role], .toast *) { border: var(--hairline); background: none }
+.page button:not([class], [role], .toast *):hover { background: #f1f1f1 }
+.toast { border: var(--hairline); background: white; box-shadow: none }
+.toast[data-kind="error"] { border-color: var(--alarm) }
 .actions { display: flex; align-items: center; gap: .5rem 1rem; margin-top: 1rem }
 .actions button { flex: none }
 
@@ -79,4 +81,13 @@ nav.tools a { color: inherit; text-decoration: underline 1px; text-underline-off
   .part, .part.template { grid-template-columns: minmax(0, 1fr) }
   .position { grid-template-columns: minmax(0, 1fr) }
   .position aside { width: 100%; max-width: 30rem; margin: auto }
+}
+
+@media (width <= 44rem) {
+  .masthead { gap: 0 1rem }
+  div.tools { margin-left: -.75rem }
+  .readings :is(th, input) { padding-inline: .125rem }
+  .readings th { font-size: .6875rem; vertical-align: bottom }
+  .readings th:first-child { width: 3rem }
+  .readings th:last-child { width: 1.75rem }
 }

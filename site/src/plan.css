@@ -24,7 +24,7 @@ polygon, polyline, path, circle { fill: none; vector-effect: non-scaling-stroke 
 .trial text { text-anchor: middle }
 
 .readout { display: flex; flex-direction: column; gap: .6rem; min-width: 0; font-size: .8125rem; line-height: 1.3 }
-.left { grid-area: left; text-align: right }
+.left { grid-area: left; align-items: flex-end; text-align: right }
 .right { grid-area: right }
 .front { grid-area: front }
 .back { grid-area: back }
@@ -42,7 +42,7 @@ polygon, polyline, path, circle { fill: none; vector-effect: non-scaling-stroke 
 }
 
 @media (width <= 44rem) {
-  .plan { grid-template: "plan plan plan plan" "left right front back" / repeat(4, minmax(0, 1fr)); align-items: start; row-gap: 1rem }
-  .left { text-align: left }
+  .plan { grid-template: "plan plan plan plan" "left right front back" / 1fr 1fr 1fr 1fr; align-items: start; row-gap: 1rem }
+  .left { align-items: normal; text-align: left }
   .gap { font-size: 1.375rem }
 }

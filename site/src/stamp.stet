@@ -5,7 +5,7 @@ import ./verdict { Verdict }
 const width = 190.0
 const height = 56.0
 const line_spacing = 1.2
-const letter_width = 0.5
+const letter_width = 0.45
 
 data Lettering { size: F64, lines: List<Text> }
 

@@ -16,6 +16,10 @@ pub view StripDrawing(strip: Strip, job: Job, from: Int, to: Int) {
 
   <rect class="cut" width={length} height={board_width}/>
   <path class="chain" d="M0 {wire_line}H{length}"/>
+  if strip.runs_back {
+    <text x="6" y={wire_line - 2}>"Center line"</text>
+    <text class="small" x="6" y={board_width - 3}>"Front end"</text>
+  }
   <RunningScale from={max(from, 0)} to={min(to, strip.length / 10)}/>
   for i, mark in strip.marks key i {
     <g transform="translate({to_mm(mark.station)} {wire_line})">
@@ -75,6 +79,7 @@ view RailCenter(job: Job, is_left: Bool) {
 view CenterLine() {
   <path class="chain" d="M0 {notch_depth}V{-wire_line}"/>
   <text x="3" y="-3">"Center line"</text>
+  <text class="small" x="3" y={notch_depth - 3}>"Front edge"</text>
 }
 
 view Crossing(pair: Pair) {
