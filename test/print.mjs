@@ -50,8 +50,19 @@ async function printOn(send, paper) {
     document.querySelector(".printed .${paper.name}") !== null;
   }`;
   while ((await send("Runtime.evaluate", { expression })).result.value !== true) await sleep(100);
+  return print(send);
+}
+
+async function print(send) {
   const { data } = await send("Page.printToPDF", { preferCSSPageSize: true });
   return readPages(Buffer.from(data, "base64"));
+}
+
+async function typeWithoutLeaving(send, label, text) {
+  const expression = `[...document.querySelectorAll("label")]
+    .find((label) => label.textContent === "${label}").control.select()`;
+  await send("Runtime.evaluate", { expression });
+  await send("Input.insertText", { text });
 }
 
 await withPage(process.env.SITE, async (send) => {
@@ -73,4 +84,10 @@ await withPage(process.env.SITE, async (send) => {
     assert.deepEqual(pastedDistances(spine, crossing), ["700.0", "1480.0"]);
     console.log(`${paper.name} prints true`);
   }
+
+  // The browser doesn't wait for the page, so an entry has to reach the sheets as printing begins.
+  await printOn(send, papers[0]);
+  await typeWithoutLeaving(send, "Gauge, tip to tip", "1480");
+  const rail = (await print(send)).slice(5, 12);
+  assert.deepEqual(pastedDistances(rail, railCenter), ["1480.0"]);
 });

@@ -69,3 +69,10 @@ test "a sheet names its neighbors, and its scale counts on from theirs" {
   expect tab.texts(css(".chosen .station")) == ["250", "300", "350", "400", "450", "500"]
   expect tab.texts(css(".chosen .dimension"))[0] == "900.0 D1 to D2"
 }
+
+test "a figure that's still being typed is printed" {
+  tab = open_tab("/")
+  tab.type("Gauge, tip to tip", "1480")
+  tab.set_printing(true)
+  expect pasted_distance(tab, "E F G H J K L", ".rail-center") == "1480.0"
+}
