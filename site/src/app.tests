@@ -1,5 +1,5 @@
 import json
-import test_tabs { css, open_tab }
+import test_tabs { becomes_true, css, open_tab }
 import ./helpers { enter, gaps, verdict_lines }
 import ./job { Job, sample_job }
 import ./survey { Landing, Survey }
@@ -32,6 +32,9 @@ test "the worst of 120 landings counts, though its row is out of sight" {
   expect gaps(tab)[0] == "39" and verdict_lines(tab) == ["Fails at landing 1"]
   tab.click("Center the car")
   expect verdict_lines(tab) == ["Fits all 120 landings"]
+  tab.click("Add a landing below")
+  expect becomes_true(2s, () => tab.is_visible("Name of landing 0"))
+  expect tab.is_focused("Name of landing 0")
 }
 
 test "the key is shown if the chosen sheet goes away" {

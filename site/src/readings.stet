@@ -5,7 +5,7 @@ import widgets/toasts
 import ./desk
 import ./entry { MmField }
 import ./job { Title }
-import ./survey { Landing, Name, Reading, Tape }
+import ./survey { End, Landing, Name, Reading, Tape }
 
 live columns = [data_table.column("name", "Landing", sortable: false, width: 48)]
   + Tape.all.map(
@@ -37,6 +37,19 @@ fn record(landing: Landing, tape: Tape, typed: Str) {
   desk.apply(:correct(landing.with_reading(tape, reading)))
 }
 
+// In a tall shaft the new row is out of sight, and isn't drawn until the table has scrolled to it.
+action add_landing(end: End) {
+  overlap if running
+
+  desk.apply(:add_landing(end))
+  row = if end == :top { 0 } else { desk.job.survey.landings.size - 1 }
+  id = desk.job.survey.landings[row].id
+  await next_draw()
+  Window.reveal_row("readings", "{id}")
+  await next_draw()
+  Window.focus("name-{id}")
+}
+
 pub view Readings() {
   live table =
     data_table.table(desk.job.survey.landings, it => "{it.id}", @columns, is_paged: false)
@@ -48,12 +61,13 @@ pub view Readings() {
       empty="Add a landing, and type in its six readings."
       cards={false}
       class="scroller"
+      id="readings"
     >
       view cell(landing, field) { <Cell landing={landing} field={field}/> }
     </Table>
     <div class="actions">
-      <button on.click={desk.apply(:add_landing(:top))}>"Add a landing above"</button>
-      <button on.click={desk.apply(:add_landing(:bottom))}>"Add a landing below"</button>
+      <button on.click={add_landing(:top)}>"Add a landing above"</button>
+      <button on.click={add_landing(:bottom)}>"Add a landing below"</button>
     </div>
   </div>
 }
@@ -70,6 +84,7 @@ view Cell(landing: Landing, field: Str) {
   } else if field == "name" {
     <input
       class="name"
+      id="name-{landing.id}"
       aria-label="Name of landing {landing.name}"
       value={landing.name}
       on.change={rename(landing, value)}
