@@ -45,6 +45,7 @@ nav.tools a { color: inherit; text-decoration: underline 1px; text-underline-off
 .position { display: grid; grid-template-columns: minmax(0, 1fr) 24rem; gap: 2rem 3rem; align-items: start }
 .position aside { display: grid; gap: 1.5rem; padding-top: 1rem }
 .verdict { font-size: 1.375rem; line-height: 1.25; letter-spacing: -.01em }
+.verdict .long { max-height: 6lh; overflow: auto; font-size: .875rem; line-height: 1.4 }
 
 /* A label on the left and its figure on the right, as on a data sheet. */
 .entry { display: flex; align-items: center; justify-content: space-between; gap: 1rem; min-height: 2.25rem; border-bottom: var(--light-line); font-weight: 400 }

@@ -13,7 +13,9 @@ pub view Status() {
         if count == 1 { "Fits the only landing" } else { "Fits all {count} landings" }
       </p>
     }
-    for warning in desk.verdict.warnings() { <p>{warning}</p> }
+    for warning in desk.verdict.warnings() {
+      <p class.long={warning.char_count() > 70}>{warning}</p>
+    }
   </div>
 }
 

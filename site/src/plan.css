@@ -17,7 +17,7 @@ polygon, polyline, path, circle { fill: none; vector-effect: non-scaling-stroke 
 .floor { fill: #f1f1f1 }
 .shared { fill: white; stroke: black; stroke-width: 1.25px }
 .outline { stroke: black; stroke-width: .4px }
-.outline.pointed { stroke-width: 2.5px }
+.outline.pointed { stroke-width: 2.5px; stroke-opacity: 1 }
 .pinch polyline { stroke: currentColor }
 .pinch circle { fill: currentColor }
 .trial :is(circle, path) { stroke: black; stroke-width: .75px }

@@ -45,10 +45,18 @@ pub view Plan() {
 }
 
 view Shaft() {
+  // The outlines of a tall shaft are paler, or they would merge into one black band.
+  opacity = min(1.0, 12.0 / F64(@outlines.size + 1))
+
   for (id, spots) in @outlines key id { <polygon class="floor" points={svg_points(spots)}/> }
   <polygon class="shared" points={svg_points(@shared_space)}/>
   for (id, spots) in @outlines key id {
-    <polygon class="outline" class.pointed={desk.pointed_out == id} points={svg_points(spots)}/>
+    <polygon
+      class="outline"
+      stroke-opacity={opacity}
+      class.pointed={desk.pointed_out == id}
+      points={svg_points(spots)}
+    />
   }
 }
 
