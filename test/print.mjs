@@ -90,4 +90,13 @@ await withPage(process.env.SITE, async (send) => {
   await typeWithoutLeaving(send, "Gauge, tip to tip", "1480");
   const rail = (await print(send)).slice(5, 12);
   assert.deepEqual(pastedDistances(rail, railCenter), ["1480.0"]);
+
+  const expression = `{
+    let calls = 0;
+    window.print = () => calls++;
+    document.querySelector("#template .primary").click();
+    new Promise((resolve) => setTimeout(() => resolve(calls), 500));
+  }`;
+  const { result } = await send("Runtime.evaluate", { expression, awaitPromise: true });
+  assert.equal(result.value, 1, "the Print button opens the print dialog");
 });

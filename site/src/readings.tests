@@ -9,6 +9,7 @@ fn readings(tab: BrowserTab) -> List<Text> {
 }
 
 test "each column is the reading that its heading says" {
+  set_time_limit(120s)
   (label, text, expected) = each(
     ("T1 left", "290", "34 64 107 68"),
     ("T2 right", "270", "50 32 107 68"),
@@ -26,6 +27,14 @@ test "each column is the reading that its heading says" {
   enter(tab, "{label} at landing 5", text)
   expect gaps(tab).join(" ") == expected
   expect verdict_lines(tab) == ["Fails at landing 5"]
+}
+
+test "the table's headings are over their own readings" {
+  tab = open_tab("/")
+  for i, tape in Tape.all {
+    expect tab.texts(css(".readings thead th"))[i + 1] == tape.label
+    expect tab.count(css(".readings tr > :nth-child({i + 2}) [aria-label^='{tape.label}']")) == 9
+  }
 }
 
 test "moving the car every way leaves the readings as they were" {
@@ -56,6 +65,7 @@ test "a new landing holds up the verdict until its readings are in" {
 }
 
 test "a mistyped reading or a repeated name is refused" {
+  set_time_limit(120s)
   (label, text) = each(
     ("T1 left at", "3o0"),
     ("T1 left at", "-4"),

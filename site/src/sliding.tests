@@ -79,3 +79,11 @@ test "two tabs share the job, and neither can undo the other's work" {
   expect position(first) == "542, -123" and position(second) == "542, -123"
   expect first.is_disabled("Undo")
 }
+
+test "a drag with Shift goes a tenth as far" {
+  tab = open_tab("/")
+  tab.key_down("shift")
+  pull(tab, 100.0, -50.0)
+  tab.pointer_up()
+  expect position(tab) == "551, -129"
+}

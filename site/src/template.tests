@@ -76,3 +76,10 @@ test "a figure that's still being typed is printed" {
   tab.set_printing(true)
   expect pasted_distance(tab, "E F G H J K L", ".rail-center") == "1480.0"
 }
+
+test "the counterweight's strip follows its own gauge" {
+  tab = open_tab("/")
+  enter(tab, "Its rail gauge", "801")
+  tab.click("Show sheet M")
+  expect tab.texts(css(".chosen .figure")) == ["751.0", "751.0", "801.0", "801.0"]
+}
