@@ -74,6 +74,14 @@ pub fn pinch(layout: Layout, side: Side, wall: Wall, span: Span) -> Pinch {
 
 // It's none if that wall hasn't been measured.
 pub fn gap_on(landing: Landing, side: Side, layout: Layout, span: Span) -> Int? {
+  claim (result is none) == (landing.wall(side) is none)
+  claim if result is some(gap) and landing.wall(side) is some(wall) {
+    every room: Int {
+      (room <= gap)
+        == every block in layout.blocks() { is_block_clear(block, side, wall, span, room) }
+    }
+  }
+
   pinch(layout, side, try landing.wall(side), span).gap
 }
 

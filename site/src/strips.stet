@@ -34,6 +34,14 @@ fn cross_strip(layout: Layout, pair: Pair) -> Strip {
     }
   }
 
+  // Each rail center is half the gauge from the middle.
+  claim every mark in result.marks {
+    if mark.feature is :rail_center {
+      pair.gauge(layout.lift) is some(gauge)
+        and (2 * mark.station - result.length).abs() == 10 * gauge
+    }
+  }
+
   lift = layout.lift
   (left, right) = pair.wires(layout)
   middle = half_of(pair.gauge(lift) else lift.door_width) + tenths(lift.rail_height + 18)

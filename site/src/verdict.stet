@@ -51,6 +51,8 @@ pub fn judge(survey: Survey, layout: Layout) -> Verdict {
     }
   }
 
+  claim if survey.landings.is_empty() { not result.fits() }
+
   Verdict {
     too_tight: survey.landings
       .filter(it => is_too_tight(it, layout, survey.span))
