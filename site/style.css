@@ -32,7 +32,13 @@ button { font-weight: 400; box-shadow: none }
 .actions { display: flex; align-items: center; gap: .5rem 1rem; margin-top: 1rem }
 .actions button { flex: none }
 
-.masthead { display: flex; flex-wrap: wrap; align-items: center; gap: .5rem 1rem; margin-bottom: 1.25rem }
+.masthead {
+  display: flex;
+  flex-wrap: wrap;
+  align-items: center;
+  gap: .5rem 1rem;
+  margin-bottom: 1.25rem;
+}
 .masthead hgroup { flex: 1 1 14rem; padding-top: 1rem; gap: 0 }
 .masthead h1 { font-size: 1.125rem; font-weight: 400; letter-spacing: .01em }
 .bob { width: 16px; align-self: start; fill: none; stroke: black; stroke-width: .75 }
@@ -42,19 +48,51 @@ nav.tools a { color: inherit; text-decoration: underline 1px; text-underline-off
 .open { position: relative; font-weight: 400 }
 .open:has(:focus-visible) { outline: 2px solid black }
 
-.position { display: grid; grid-template-columns: minmax(0, 1fr) 24rem; gap: 2rem 3rem; align-items: start }
+.position {
+  display: grid;
+  grid-template-columns: minmax(0, 1fr) 24rem;
+  gap: 2rem 3rem;
+  align-items: start;
+}
 .position aside { display: grid; gap: 1.5rem; padding-top: 1rem }
 .verdict { font-size: 1.375rem; line-height: 1.25; letter-spacing: -.01em }
 .verdict .long { max-height: 6lh; overflow: auto; font-size: .875rem; line-height: 1.4 }
 
 /* A label on the left and its figure on the right, as on a data sheet. */
-.entry { display: flex; align-items: center; justify-content: space-between; gap: 1rem; min-height: 2.25rem; border-bottom: var(--light-line); font-weight: 400 }
-.entry :is(input:not([type]), select) { flex: none; width: 4.5rem; margin-bottom: -1px; padding-inline: .25rem; border: 0; border-bottom: var(--hairline); box-shadow: none; text-align: right; height: 2.25rem; font-variant-numeric: inherit }
+.entry {
+  display: flex;
+  align-items: center;
+  justify-content: space-between;
+  gap: 1rem;
+  min-height: 2.25rem;
+  border-bottom: var(--light-line);
+  font-weight: 400;
+}
+.entry :is(input:not([type]), select) {
+  flex: none;
+  width: 4.5rem;
+  margin-bottom: -1px;
+  padding-inline: .25rem;
+  border: 0;
+  border-bottom: var(--hairline);
+  box-shadow: none;
+  text-align: right;
+  height: 2.25rem;
+  font-variant-numeric: inherit;
+}
 .entry > input.words:last-child { width: 11rem }
 .entry > select:last-child { width: 6.5rem; text-align: left }
 
 /* Each part below the plan has its heading and its advice in the margin. */
-.part { display: grid; grid-template-columns: 16rem minmax(0, 1fr); gap: 2rem 5rem; align-items: start; margin-top: 4rem; padding-top: 1.5rem; border-top: var(--hairline) }
+.part {
+  display: grid;
+  grid-template-columns: 16rem minmax(0, 1fr);
+  gap: 2rem 5rem;
+  align-items: start;
+  margin-top: 4rem;
+  padding-top: 1.5rem;
+  border-top: var(--hairline);
+}
 .part.template { grid-template-columns: minmax(0, 26rem) minmax(0, 1fr); column-gap: 3rem }
 .part > header { display: grid; gap: 1rem; max-width: 26rem }
 .part h2 { font-size: 1.375rem; font-weight: 400; letter-spacing: -.01em }
@@ -68,13 +106,29 @@ nav.tools a { color: inherit; text-decoration: underline 1px; text-underline-off
 .readings :is(th, td) { padding: 0 }
 .readings th { width: auto; padding: .5rem; white-space: normal }
 .readings th:last-child { width: 2.5rem }
-.readings input { width: 100%; min-width: 0; height: 2.375rem; padding: 0 .5rem; border: 0; background: none; box-shadow: none; outline-offset: -1px; font-size: 1rem; font-variant-numeric: inherit; text-align: right }
+.readings input {
+  width: 100%;
+  min-width: 0;
+  height: 2.375rem;
+  padding: 0 .5rem;
+  border: 0;
+  background: none;
+  box-shadow: none;
+  outline-offset: -1px;
+  font-size: 1rem;
+  font-variant-numeric: inherit;
+  text-align: right;
+}
 .readings input:hover { background: #f1f1f1 }
 .readings input.name { text-align: left }
 .readings .actions { flex-wrap: wrap }
 .readings input::placeholder { color: var(--alarm) }
 
-.sizes { display: grid; grid-template-columns: repeat(auto-fit, minmax(min(100%, max(17rem, 40%)), 1fr)); gap: 2.5rem 4rem }
+.sizes {
+  display: grid;
+  grid-template-columns: repeat(auto-fit, minmax(min(100%, max(17rem, 40%)), 1fr));
+  gap: 2.5rem 4rem;
+}
 .sizes fieldset { display: block; min-width: 0; margin: 0; padding: 0; border: 0 }
 .sizes legend { margin: 0; padding: .5rem 0 }
 

@@ -9,7 +9,14 @@
   align-items: center;
 }
 
-svg { grid-area: plan; width: 100%; overflow: visible; user-select: none; touch-action: none; cursor: grab }
+svg {
+  grid-area: plan;
+  width: 100%;
+  overflow: visible;
+  user-select: none;
+  touch-action: none;
+  cursor: grab;
+}
 svg.held { cursor: grabbing }
 svg:focus { outline: none }
 svg:focus-visible { outline: 1px dotted black }
@@ -23,7 +30,14 @@ polygon, polyline, path, circle { fill: none; vector-effect: non-scaling-stroke 
 .trial :is(circle, path) { stroke: black; stroke-width: .75px }
 .trial text { text-anchor: middle }
 
-.readout { display: flex; flex-direction: column; gap: .6rem; min-width: 0; font-size: .8125rem; line-height: 1.3 }
+.readout {
+  display: flex;
+  flex-direction: column;
+  gap: .6rem;
+  min-width: 0;
+  font-size: .8125rem;
+  line-height: 1.3;
+}
 .left { grid-area: left; align-items: flex-end; text-align: right }
 .right { grid-area: right }
 .front { grid-area: front }
@@ -34,15 +48,30 @@ polygon, polyline, path, circle { fill: none; vector-effect: non-scaling-stroke 
 .failing .need { color: inherit }
 
 /* A long tie is cut short, so that the plan stays still under the pointer. */
-.where { display: -webkit-box; -webkit-box-orient: vertical; -webkit-line-clamp: 2; overflow: hidden }
+.where {
+  display: -webkit-box;
+  -webkit-box-orient: vertical;
+  -webkit-line-clamp: 2;
+  overflow: hidden;
+}
 
 @media (width > 44rem) {
-  .front, .back { display: grid; grid-template-columns: 1fr auto 1fr; align-items: center; gap: 1rem; height: 3.25rem }
+  .front, .back {
+    display: grid;
+    grid-template-columns: 1fr auto 1fr;
+    align-items: center;
+    gap: 1rem;
+    height: 3.25rem;
+  }
   :is(.front, .back) h3 { text-align: right }
 }
 
 @media (width <= 44rem) {
-  .plan { grid-template: "plan plan plan plan" "left right front back" / 1fr 1fr 1fr 1fr; align-items: start; row-gap: 1rem }
+  .plan {
+    grid-template: "plan plan plan plan" "left right front back" / 1fr 1fr 1fr 1fr;
+    align-items: start;
+    row-gap: 1rem;
+  }
   .left { align-items: normal; text-align: left }
   .gap { font-size: 1.375rem }
 }
