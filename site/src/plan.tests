@@ -20,3 +20,14 @@ test "the plan draws each landing, the car and the tightest gap where they are" 
   shared = tab.attribute(css("#plan .shared"), "points") else ""
   expect shared.contains("-306.0,237.1") and shared.contains("1402.0,-1492.6")
 }
+
+test "the plan has the trial lines and the rails' tips in their places" {
+  tab = open_tab("/")
+  expect tab.texts(css("#plan .trial[transform^='translate(0 0)']")) == ["T1"]
+  expect tab.texts(css("#plan .trial[transform^='translate(1100 0)']")) == ["T2"]
+
+  // A rail's outline begins at the back corner of its tip, 8 mm from its center.
+  for tip in ["-194.0,-584.0", "1276.0,-584.0", "161.0,-1364.0", "921.0,-1364.0"] {
+    expect tab.count(css("#plan .rail[points^='{tip}']")) == 1
+  }
+}

@@ -83,3 +83,14 @@ test "the counterweight's strip follows its own gauge" {
   tab.click("Show sheet M")
   expect tab.texts(css(".chosen .figure")) == ["751.0", "751.0", "801.0", "801.0"]
 }
+
+test "a sheet gives its board's size, numbers its ruler truly, and turns its rail outward" {
+  tab = open_tab("/")
+  expect tab.has_text(css(".chosen .sheet"), "1 of 7. For a board 100 mm wide and 1630 mm long.")
+  for mm in [0, 10, 200] {
+    expect tab.texts(css(".chosen .ruler ~ [x='{mm}']")) == ["{mm}"]
+  }
+
+  tab.set_printing(true)
+  expect (centers(tab, "E", ".rail-center")[0] - centers(tab, "E", "polygon")[0]).round() == 31.0
+}
