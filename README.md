@@ -44,6 +44,7 @@ Centering, the outlines, saving and files are only tested.
 - A landing fails if it has less than the least clearance that's set for a side. Brackets and landing doors aren't drawn, so that clearance has to allow for them.
 - The counterweight is behind the car, or left out. It uses the same size of rail as the car.
 - A missing reading, or sizes that can't be built together, also stamp the template. The walls that are measured at such a landing still count.
+- A new shaft keeps the lift's sizes. Until its T1 to T2 is entered, the plan goes by the last shaft's, and the template is stamped.
 - Two landings can't share a name. Sheet letters skip I and O.
 - Red is used only for what fails.
 

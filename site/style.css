@@ -122,7 +122,7 @@ nav.tools a { color: inherit; text-decoration: underline 1px; text-underline-off
 .readings input:hover { background: #f1f1f1 }
 .readings input.name { text-align: left }
 .readings .actions { flex-wrap: wrap }
-.readings input::placeholder { color: var(--alarm) }
+input::placeholder { color: var(--alarm) }
 
 .sizes {
   display: grid;

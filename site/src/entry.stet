@@ -8,13 +8,15 @@ pub view MmField<T: Json + Copy + Owned + Equal>(
   mm: T,
   on.enter: T,
   is_signed: Bool = false,
+  is_missing: Bool = false,
 ) {
   <label class="entry">
     {label}
     // A phone's number pad has no minus sign.
     <input
       inputmode={if is_signed { "text" } else { "numeric" }}
-      value={json.encode(mm)}
+      placeholder="—"
+      value={if is_missing { "" } else { json.encode(mm) }}
       on.change={on.enter(read_mm<T>(label, value) else return)}
     />
   </label>

@@ -31,7 +31,11 @@ pub fn Job.for_new_shaft(self) -> Job {
   Job {
     ..self,
     title: "New shaft",
-    survey: Survey { span: @survey.span, landings: [Landing { id: 0, name: "1" }] },
+    survey: Survey {
+      span: @survey.span,
+      has_span: false,
+      landings: [Landing { id: 0, name: "1" }],
+    },
   }
 }
 
@@ -70,7 +74,7 @@ pub fn Job.apply(edit self, change: Change) {
     :resize(lift) => @lift = lift
     :retitle(title) => @title = title
     :choose_paper(paper) => @paper = paper
-    :set_span(span) => @survey.span = span
+    :set_span(span) => @survey = Survey { ..@survey, span, has_span: true }
     :correct(landing) => @survey.correct(landing)
     :add_landing(end) => @survey.add_landing(end)
     :remove_landing(id) => @survey.landings.retain(landing => landing.id != id)

@@ -8,7 +8,8 @@ test "a new shaft goes from no readings to a template that fits" {
   tab = open_tab("/")
   tab.click("Job")
   tab.click("Start a new shaft")
-  expect gaps(tab).is_empty() and verdict_lines(tab) == ["Readings missing at landing 1"]
+  expect gaps(tab).is_empty() and tab.value("T1 to T2") == ""
+  expect verdict_lines(tab) == ["Readings missing at landing 1", "T1 to T2 hasn't been measured"]
   tab.click("Center the car")
   expect tab.is_visible("Measure all four walls at a landing first.")
   enter(tab, "T1 to T2", "1000")

@@ -132,5 +132,10 @@ pub view HowToMeasure() {
     "Job name"
     <input class="words" value={desk.job.title} on.change={retitle(value)}/>
   </label>
-  <MmField label="T1 to T2" mm={desk.job.survey.span} on.enter={desk.apply(:set_span(value))}/>
+  <MmField
+    label="T1 to T2"
+    mm={desk.job.survey.span}
+    is_missing={not desk.job.survey.has_span}
+    on.enter={desk.apply(:set_span(value))}
+  />
 }

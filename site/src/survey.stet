@@ -78,7 +78,12 @@ pub fn Landing.is_measured(self) -> Bool {
 }
 
 // `span` is the distance from T1 to T2. The landings run from the top of the shaft down.
-pub data Survey { span: Span, landings: List<Landing> }
+pub data Survey {
+  span: Span,
+  has_span: Bool = true,  // While it's false, `span` is only a stand-in to draw with.
+  landings: List<Landing>,
+}
+
 pub Survey is Json
 
 pub type End = top | bottom

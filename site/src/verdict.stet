@@ -8,10 +8,15 @@ pub data Verdict {
   unmeasured: List<Name>,
   conflicts: List<Text>,
   has_landings: Bool,
+  has_span: Bool,
 }
 
 pub fn Verdict.fits(self) -> Bool {
-  @has_landings and @too_tight.is_empty() and @unmeasured.is_empty() and @conflicts.is_empty()
+  @has_landings
+    and @has_span
+    and @too_tight.is_empty()
+    and @unmeasured.is_empty()
+    and @conflicts.is_empty()
 }
 
 // Whether the whole lift has the room that it needs at each wall that has been measured.
@@ -51,7 +56,7 @@ pub fn judge(survey: Survey, layout: Layout) -> Verdict {
     }
   }
 
-  claim if survey.landings.is_empty() { not result.fits() }
+  claim if survey.landings.is_empty() or not survey.has_span { not result.fits() }
 
   Verdict {
     too_tight: survey.landings
@@ -60,6 +65,7 @@ pub fn judge(survey: Survey, layout: Layout) -> Verdict {
     unmeasured: survey.landings.filter(it => not it.is_measured()).map(it => it.name),
     conflicts: layout.lift.conflicts(),
     has_landings: not survey.landings.is_empty(),
+    has_span: survey.has_span,
   }
 }
 
@@ -74,6 +80,7 @@ pub fn Verdict.warnings(self) -> List<Text> {
   }
 
   if not @has_landings { warnings.push("No landing has been measured") }
+  if not @has_span { warnings.push("T1 to T2 hasn't been measured") }
   warnings + @conflicts
 }
 
