@@ -3,7 +3,9 @@
 // measures the result. Only this shows how the browser really scales and breaks the pages.
 import assert from "node:assert/strict";
 import { setTimeout as sleep } from "node:timers/promises";
+import { checkTicks, only, paste } from "./support/boards.mjs";
 import { withPage } from "./support/chromium.mjs";
+import { isNear, isWhole, shapesLike } from "./support/marks.mjs";
 import { readPages } from "./support/pdf.mjs";
 
 // `pieces` counts the sheets of the sill, car rail, counterweight and spine strips.
@@ -16,30 +18,20 @@ const papers = [
 
 // Shapes are told apart by their size. Chromium writes a straight dashed line as a filled outline.
 const ruler = { width: 200, height: 0 };
-const joinLine = { width: 0, height: 120 };
 const wire = { width: 5, height: 5 };
 const railCenter = { width: 4, height: 4 };
 const crossing = { width: 0.12, height: 100, filled: true };
 
-const isNear = (a, b, tolerance = 0.05) => Math.abs(a - b) < tolerance;
-
-function places(page, { width, height, filled = false }) {
-  const found = page.shapes.filter((it) => isNear(it.width, width) && isNear(it.height, height));
-  return found.filter((it) => it.filled === filled).map((it) => it.x);
+// How far each such shape on a board is from the first.
+function pastedDistances(board, shape) {
+  const [first, ...others] = shapesLike(board.marks, shape);
+  return others.map((it) => (it.x - first.x).toFixed(1));
 }
 
-// How far each such shape is from the first, once the pages are trimmed and pasted.
-function pastedDistances(pages, shape) {
-  const found = [];
-  let pasted = 0;
-  for (const [i, page] of pages.entries()) {
-    const joins = places(page, joinLine);
-    const from = i === 0 ? 0 : joins[0];
-    const to = i === pages.length - 1 ? page.width : joins.at(-1);
-    found.push(...places(page, shape).filter((x) => from <= x && x < to).map((x) => pasted + x - from));
-    pasted += to - from;
-  }
-  return found.slice(1).map((x) => (x - found[0]).toFixed(1));
+function checkRuler(page) {
+  const line = only(shapesLike(page.marks, ruler), "ruler of 200 mm");
+  assert(isWhole(line), "the ruler is cropped");
+  checkTicks(page.marks, line);
 }
 
 async function printOn(send, paper) {
@@ -71,11 +63,11 @@ await withPage(process.env.SITE, async (send) => {
     assert.equal(pages.length, paper.pieces.reduce((sum, count) => sum + count, 1));
     for (const page of pages) {
       assert(isNear(page.width, paper.width, 0.5) && isNear(page.height, paper.height, 0.5));
-      assert.equal(places(page, ruler).length, 1, "each page has a ruler of 200 mm");
+      checkRuler(page);
     }
 
     // The first page is the key.
-    const [sill, rail, weight, spine] = paper.pieces.map((count) => pages.splice(1, count));
+    const [sill, rail, weight, spine] = paper.pieces.map((count) => paste(pages.splice(1, count)));
     assert.deepEqual(pastedDistances(sill, wire), ["800.0"]);
     assert.deepEqual(pastedDistances(rail, wire), ["1420.0"]);
     assert.deepEqual(pastedDistances(rail, railCenter), ["1470.0"]);
@@ -88,7 +80,7 @@ await withPage(process.env.SITE, async (send) => {
   // The browser doesn't wait for the page, so an entry has to reach the sheets as printing begins.
   await printOn(send, papers[0]);
   await typeWithoutLeaving(send, "Gauge, tip to tip", "1480");
-  const rail = (await print(send)).slice(5, 12);
+  const rail = paste((await print(send)).slice(5, 12));
   assert.deepEqual(pastedDistances(rail, railCenter), ["1480.0"]);
 
   const expression = `{

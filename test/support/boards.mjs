@@ -1,0 +1,80 @@
+// Trims a strip's printed pages, and pastes them together by their join lines, as she would.
+import assert from "node:assert/strict";
+import { boxAround, crop, distance, isInside, isNear, isWhole, shapesLike, shift } from "./marks.mjs";
+
+const joinLine = { width: 0, height: 120 };
+const boardWidth = 100;
+const overlap = 20;
+
+// A line that lies right on a join is split down its length, and shows on both sheets.
+const hair = 0.01;
+
+export function only(found, what) {
+  assert.equal(found.length, 1, `there should be one ${what}, and there are ${found.length}`);
+  return found[0];
+}
+
+// A scale has a tick hanging at each millimeter, and each fifth and tenth is longer.
+export function checkTicks(marks, { left, top, width }) {
+  const lines = marks.filter(isScale).flatMap((mark) => mark.lines).filter(([from]) => isNear(from.y, top));
+  const ticks = new Map(lines.map((line) => [Math.round(line[0].x - left), line]));
+  for (let mm = 0; mm <= Math.round(width); mm++) {
+    const [from, to] = ticks.get(mm) ?? assert.fail(`there's no tick at ${mm} mm`);
+    assert(isNear(from.x - left, mm), `the tick for ${mm} mm is at ${from.x - left}`);
+    assert(isNear(distance(from, to), mm % 10 === 0 ? 4 : mm % 5 === 0 ? 2.8 : 1.6));
+  }
+}
+
+// Each sheet has its own stretch of the running scale, which is one path.
+const isScale = (mark) => isNear(mark.height, 4) && mark.lines.every(([from, to]) => isNear(from.x, to.x));
+
+function outlineIn(marks) {
+  const found = marks.filter((it) => it.filled === false && isNear(it.height, boardWidth) && it.width > 300);
+  return only(found, "outline of a board");
+}
+
+// What's left to see of a page between its joins, measured from the top of the left one.
+function trim(page, isFirst, isLast) {
+  const joins = shapesLike(page.marks, joinLine);
+  assert.equal(joins.length, 2 - isFirst - isLast, "a sheet has a join line for each neighbor");
+  const outline = outlineIn(page.marks);
+  const from = isFirst ? outline.left : joins[0].x;
+  const to = isLast ? outline.right : joins.at(-1).x;
+
+  const showing = boxAround(outline.lines.flat());
+  assert(isNear(from - showing.left, isFirst ? 0 : overlap / 2), "the strip begins before its left join");
+  assert(isNear(showing.right - to, isLast ? 0 : overlap / 2), "the strip runs on past its right join");
+
+  const kept = crop(page.marks, { left: from - hair, right: to + hair, top: 0, bottom: page.height });
+  return { width: to - from, marks: kept.map((mark) => shift(mark, -from, -joins[0].top)) };
+}
+
+function isSameMark(a, b) {
+  return a.filled === b.filled && ["left", "right", "top", "bottom"].every((edge) => isNear(a[edge], b[edge]));
+}
+
+// Returns the board's box and its marks, measured from its top left corner. It fails unless the
+// parts of each mark meet across the joins, with none of it lost.
+export function paste(pages) {
+  const pasted = [];
+  let reached = 0;
+  for (const [i, page] of pages.entries()) {
+    const piece = trim(page, i === 0, i === pages.length - 1);
+    const earlier = [...pasted];
+    for (const mark of piece.marks.map((it) => shift(it, reached, 0))) {
+      const begun = earlier.find((it) => isSameMark(it, mark));
+      if (begun) begun.lines.push(...mark.lines);
+      else pasted.push(mark);
+    }
+    reached += piece.width;
+  }
+
+  const outline = outlineIn(pasted);
+  const marks = pasted.filter((it) => isInside(it, outline)).map((it) => shift(it, 0, -outline.top));
+  for (const mark of marks.filter((it) => !isScale(it))) {
+    assert(isWhole(mark), `part of the mark at ${mark.left.toFixed(1)}, ${mark.top.toFixed(1)} is lost`);
+  }
+  const board = { ...outlineIn(marks), marks };
+  checkTicks(marks, board);
+  return board;
+}
