@@ -2,11 +2,10 @@
 // Prints the sample to a PDF on each paper, pastes the pages together by their join lines, and
 // measures the result. Only this shows how the browser really scales and breaks the pages.
 import assert from "node:assert/strict";
-import { setTimeout as sleep } from "node:timers/promises";
-import { checkTicks, only, paste } from "./support/boards.mjs";
+import { checkFigures, checkTicks, only, paste } from "./support/boards.mjs";
 import { withPage } from "./support/chromium.mjs";
 import { isNear, isWhole, shapesLike } from "./support/marks.mjs";
-import { readPages } from "./support/pdf.mjs";
+import { print, printOn, typeWithoutLeaving } from "./support/page.mjs";
 
 // `pieces` counts the sheets of the sill, car rail, counterweight and spine strips.
 const papers = [
@@ -32,29 +31,7 @@ function checkRuler(page) {
   const line = only(shapesLike(page.marks, ruler), "ruler of 200 mm");
   assert(isWhole(line), "the ruler is cropped");
   checkTicks(page.marks, line);
-}
-
-async function printOn(send, paper) {
-  const expression = `{
-    const select = document.querySelector("select");
-    select.value = "${paper.name}";
-    select.dispatchEvent(new Event("change", { bubbles: true }));
-    document.querySelector(".printed .${paper.name}") !== null;
-  }`;
-  while ((await send("Runtime.evaluate", { expression })).result.value !== true) await sleep(100);
-  return print(send);
-}
-
-async function print(send) {
-  const { data } = await send("Page.printToPDF", { preferCSSPageSize: true });
-  return readPages(Buffer.from(data, "base64"));
-}
-
-async function typeWithoutLeaving(send, label, text) {
-  const expression = `[...document.querySelectorAll("label")]
-    .find((label) => label.textContent === "${label}").control.select()`;
-  await send("Runtime.evaluate", { expression });
-  await send("Input.insertText", { text });
+  checkFigures(page.marks, line, Array.from({ length: 21 }, (_, i) => 10 * i));
 }
 
 await withPage(process.env.SITE, async (send) => {

@@ -1,6 +1,6 @@
 // Trims a strip's printed pages, and pastes them together by their join lines, as she would.
 import assert from "node:assert/strict";
-import { boxAround, crop, distance, isInside, isNear, isWhole, shapesLike, shift } from "./marks.mjs";
+import { boxAround, crop, distance, isInside, isNear, isWhole, runOf, shapesLike, shift } from "./marks.mjs";
 
 const joinLine = { width: 0, height: 120 };
 const boardWidth = 100;
@@ -22,6 +22,14 @@ export function checkTicks(marks, { left, top, width }) {
     const [from, to] = ticks.get(mm) ?? assert.fail(`there's no tick at ${mm} mm`);
     assert(isNear(from.x - left, mm), `the tick for ${mm} mm is at ${from.x - left}`);
     assert(isNear(distance(from, to), mm % 10 === 0 ? 4 : mm % 5 === 0 ? 2.8 : 1.6));
+  }
+}
+
+// Each of these millimeters has its figure centered under its tick.
+export function checkFigures(marks, { left, top }, millimeters) {
+  for (const mm of millimeters) {
+    const under = marks.filter((it) => it.text && isNear(it.x - left, mm) && isNear(it.y - top, 6.5, 1));
+    assert.deepEqual(under.map((it) => it.text), [`${mm}`]);
   }
 }
 
@@ -50,7 +58,18 @@ function trim(page, isFirst, isLast) {
 }
 
 function isSameMark(a, b) {
+  if (a.glyphs && b.glyphs) return isNear(a.top, b.top) && a.left < b.left + 0.05 && b.left < a.right - 0.5;
   return a.filled === b.filled && ["left", "right", "top", "bottom"].every((edge) => isNear(a[edge], b[edge]));
+}
+
+// Chromium leaves out the letters that are cropped away, so each sheet may have only some of a run.
+function complete(begun, rest) {
+  const lines = [...begun.lines, ...rest.lines];
+  if (begun.glyphs) {
+    const more = rest.glyphs.filter((it) => boxAround(it.corners).x > begun.right);
+    Object.assign(begun, runOf([...begun.glyphs, ...more], begun.size));
+  }
+  begun.lines = lines;
 }
 
 // Returns the board's box and its marks, measured from its top left corner. It fails unless the
@@ -63,7 +82,7 @@ export function paste(pages) {
     const earlier = [...pasted];
     for (const mark of piece.marks.map((it) => shift(it, reached, 0))) {
       const begun = earlier.find((it) => isSameMark(it, mark));
-      if (begun) begun.lines.push(...mark.lines);
+      if (begun) complete(begun, mark);
       else pasted.push(mark);
     }
     reached += piece.width;
@@ -76,5 +95,6 @@ export function paste(pages) {
   }
   const board = { ...outlineIn(marks), marks };
   checkTicks(marks, board);
+  checkFigures(marks, board, Array.from({ length: (board.width - 5) / 50 }, (_, i) => 50 * (i + 1)));
   return board;
 }

@@ -4,6 +4,7 @@
 export const isNear = (a, b, tolerance = 0.05) => Math.abs(a - b) < tolerance;
 export const distance = (a, b) => Math.hypot(a.x - b.x, a.y - b.y);
 
+export const linesThrough = (points) => points.slice(1).map((point, i) => [points[i], point]);
 const lengthOf = (lines) => lines.reduce((sum, [from, to]) => sum + distance(from, to), 0);
 
 // Its x and y are those of its middle.
@@ -16,6 +17,14 @@ export function boxAround(points) {
 
 export function markOf(lines, details) {
   return { ...details, ...boxAround(lines.flat()), lines, fullLength: lengthOf(lines) };
+}
+
+// A run of words is a mark whose lines box it in.
+export function runOf(glyphs, size) {
+  const { left, right, top, bottom } = boxAround(glyphs.flatMap((it) => it.corners));
+  const corners = [[left, top], [right, top], [right, bottom], [left, bottom], [left, top]];
+  const text = glyphs.map((it) => it.letters).join("").trim();
+  return markOf(linesThrough(corners.map(([x, y]) => ({ x, y }))), { text, size, glyphs });
 }
 
 export const isWhole = (mark) => lengthOf(mark.lines) > mark.fullLength - 0.1;
@@ -34,7 +43,8 @@ export function shapesLike(marks, { width, height, filled = false }) {
 export function shift(mark, right, down) {
   const move = ({ x, y }) => ({ x: x + right, y: y + down });
   const corners = [{ x: mark.left, y: mark.top }, { x: mark.right, y: mark.bottom }];
-  return { ...mark, ...boxAround(corners.map(move)), lines: mark.lines.map((line) => line.map(move)) };
+  const glyphs = mark.glyphs?.map((it) => ({ ...it, corners: it.corners.map(move) }));
+  return { ...mark, ...boxAround(corners.map(move)), lines: mark.lines.map((line) => line.map(move)), glyphs };
 }
 
 // What shows of these marks through a box.

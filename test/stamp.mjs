@@ -1,0 +1,53 @@
+#!/usr/bin/env node
+// Prints templates that fail, and reads their stamps from the ink in the PDF. The page's own tests
+// would find a stamp even if the print styles had hidden it.
+import assert from "node:assert/strict";
+import { paste } from "./support/boards.mjs";
+import { withPage } from "./support/chromium.mjs";
+import { boxAround, isWhole } from "./support/marks.mjs";
+import { enter, printOn } from "./support/page.mjs";
+
+// The sample's sill strip takes this many sheets, which follow the key.
+const sillSheets = { a4: 4, letter: 5, a3: 3, tabloid: 3 };
+
+// The stamp is printed last, over everything else.
+function stampLines(marks) {
+  const texts = marks.filter((it) => it.text);
+  const first = texts.findIndex((it) => /^(Fails|Readings|The car is|Do not cut)/.test(it.text));
+  return first < 0 ? [] : texts.slice(first);
+}
+
+const wordsOf = (lines) => lines.map((it) => it.text).join(" ");
+
+async function checkStamps(send, name, warning, leastSize) {
+  const pages = await printOn(send, { name });
+  for (const page of pages) {
+    const lines = stampLines(page.marks);
+    assert.equal(wordsOf(lines), `${warning} Do not cut`);
+    assert(lines.every(isWhole), "the stamp is cropped");
+    assert(lines.every((it) => it.size >= leastSize), `the stamp's type is only ${lines[0].size} mm`);
+    assert(boxAround(lines.flatMap((it) => it.lines.flat())).width > 120, "the stamp lies across the sheet");
+  }
+
+  const sill = paste(pages.slice(1, 1 + sillSheets[name]));
+  assert(wordsOf(stampLines(sill.marks)).startsWith(`${warning} Do not cut`), "the stamp can be trimmed off");
+}
+
+await withPage(process.env.SITE, async (send) => {
+  await enter(send, { "Name of landing 3": "Mezzanine", "Car center, right of T1": 531 });
+  const fitting = await printOn(send, { name: "a4" });
+  assert.deepEqual(fitting.map((page) => wordsOf(stampLines(page.marks))), Array(23).fill(""));
+
+  await enter(send, { "Car center, right of T1": 530 });
+  for (const name of Object.keys(sillSheets)) await checkStamps(send, name, "Fails at landing Mezzanine", 10);
+
+  // A dark screen mustn't turn the ink pale.
+  await send("Emulation.setEmulatedMedia", { features: [{ name: "prefers-color-scheme", value: "dark" }] });
+  await enter(send, { "Car width": 1800, "T1 back at landing G": "" });
+  const warnings = [
+    "Fails at landings 8, 7, 6, 5, 4, Mezzanine, 2, 1, G",
+    "Readings missing at landing G",
+    "The car is wider than its rail gauge",
+  ];
+  await checkStamps(send, "letter", warnings.join(" "), 7);
+});
