@@ -9,6 +9,9 @@ const overlap = 20;
 // A line that lies right on a join is split down its length, and shows on both sheets.
 const hair = 0.01;
 
+// Chromium rounds a sheet's size to a 64th of a pixel, which shrinks it by up to 0.02 mm a meter.
+export const isTrueLength = (measured, expected) => isNear(measured, expected, 0.05 + Math.abs(expected) * 0.00002);
+
 export function only(found, what) {
   assert.equal(found.length, 1, `there should be one ${what}, and there are ${found.length}`);
   return found[0];
@@ -20,7 +23,7 @@ export function checkTicks(marks, { left, top, width }) {
   const ticks = new Map(lines.map((line) => [Math.round(line[0].x - left), line]));
   for (let mm = 0; mm <= Math.round(width); mm++) {
     const [from, to] = ticks.get(mm) ?? assert.fail(`there's no tick at ${mm} mm`);
-    assert(isNear(from.x - left, mm), `the tick for ${mm} mm is at ${from.x - left}`);
+    assert(isTrueLength(from.x - left, mm), `the tick for ${mm} mm is at ${from.x - left}`);
     assert(isNear(distance(from, to), mm % 10 === 0 ? 4 : mm % 5 === 0 ? 2.8 : 1.6));
   }
 }
@@ -28,7 +31,7 @@ export function checkTicks(marks, { left, top, width }) {
 // Each of these millimeters has its figure centered under its tick.
 export function checkFigures(marks, { left, top }, millimeters) {
   for (const mm of millimeters) {
-    const under = marks.filter((it) => it.text && isNear(it.x - left, mm) && isNear(it.y - top, 6.5, 1));
+    const under = marks.filter((it) => it.text && isTrueLength(it.x - left, mm) && isNear(it.y - top, 6.5, 1));
     assert.deepEqual(under.map((it) => it.text), [`${mm}`]);
   }
 }
