@@ -108,3 +108,18 @@ pub fn tightest(survey: Survey, layout: Layout, side: Side) -> Tightest? {
     landings: survey.landings.filter(it => gap_on(it, side, layout, survey.span) == least),
   }
 }
+
+// The harm: no part of a block is nearer to a wall than its corners have been found to be.
+pub proof fn corners_are_nearest(
+  block: Block,
+  point: Point,
+  side: Side,
+  wall: Wall,
+  span: Span,
+  room: Int,
+) {
+  require block.left <= point.x <= block.right and block.front <= point.y <= block.back
+  require is_block_clear(block, side, wall, span, room)
+
+  claim is_clear(point.x, point.y, side, wall, span, room)
+}

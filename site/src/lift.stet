@@ -41,6 +41,10 @@ pub fn Position.nearest(across: Int, back: Int) -> Position {
 
 // The least clearance that's allowed on a side.
 pub fn Lift.room_needed(self, side: Side) -> Gap {
+  claim if side == :left or side == :right { result == @side_room }
+  claim if side == :front { result == @front_room }
+  claim if side == :back { result == @back_room }
+
   match side {
     :left | :right => @side_room
     :front => @front_room
@@ -51,6 +55,8 @@ pub fn Lift.room_needed(self, side: Side) -> Gap {
 // Sizes that can't be built together. They're reported and not refused, since she has to pass
 // through them while she changes one size after another.
 pub fn Lift.conflicts(self) -> List<Text> {
+  claim result.is_empty() == (@door_width <= @car_width <= @gauge and @rail_setback <= @car_depth)
+
   var found = List<Text>()
   if @gauge < @car_width { found.push("The car is wider than its rail gauge") }
   if @door_width > @car_width { found.push("The door is wider than the car") }
@@ -77,8 +83,31 @@ pub fn Layout.weight(self) -> Block {
   @block_on(@weight_line(), @lift.weight_gauge, @lift.weight_depth)
 }
 
+// Whether a block has its middle at x and y, and is these many millimeters wide and deep.
+pub spec fn is_centered(block: Block, x: Int, y: Int, width: Int, depth: Int) -> Bool {
+  block.left + block.right == 2 * x
+    and block.front + block.back == 2 * y
+    and block.right - block.left == 10 * width
+    and block.back - block.front == 10 * depth
+}
+
 // Everything that has to clear the walls. A pair of rails is one block, from foot to foot.
 pub fn Layout.blocks(self) -> List<Block> {
+  // Each part is where she put it, at the size that she entered.
+  spec across = 10 * @position.across
+  spec sill = 10 * @position.back
+  spec car = sill + 5 * @lift.car_depth
+  spec rails = sill + 10 * @lift.rail_setback
+  spec weight = sill + 10 * (@lift.car_depth + @lift.weight_gap) + 5 * @lift.weight_depth
+  spec both_rails = 2 * @lift.rail_height
+  claim result.size == if @lift.has_weight { 4 } else { 2 }
+  claim is_centered(result[0], across, car, @lift.car_width, @lift.car_depth)
+  claim is_centered(result[1], across, rails, @lift.gauge + both_rails, @lift.rail_foot)
+  claim if @lift.has_weight {
+    is_centered(result[2], across, weight, @lift.weight_gauge, @lift.weight_depth)
+      and is_centered(result[3], across, weight, @lift.weight_gauge + both_rails, @lift.rail_foot)
+  }
+
   car_rails = @rails_on(@rail_line(), @lift.gauge)
   if not @lift.has_weight { return [@car(), car_rails] }
   [@car(), car_rails, @weight(), @rails_on(@weight_line(), @lift.weight_gauge)]

@@ -61,8 +61,22 @@ pub fn Landing.with_reading(self, tape: Tape, reading: Reading?) -> Landing {
 // A straight wall, by how far out it stands from T1 and from T2.
 pub data Wall { at_1: Reading, at_2: Reading }
 
+// A wall is known just when both its readings have been taken, and then it stands at them.
+pub spec fn is_wall_through(wall: Wall?, at_1: Reading?, at_2: Reading?) -> Bool {
+  if wall is some(known) {
+    at_1 == known.at_1 and at_2 == known.at_2
+  } else {
+    at_1 is none or at_2 is none
+  }
+}
+
 // A side wall has only one reading, so it's taken to be square to the line from T1 to T2.
 pub fn Landing.wall(self, side: Side) -> Wall? {
+  claim if side == :left { is_wall_through(result, @left, @left) }
+  claim if side == :right { is_wall_through(result, @right, @right) }
+  claim if side == :front { is_wall_through(result, @front_1, @front_2) }
+  claim if side == :back { is_wall_through(result, @back_1, @back_2) }
+
   match side {
     :left => Wall { at_1: try @left, at_2: try @left }
     :right => Wall { at_1: try @right, at_2: try @right }
