@@ -14,8 +14,14 @@ pub fn to_mm(length: Tenths) -> F64 { F64(length) / 10.0 }
 
 // The straight distance, to the nearest tenth.
 pub fn Point.distance_to(self, other: Point) -> Tenths {
-  (across, deep) = (F64(other.x - @x), F64(other.y - @y))
-  (across * across + deep * deep).sqrt().round().to_int() else panic("a distance is finite")
+  // The true distance is within half a tenth of it, here doubled and squared.
+  spec square = (other.x - @x) * (other.x - @x) + (other.y - @y) * (other.y - @y)
+  claim result >= 0 and 4 * square < (2 * result + 1) * (2 * result + 1)
+  claim result == 0 or (2 * result - 1) * (2 * result - 1) <= 4 * square
+
+  (across, deep) = (other.x - @x, other.y - @y)
+  doubled = (4 * (across * across + deep * deep)).isqrt()
+  (doubled + 1) / 2
 }
 
 // A length in millimeters, with one decimal and a true minus sign.

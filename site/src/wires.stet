@@ -1,5 +1,5 @@
 // The plumb wires that the template hangs. They come in pairs, one each side of the center line.
-import ./geometry { Point, Tenths, half_of, tenths }
+import ./geometry { Block, Point, Tenths, half_of, tenths }
 import ./lift { Layout, Lift }
 import ./survey { Span }
 
@@ -12,6 +12,10 @@ pub table Pair | letter: Str | title: Str {
 pub data Wire { key name: Text, point: Point }
 
 pub fn pairs(lift: Lift) -> List<Pair> {
+  claim every pair: Pair {
+    result.count_of(pair) == if pair == :weight and not lift.has_weight { 0 } else { 1 }
+  }
+
   if lift.has_weight { [:door, :car, :weight] } else { [:door, :car] }
 }
 
@@ -34,9 +38,36 @@ pub fn Pair.gauge(self, lift: Lift) -> Int? {
   }
 }
 
+// Where a pair of wires has to hang, from nothing but the figures that she entered. These are the
+// tenths to each wire from the car's center line, and from its sill.
+pub spec fn out_from_center(pair: Pair, lift: Lift) -> Int {
+  match pair {
+    :door => 5 * lift.door_width
+    :car => 5 * lift.gauge - 10 * lift.wire_standoff
+    :weight => 5 * lift.weight_gauge - 10 * lift.wire_standoff
+  }
+}
+
+pub spec fn behind_sill(pair: Pair, lift: Lift) -> Int {
+  match pair {
+    :door => 0
+    :car => 10 * lift.rail_setback
+    :weight => 10 * (lift.car_depth + lift.weight_gap) + 5 * lift.weight_depth
+  }
+}
+
 // A rail's wire stands off from its tip, so that the rail can go in without touching it. The door
 // wires mark the two sides of the opening, at the edge of the car's sill.
 pub fn Pair.wires(self, layout: Layout) -> (Wire, Wire) {
+  spec center = 10 * layout.position.across
+  spec line = 10 * layout.position.back + behind_sill(self, layout.lift)
+  claim result.0.point.x == center - out_from_center(self, layout.lift) and result.0.point.y == line
+  claim result.1.point.x == center + out_from_center(self, layout.lift) and result.1.point.y == line
+  claim result.0.name == "{@letter}1" and result.1.name == "{@letter}2"
+
+  // The harm: no sizes make the two wires meet, or change sides.
+  claim result.0.point.x < result.1.point.x
+
   lift = layout.lift
   apart = if @gauge(lift) is some(gauge) { gauge - 2 * lift.wire_standoff } else { lift.door_width }
   (x, y) = (layout.center_line(), @line(layout))
@@ -44,6 +75,23 @@ pub fn Pair.wires(self, layout: Layout) -> (Wire, Wire) {
     Wire { name: "{@letter}1", point: Point { x: x - half_of(apart), y } },
     Wire { name: "{@letter}2", point: Point { x: x + half_of(apart), y } },
   )
+}
+
+// The harm: rails that are set by these wires stand just where their clearance was worked out.
+pub proof fn rails_stand_where_they_were_judged(layout: Layout) {
+  claim is_set_by(layout.blocks()[1], Pair.car.wires(layout), layout.lift)
+  claim if layout.lift.has_weight {
+    is_set_by(layout.blocks()[3], Pair.weight.wires(layout), layout.lift)
+  }
+}
+
+pub spec fn is_set_by(rails: Block, wires: (Wire, Wire), lift: Lift) -> Bool {
+  (left, right) = (wires.0.point, wires.1.point)
+  wire_to_foot = 10 * (lift.wire_standoff + lift.rail_height)
+  rails.left == left.x - wire_to_foot
+    and rails.right == right.x + wire_to_foot
+    and rails.front == left.y - 5 * lift.rail_foot
+    and rails.back == right.y + 5 * lift.rail_foot
 }
 
 pub fn plumb_wires(layout: Layout) -> List<Wire> {
