@@ -3,7 +3,7 @@
 // it.
 import ./geometry { Point, Tenths, half_of, tenths }
 import ./lift { Layout }
-import ./wires { Pair, Wire, pairs }
+import ./wires { Pair, Wire, behind_sill, out_from_center, pairs }
 
 pub type Feature = notch(Wire) | rail_center | center_line | crossing(Pair)
 pub data Mark { station: Tenths, feature: Feature }
@@ -22,11 +22,61 @@ pub type Strip {
   claim @length > 0
   claim every mark in @marks { 0 < mark.station < @length }
 
+// A board has its center line, a notch for each wire, the center of each rail, a check distance
+// across each pair of those, and nothing else.
+pub spec fn is_board_for(strip: Strip, pair: Pair, layout: Layout) -> Bool {
+  lift = layout.lift
+  middle = strip.length / 2
+  to_wire = out_from_center(pair, lift)
+  to_rail = 5 * (if pair == :car { lift.gauge } else { lift.weight_gauge })
+  has_wires = has_mark(strip, middle, :center_line)
+    and has_mark(strip, middle - to_wire, :notch(pair.wires(layout).0))
+    and has_mark(strip, middle + to_wire, :notch(pair.wires(layout).1))
+    and has_dimension(strip, middle - to_wire, middle + to_wire)
+  has_rails = has_mark(strip, middle - to_rail, :rail_center)
+    and has_mark(strip, middle + to_rail, :rail_center)
+    and has_dimension(strip, middle - to_rail, middle + to_rail)
+  if pair == :door {
+    has_wires and strip.marks.size == 3 and strip.dimensions.size == 1
+  } else {
+    has_wires and has_rails and strip.marks.size == 5 and strip.dimensions.size == 2
+  }
+}
+
+// The spine has a crossing for each board, a check distance from the sill's to each of the others,
+// and nothing else.
+pub spec fn is_spine_for(strip: Strip, layout: Layout) -> Bool {
+  boards = pairs(layout.lift)
+  sill = strip.marks.first()?.station else return false
+  strip.marks.size == boards.size
+    and strip.dimensions.size == boards.size - 1
+    and every pair in boards {
+      station = sill + behind_sill(pair, layout.lift)
+      has_mark(strip, station, :crossing(pair))
+        and (pair == :door or has_dimension(strip, sill, station))
+    }
+}
+
+pub spec fn has_mark(strip: Strip, station: Int, feature: Feature) -> Bool {
+  any mark in strip.marks { mark.station == station and mark.feature == feature }
+}
+
+pub spec fn has_dimension(strip: Strip, from: Int, to: Int) -> Bool {
+  any dimension in strip.dimensions { dimension.from == from and dimension.to == to }
+}
+
 pub fn for_layout(layout: Layout) -> List<Strip> {
+  spec boards = pairs(layout.lift)
+  claim result.size == boards.size + 1
+  claim every i in 0..boards.size { is_board_for(result[i], boards[i], layout) }
+  claim is_spine_for(result[boards.size], layout)
+
   pairs(layout.lift).map(pair => cross_strip(layout, pair)) + [spine(layout)]
 }
 
 fn cross_strip(layout: Layout, pair: Pair) -> Strip {
+  claim is_board_for(result, pair, layout)
+
   // Each notch is as far from the middle of the strip as its wire is from the car's center line.
   claim every mark in result.marks {
     if mark.feature is :notch(wire) {
@@ -77,6 +127,8 @@ fn cross_strip(layout: Layout, pair: Pair) -> Strip {
 }
 
 fn spine(layout: Layout) -> Strip {
+  claim is_spine_for(result, layout)
+
   // The boards cross the spine as far apart as their wires hang.
   claim every near in result.marks {
     every far in result.marks {
