@@ -58,6 +58,15 @@ pub fn judge(survey: Survey, layout: Layout) -> Verdict {
 
   claim if survey.landings.is_empty() or not survey.has_span { not result.fits() }
 
+  // It fits whenever nothing is wrong, so a verdict can't be safe by refusing everything.
+  claim result.fits()
+    == (survey.has_span
+      and not survey.landings.is_empty()
+      and layout.lift.conflicts().is_empty()
+      and every landing in survey.landings {
+        landing.is_measured() and has_room(landing, layout, survey.span)
+      })
+
   Verdict {
     too_tight: survey.landings
       .filter(it => is_too_tight(it, layout, survey.span))
@@ -72,6 +81,18 @@ pub fn judge(survey: Survey, layout: Layout) -> Verdict {
 // A sentence for each reason not to cut the template. There are none if it fits.
 pub fn Verdict.warnings(self) -> List<Text> {
   claim result.is_empty() == @fits()
+  claim @too_tight.is_empty() or result.has("Fails at {name_landings(@too_tight)}")
+  claim @unmeasured.is_empty() or result.has("Readings missing at {name_landings(@unmeasured)}")
+  claim every conflict in @conflicts { result.has(conflict) }
+
+  // The harm: no landing that's too tight, or short of a reading, goes unnamed.
+  claim every name in @too_tight {
+    any warning in result { warning.contains(name) }
+  }
+
+  claim every name in @unmeasured {
+    any warning in result { warning.contains(name) }
+  }
 
   var warnings = List<Text>()
   if not @too_tight.is_empty() { warnings.push("Fails at {name_landings(@too_tight)}") }
@@ -84,6 +105,20 @@ pub fn Verdict.warnings(self) -> List<Text> {
   warnings + @conflicts
 }
 
+// Each name in turn, with a comma between one and the next.
+pub spec fn listed(names: [Name]) -> [u8] {
+  last = names.last() else return []
+  if names.size == 1 {
+    last.bytes
+  } else {
+    listed(names[..names.size - 1]) + ", ".bytes + last.bytes
+  }
+}
+
 pub fn name_landings(names: [Name]) -> Text {
+  claim result.bytes
+    == (if names.size == 1 { "landing " } else { "landings " }).bytes + listed(names)
+  claim every name in names { result.contains(name) }
+
   "{if names.size == 1 { "landing" } else { "landings" }} {names.join(", ")}"
 }
