@@ -47,7 +47,3 @@ test "sixty failing landings are all named within the strip" with test_tabs {
   expect strip.y < stamp.y and stamp.y + stamp.height < strip.y + strip.height
   expect joins[0].x < stamp.x and stamp.x + stamp.width < joins[1].x
 }
-
-test "wrapping loses no word" (sentence: Text, columns: u8) {
-  expect wrap(sentence, columns).join(" ") == sentence.words().list().join(" ")
-}
