@@ -31,6 +31,7 @@ pub live can_redo = @history.can_redo()
 
 pub fn apply(change: Change) {
   @held_at = none
+  catch_up()
   before = copy @job
   @saved.change(it => it.apply(change))
   if @job != before { @history.record(before) }
@@ -40,11 +41,13 @@ pub fn hold(position: Position?) { @held_at = position }
 pub fn point_out(id: u32?) { @pointed_out = id }
 
 pub fn step_back() {
+  catch_up()
   var earlier = copy @job
   if @history.undo(edit earlier) { restore(earlier) }
 }
 
 pub fn step_forward() {
+  catch_up()
   var later = copy @job
   if @history.redo(edit later) { restore(later) }
 }
@@ -53,6 +56,9 @@ fn restore(version: Job) {
   @held_at = none
   @saved.set(version)
 }
+
+// News of another tab's save can come late, and until it does, the history holds stale readings.
+fn catch_up() { @saved.read_again() }
 
 // Otherwise Undo would erase what another tab has saved.
 fn forget_history() { @history.clear() }

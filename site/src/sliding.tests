@@ -1,5 +1,7 @@
+import json
 import test_tabs { BrowserTab, css, open_blank_tab, open_tab }
 import ./helpers { enter, gaps, position, verdict_lines }
+import ./job { sample_job }
 
 with test_tabs
 
@@ -86,4 +88,27 @@ test "a drag with Shift goes a tenth as far" {
   pull(tab, 100.0, -50.0)
   tab.pointer_up()
   expect position(tab) == "551, -129"
+}
+
+// Another tab corrects a reading, and this one hasn't yet been told.
+fn correct_elsewhere(tab: BrowserTab) {
+  saved = tab.stored(:unsent, "job") else json.encode(sample_job)
+  tab.store(:unsent, "job", saved.replace(`"left":306`, `"left":299`), is_heard: false)
+}
+
+test "moving the car, or taking a move back, keeps a reading that another tab has just saved" {
+  set_time_limit(120s)
+  (earlier, later) = each(
+    ("", "right"),
+    ("", "right ctrl+z"),
+    ("right", "ctrl+z"),
+    ("right up", "left ctrl+z ctrl+z"),
+    ("right ctrl+z", "ctrl+shift+z"),
+  )
+  tab = open_tab("/")
+  for key in earlier.words() { tab.press_in(plan, key) }
+  correct_elsewhere(tab)
+  for key in later.words() { tab.press_in(plan, key) }
+  tab.reload()
+  expect tab.value("T1 left at landing 3") == "299"
 }
