@@ -2,6 +2,7 @@ import widgets/dialog
 import widgets/shortcuts { Command }
 import widgets/toasts
 import ./desk
+import ./job_menu
 import ./masthead { Masthead }
 import ./placing { Placing, Status }
 import ./plan { Plan }
@@ -9,6 +10,16 @@ import ./profile { Profile }
 import ./readings { HowToMeasure, Readings }
 import ./sizes { Sizes }
 import ./template { PrintedSheets, Template }
+
+// No control asks to change a measurement, but for those that are there to enter one or open a job.
+claim never uses desk.amend except [
+  readings.rename,
+  readings.record,
+  readings.add_landing,
+  readings.remove,
+  readings.set_span,
+  job_menu.replace_with,
+]
 
 type Shortcut = undo | redo
 

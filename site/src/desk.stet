@@ -29,7 +29,22 @@ pub live verdict = judge(@job.survey, @layout)
 pub live can_undo = @history.can_undo()
 pub live can_redo = @history.can_redo()
 
+// Makes a change that leaves the measurements alone.
 pub fn apply(change: Change) {
+  proved require change is :move(_)
+    | :nudge(_, _)
+    | :center
+    | :resize(_)
+    | :retitle(_)
+    | :choose_paper(_)
+
+  save(change)
+}
+
+// Makes any change. A claim in app.stet lists the controls that may call this.
+pub fn amend(change: Change) { save(change) }
+
+fn save(change: Change) {
   @held_at = none
   catch_up()
   before = copy @job

@@ -19,7 +19,7 @@ fn replace_with(take next: Job) {
     }
   }
 
-  desk.apply(:open(next))
+  desk.amend(:open(next))
 }
 
 action start(next: Job) {

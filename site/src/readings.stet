@@ -5,7 +5,7 @@ import widgets/toasts
 import ./desk
 import ./entry { MmField }
 import ./job { Title }
-import ./survey { End, Landing, Name, Reading, Tape }
+import ./survey { End, Landing, Name, Reading, Span, Tape }
 
 live columns = [data_table.column("name", "Landing", sortable: false, width: 48)]
   + Tape.all.map(
@@ -17,6 +17,8 @@ fn retitle(typed: Str) {
   desk.apply(:retitle(entry.read_text<Title>("The job's name", typed) else return))
 }
 
+fn set_span(span: Span) { desk.amend(:set_span(span)) }
+
 fn rename(landing: Landing, typed: Str) {
   name = entry.read_text<Name>("The name", typed) else return
   var survey = copy desk.job.survey
@@ -25,23 +27,23 @@ fn rename(landing: Landing, typed: Str) {
     return entry.refuse("The name", "There's already a landing named {repeated}.")
   }
 
-  desk.apply(:correct(Landing { ..landing, name }))
+  desk.amend(:correct(Landing { ..landing, name }))
 }
 
 fn record(landing: Landing, tape: Tape, typed: Str) {
   if typed.is_blank() {
-    return desk.apply(:correct(landing.with_reading(tape, none)))
+    return desk.amend(:correct(landing.with_reading(tape, none)))
   }
 
   reading = entry.read_mm<Reading>("{tape.label} at landing {landing.name}", typed) else return
-  desk.apply(:correct(landing.with_reading(tape, reading)))
+  desk.amend(:correct(landing.with_reading(tape, reading)))
 }
 
 // In a tall shaft the new row is out of sight, and isn't drawn until the table has scrolled to it.
 action add_landing(end: End) {
   overlap if running
 
-  desk.apply(:add_landing(end))
+  desk.amend(:add_landing(end))
   row = if end == :top { 0 } else { desk.job.survey.landings.size - 1 }
   id = desk.job.survey.landings[row].id
   await next_draw()
@@ -102,7 +104,7 @@ view Cell(landing: Landing, field: Str) {
 
 // Without its worst landing a shaft looks roomier than it is, so a removal is never silent.
 fn remove(landing: Landing) {
-  desk.apply(:remove_landing(landing.id))
+  desk.amend(:remove_landing(landing.id))
   toasts.show("Removed landing {landing.name}. Undo brings it back.")
 }
 
@@ -136,6 +138,6 @@ pub view HowToMeasure() {
     label="T1 to T2"
     mm={desk.job.survey.span}
     is_missing={not desk.job.survey.has_span}
-    on.enter={desk.apply(:set_span(value))}
+    on.enter={set_span(value)}
   />
 }

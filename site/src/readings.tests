@@ -1,5 +1,5 @@
 import test_tabs { BrowserTab, css, open_tab }
-import ./helpers { enter, gaps, tightest_landings, verdict_lines }
+import ./helpers { enter, gaps, position, tightest_landings, verdict_lines }
 
 with test_tabs
 
@@ -42,6 +42,11 @@ test "moving the car every way leaves the readings as they were" {
   enter(tab, "T1 left at landing 5", "333")
   before = readings(tab)
   expect before.size == 54 and before.has("333")
+  tab.point_at(css("#plan"), 200.0, 200.0)
+  tab.pointer_down()
+  tab.point_at(css("#plan"), 230.0, 180.0)
+  tab.pointer_up()
+  expect position(tab) != "541, -124"
   tab.press_in(css("#plan"), "shift+up")
   enter(tab, "Car center, right of T1", "9000")
   tab.click("Center the car")
