@@ -1,4 +1,5 @@
 import test_tabs { css, open_tab }
+import ./helpers { enter }
 
 with test_tabs
 
@@ -24,4 +25,20 @@ test "the key shows where each board goes, and which sheets make it" {
     == "translate(-274 -576) rotate(0)"
   expect tab.attribute(css(".chosen .board", text: "Spine, R–X"), "transform")
     == "translate(541 194) rotate(-90)"
+}
+
+test "the printed key keeps an overlap's minus sign, and counts the landings that tie" {
+  tab = open_tab("/")
+  enter(tab, "T1 left at landing 5", "250")
+  enter(tab, "T1 left at landing G", "250")
+  tab.set_printing(true)
+  expect tab.texts(css(".printed .worst"))[0] == "Left −6 needs 40 at landing 5 and 1 more"
+}
+
+test "a new shaft's key gives no clearance" {
+  tab = open_tab("/")
+  for label in ["Job", "Start a new shaft"] { tab.click(label) }
+  tab.set_printing(true)
+  expect tab.texts(css(".printed .worst"))
+    == ["Left not measured", "Right not measured", "Front not measured", "Back not measured"]
 }

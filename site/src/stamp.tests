@@ -1,6 +1,6 @@
 import json
 import test_tabs { BrowserTab, css, open_tab }
-import ./helpers { enter }
+import ./helpers { enter, verdict_lines }
 import ./job { Job, sample_job }
 import ./survey { Landing, Survey }
 
@@ -46,4 +46,22 @@ test "sixty failing landings are all named within the strip" with test_tabs {
   joins = tab.bounding_boxes(css(".printed [aria-label='Sheet B'] .join"))
   expect strip.y < stamp.y and stamp.y + stamp.height < strip.y + strip.height
   expect joins[0].x < stamp.x and stamp.x + stamp.width < joins[1].x
+}
+
+test "a reading that's still being typed can fail the template" with test_tabs {
+  tab = open_tab("/")
+  tab.type("T1 left at landing 5", "290")
+  expect printed_stamps(tab) == "Fails at landing 5 Do not cut ".repeat(23)
+}
+
+test "during a drag, the stamp is for the position that's printed" with test_tabs {
+  tab = open_tab("/")
+  enter(tab, "Car center, right of T1", "530")
+  tab.point_at(css("#plan"), 200.0, 200.0)
+  tab.pointer_down()
+  tab.point_at(css("#plan"), 210.0, 200.0)
+  expect verdict_lines(tab) == ["Fits all 9 landings"]
+  tab.set_printing(true)
+  expect tab.texts(css(".printed .job"))[0] == "Sample shaft · car at 530, −124"
+  expect printed_stamps(tab) == "Fails at landing 3 Do not cut ".repeat(23)
 }
