@@ -20,7 +20,8 @@ fn retitle(typed: Str) {
 fn set_span(span: Span) { desk.amend(:set_span(span)) }
 
 fn rename(landing: Landing, typed: Str) {
-  name = entry.read_text<Name>("The name", typed) else return
+  // The stamp prints a run of spaces as one, so extra ones can't tell two names apart.
+  name = entry.read_text<Name>("The name", typed.words().list().join(" ")) else return
   var survey = copy desk.job.survey
   survey.correct(Landing { ..landing, name })
   if survey.repeated_name() is some(repeated) {

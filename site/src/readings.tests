@@ -85,6 +85,14 @@ test "a mistyped reading or a repeated name is refused" {
   expect readings(tab) == before and tab.is_disabled("Undo")
 }
 
+test "a name that would be stamped just like another is refused" {
+  tab = open_tab("/")
+  enter(tab, "Name of landing G", "Level 0")
+  enter(tab, "Name of landing 3", "Level  0")
+  expect tab.is_visible("The name wasn't changed. There's already a landing named Level 0.")
+  expect tightest_landings(tab)[0] == "landing 3"
+}
+
 test "a removed landing stops counting, until Undo brings it back" {
   tab = open_tab("/")
   tab.click("Remove landing 3")
