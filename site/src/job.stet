@@ -39,7 +39,11 @@ pub fn Job.for_new_shaft(self) -> Job {
   }
 }
 
-pub fn Job.layout(self) -> Layout { Layout { lift: @lift, position: @position } }
+pub fn Job.layout(self) -> Layout {
+  claim result.lift == @lift and result.position == @position
+
+  Layout { lift: @lift, position: @position }
+}
 
 pub type Change =
   | move(Position)

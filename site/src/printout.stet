@@ -72,7 +72,5 @@ pub proof fn every_station_is_printed(printout: Printout, strip: Strip, station:
 
   size = printout.job.paper
   wanted = pieces_of(strip, size)[station / step]
-  prove wanted.number * step <= station < (wanted.number + 1) * step
   prove strips.for_layout(printout.job.layout()).flat_map(it => pieces_of(it, size)).has(wanted)
-  prove any sheet in printout.sheets { piece_on(sheet) == wanted }
 }
