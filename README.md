@@ -17,24 +17,32 @@ It opens on a sample shaft. For your own, choose **Job**, then **Start a new sha
 
 ## The rules, and how each is checked
 
+No proof covers what's drawn. So the scripts in `test/` print the page to PDF in Chromium, and measure only the ink that would show: not what's cropped, covered, transparent or pale. No physical printer has been tried.
+
 **Printed distances are true across joins, and every sheet has a ruler.**
-- Proved (`paper.stet`): by the arithmetic that places a strip on sheets, any two points end up their true distance apart once the sheets are joined. No part of a strip's length is left off, or comes within 12 mm of the paper's ends.
-- Proved (`strips.stet`): each notch, rail center and crossing that a strip has is on the board, at the distance that the layout gives it.
-- Only tested: where the layout puts the wires, that each strip has all its marks and sheets, the check distances, the ruler, and the drawing. `test/print.mjs` prints the sample to PDF on all four papers, and measures across the joins to 0.1 mm. No physical printer has been tried.
+- Proved (`wires.stet`): each wire hangs where the entered sizes and position put it, and rails that are set by the wires stand where their clearance was worked out.
+- Proved (`strips.stet`): there's a strip for each pair of wires, and a spine. Each has all its notches, rail centers, center line or crossings at their true distances, a dimension across them, and no other marks.
+- Proved (`printout.stet`, `paper.stet`): a printout has every sheet of every strip, once and in order. By the arithmetic that places a strip on sheets, any two points end up their true distance apart once the sheets are joined. No part of a strip's length is left off, or comes within 12 mm of the paper's ends.
+- Proved (`geometry.stet`): a distance between two points is right to the nearest 0.1 mm.
+- Only tested (`test/print.mjs`): the ruler, the overlap, and that a pasted strip is whole, with every millimeter of its scale, on all four papers.
+- Only tested (`test/frame.mjs`): the drawn slots and lines, the sheets' letters, which distances are printed, and their labels and figures. It puts the printed boards together as the key sheet says, and measures from wire to wire against every printed check distance. It does that for the sample, odd sizes, and the largest and smallest lifts. It allows 0.05 mm, and 0.02 mm a meter for Chromium's rounding of a sheet's size.
 
 **The clearance reported is the worst floor's.**
-- Proved (`clearance.stet`): each side's figure is the least gap from any corner of the lift to that wall, over every landing where the wall is measured, rounded down to a millimeter. The landings given with it are just those that have that gap.
-- Only tested: turning the sizes into the rectangles that the lift takes up, turning readings into walls, and showing the figures.
+- Proved (`lift.stet`, `survey.stet`): the rectangles that have to clear the walls are the car, the counterweight and each pair of rails, at their entered sizes and places. Each wall stands at its own readings.
+- Proved (`clearance.stet`): each side's figure is the least gap from any point of those rectangles to that wall, over every landing where the wall is measured, rounded down to a millimeter. The landings given with it are just those that have that gap.
+- Only tested: that each field sets its own reading or size, and showing the figures. The large numerals are read back glyph by glyph, but only an eye can tell that a glyph looks like its digit.
 
 **A template that fails anywhere prints with that landing named across it.**
-- Proved (`verdict.stet`, `printout.stet`): the verdict lists as too tight just the landings that have less than the least clearance, and a printout holds each of them. A layout is never said to fit if it runs into a wall, a reading is missing, or there are no landings. A verdict has a warning exactly when it doesn't fit.
-- Only tested: the warning's words, and that it's drawn across every sheet.
+- Proved (`verdict.stet`): the verdict lists as too tight just the landings that have less than the least clearance. A layout fits exactly when there's a landing, everything is measured, every landing has its room, and the sizes don't conflict. Otherwise the warnings name every landing that's too tight or short of a reading.
+- Proved (`printout.stet`, `lettering.stet`): a printout's verdict is that of the job on its sheets. There's lettering for a stamp exactly when the verdict doesn't fit, and its lines have every word of the warnings, in order, and then "Do not cut".
+- Only tested: that the type shrinks to fit the strip, and (`test/stamp.mjs`) that those lines are printed across every sheet in ink that shows.
 
 **Moving the layout never alters the measurements.**
 - Proved (`job.stet`): moving, nudging or centering changes the position and nothing else. Nor does a change of sizes, paper or job name touch a measurement.
-- Only tested: that each control makes the change that it should, and Undo.
+- Proved (`desk.stet`), on Stet's experimental model of a page: no control passes any other change to `desk.apply`. The compiler checks (`app.stet`) that only the controls for measurements, and for replacing the job, use `desk.amend`.
+- Only tested: that the desk saves the change that it's given, that each control moves the car as far as it should, and Undo, even with a second tab open.
 
-Centering, the outlines, saving and files are only tested.
+Centering, the outlines, saving and files are only tested. An entry's limits are checked at run time, as it's typed or read from a file.
 
 ## What was decided where the brief is silent
 
@@ -43,14 +51,15 @@ Centering, the outlines, saving and files are only tested.
 - The car slides but doesn't turn, so the trial lines have to hang parallel to the sills. Clearances are measured square to the car.
 - A landing fails if it has less than the least clearance that's set for a side. Brackets and landing doors aren't drawn, so that clearance has to allow for them.
 - The counterweight is behind the car, or left out. It uses the same size of rail as the car.
-- A missing reading, or sizes that can't be built together, also stamp the template. The walls that are measured at such a landing still count.
+- A missing reading also stamps the template, and the walls that are measured at that landing still count. So do sizes that conflict: a door wider than the car, a car wider than its gauge, or rails behind the car.
+- Nothing warns that two boards overlap, as they do if the counterweight's rails are within 100 mm of the car's. The key sheet's drawing shows it.
 - A new shaft keeps the lift's sizes. Until its T1 to T2 is entered, the plan goes by the last shaft's, and the template is stamped.
-- Two landings can't share a name. Sheet letters skip I and O.
+- Two landings can't share a name, and a run of spaces in one is entered as a single space. Sheet letters skip I and O.
 - Red is used only for what fails.
 
 ## The code
 
-It's in `site/src`. The rules have no vars or views: `survey`, `lift`, `geometry`, `clearance`, `verdict`, `centering`, `job`, `wires`, `strips`, `paper` and `printout`. `desk` holds the open job, and `app` puts the views together.
+It's in `site/src`. The rules have no vars or views: `survey`, `lift`, `geometry`, `clearance`, `verdict`, `centering`, `job`, `wires`, `strips`, `paper`, `printout` and `lettering`. `desk` holds the open job, and `app` puts the views together.
 
 It uses Stet's look, data table, zoomable, undo, menus, dialog, toasts, shortcuts and icons. It leaves these:
 - **The data table's grid.** It scrolls the page when it's first pressed, and in a test that sent a double click, and its reading, to the wrong landing. The cells are plain fields instead.
