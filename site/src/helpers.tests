@@ -1,4 +1,6 @@
+import json
 import test_tabs { BrowserTab, css }
+import ./job { sample_job }
 
 // The four clearances beside the plan: left, right, front and back.
 pub fn gaps(tab: BrowserTab) -> List<Text> { tab.texts(css(".readout .numeral")) }
@@ -12,4 +14,10 @@ pub fn position(tab: BrowserTab) -> Text {
 pub fn enter(tab: BrowserTab, label: Str, text: Str) {
   tab.type(label, text)
   tab.press("enter")
+}
+
+// Another tab replaces this text in the saved job, and this tab hasn't yet been told.
+pub fn change_elsewhere(tab: BrowserTab, from: Str, to: Str) {
+  saved = tab.stored(:unsent, "job") else json.encode(sample_job)
+  tab.store(:unsent, "job", saved.replace(from, to), is_heard: false)
 }

@@ -1,7 +1,5 @@
-import json
 import test_tabs { BrowserTab, css, open_blank_tab, open_tab }
-import ./helpers { enter, gaps, position, verdict_lines }
-import ./job { sample_job }
+import ./helpers { change_elsewhere, enter, gaps, position, verdict_lines }
 
 with test_tabs
 
@@ -90,12 +88,6 @@ test "a drag with Shift goes a tenth as far" {
   expect position(tab) == "551, -129"
 }
 
-// Another tab corrects a reading, and this one hasn't yet been told.
-fn correct_elsewhere(tab: BrowserTab) {
-  saved = tab.stored(:unsent, "job") else json.encode(sample_job)
-  tab.store(:unsent, "job", saved.replace(`"left":306`, `"left":299`), is_heard: false)
-}
-
 test "moving the car, or taking a move back, keeps a reading that another tab has just saved" {
   set_time_limit(120s)
   (earlier, later) = each(
@@ -107,7 +99,7 @@ test "moving the car, or taking a move back, keeps a reading that another tab ha
   )
   tab = open_tab("/")
   for key in earlier.words() { tab.press_in(plan, key) }
-  correct_elsewhere(tab)
+  change_elsewhere(tab, `"left":306`, `"left":299`)
   for key in later.words() { tab.press_in(plan, key) }
   tab.reload()
   expect tab.value("T1 left at landing 3") == "299"
