@@ -1,5 +1,8 @@
-import test_tabs { open_tab }
+import json
+import test_tabs { BrowserTab, css, open_tab }
 import ./helpers { change_elsewhere, enter, verdict_lines }
+import ./lift { Lift }
+import ./survey { Landing, Survey, Tape }
 
 with test_tabs
 
@@ -9,4 +12,59 @@ test "a reading doesn't erase one that another tab has just saved for that landi
   enter(tab, "T2 right at landing 3", "366")
   expect tab.value("T1 left at landing 3") == "280" and tab.value("T2 right at landing 3") == "366"
   expect verdict_lines(tab) == ["Fails at landing 3"]
+}
+
+// No one entry can make a part of this like the sample's. Landing 3's id has gone to another.
+const other_job = Job {
+  title: "Mill Street",
+  survey: Survey {
+    span: 1200,
+    landings: [
+      Landing { id: 3, name: "9" },
+      Landing { ..sample_job.survey.landings[0], name: "3" },
+    ],
+  },
+  lift: Lift { ..sample_job.lift, gauge: 1500, side_room: 45 },
+  position: Position { across: 600, back: -100 },
+  paper: :a3,
+}
+
+// What's saved after these steps, in a tab that showed the sample when the other job was saved.
+fn saved_after(tab: BrowserTab, is_heard: Bool, steps: fn()) -> Text? {
+  tab.store(:unsent, "job", json.encode(sample_job))
+  tab.store(:unsent, "job", json.encode(other_job), is_heard: is_heard)
+  steps()
+  tab.stored(:unsent, "job")
+}
+
+fn changes_the_newest_job(tab: BrowserTab, steps: fn()) -> Bool {
+  expected = saved_after(tab, true, steps)
+  expect expected != json.encode(other_job)
+  saved_after(tab, false, steps) == expected
+}
+
+test "every field saves the same job, whether or not its tab has heard of another's save" {
+  set_time_limit(120s)
+  tab = open_tab("/")
+  labels = tab.texts(css("label:has(input:not([type]))"))
+    + Tape.all.map(tape => "{tape.label} at landing 3")
+    + ["Name of landing 3"]
+  expect labels.size >= 25
+  for label in labels {
+    figure = if label is "Rail height" | "Rail foot" | "Wire to rail tip" { "77" } else { "777" }
+    expect changes_the_newest_job(tab, () => enter(tab, label, figure))
+  }
+}
+
+test "every button saves the same job, whether or not its tab has heard of another's save" {
+  set_time_limit(120s)
+  tab = open_tab("/")
+  for presses in [
+    "Center the car", "Add a landing above", "Add a landing below", "Remove landing 3",
+    "Has a counterweight", "Job,Start a new shaft,Replace", "Job,Load the sample,Replace",
+  ] {
+    expect changes_the_newest_job(tab, () => {
+      for label in presses.split(',') { tab.click(label) }
+    })
+  }
 }
