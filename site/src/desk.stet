@@ -32,6 +32,8 @@ pub live can_redo = @history.can_redo()
 // Makes a change that leaves the measurements alone.
 pub fn apply(change: Change) {
   proved require change is :move(_)
+    | :move_across(_)
+    | :move_back(_)
     | :nudge(_, _)
     | :center
     | :resize(_)
@@ -72,8 +74,8 @@ fn restore(version: Job) {
   @saved.set(version)
 }
 
-// News of another tab's save can come late, and until it does, the history holds stale readings.
-fn catch_up() { @saved.read_again() }
+// News of another tab's save can come late, and until it does, the job and its history are stale.
+pub fn catch_up() { @saved.read_again() }
 
 // Otherwise Undo would erase what another tab has saved.
 fn forget_history() { @history.clear() }

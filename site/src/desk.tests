@@ -68,3 +68,27 @@ test "every button saves the same job, whether or not its tab has heard of anoth
     })
   }
 }
+
+test "she's told of a reading for a landing that another tab has just renamed" {
+  tab = open_tab("/")
+  change_elsewhere(tab, `"name":"3"`, `"name":"M"`)
+  enter(tab, "T1 left at landing 3", "280")
+  expect tab.is_visible("Landing 3 wasn't changed. Another tab has removed or renamed it.")
+  expect tab.value("T1 left at landing M") == "306"
+}
+
+test "work that another tab has just saved isn't replaced unasked" {
+  tab = open_tab("/")
+  change_elsewhere(tab, `"left":306`, `"left":280`)
+  for label in ["Job", "Start a new shaft", "Cancel"] { tab.click(label) }
+  expect tab.value("T1 left at landing 3") == "280"
+}
+
+test "a name that another tab has just given to a landing is refused" {
+  tab = open_tab("/")
+  change_elsewhere(tab, `"name":"3"`, `"name":"M"`)
+  enter(tab, "Name of landing 4", "M")
+  expect tab.is_visible("The name wasn't changed. There's already a landing named M.")
+  tab.reload()
+  expect tab.value("T1 left at landing M") == "306"
+}

@@ -1,10 +1,10 @@
 // Everything that the installer has entered for one shaft, and the ways in which she changes it.
 import json { Json }
 import ./centering { best_position }
-import ./lift { Layout, Lift, Position }
+import ./lift { Layout, Lift, Offset, Position, Setting }
 import ./paper { Paper }
 import ./sample
-import ./survey { End, Landing, Span, Survey }
+import ./survey { End, Landing, Name, Reading, Span, Survey, Tape }
 
 pub type Title = Text where it.char_count() <= 40, "Use at most 40 characters."
 
@@ -27,7 +27,7 @@ pub fn Job.from_file(text: Str) -> Job? {
 }
 
 // The next shaft in a building usually takes the same lift, so its sizes are kept.
-pub fn Job.for_new_shaft(self) -> Job {
+fn Job.for_new_shaft(self) -> Job {
   Job {
     ..self,
     title: "New shaft",
@@ -45,22 +45,28 @@ pub fn Job.layout(self) -> Layout {
   Layout { lift: @lift, position: @position }
 }
 
+// A change holds only what she entered, since another tab may have changed the rest. A landing goes
+// by the name that she saw, since a removed landing's id is used again.
 pub type Change =
   | move(Position)
+  | move_across(Offset)
+  | move_back(Offset)
   | nudge(across: i32, back: i32)
   | center
-  | resize(Lift)
+  | resize(Setting)
   | retitle(Title)
   | choose_paper(Paper)
   | set_span(Span)
-  | correct(Landing)
+  | record(landing: Name, tape: Tape, reading: Reading?)
+  | rename(landing: Name, to: Name)
   | add_landing(End)
-  | remove_landing(id: u32)
+  | remove_landing(Name)
+  | new_shaft
   | open(Job)
 
 pub fn Job.apply(edit self, change: Change) {
   // Moving the layout changes its position and nothing else.
-  claim if change is :move(_) | :nudge(_, _) | :center {
+  claim if change is :move(_) | :move_across(_) | :move_back(_) | :nudge(_, _) | :center {
     identical(self, Job { ..old self, position: @position })
   }
 
@@ -68,20 +74,30 @@ pub fn Job.apply(edit self, change: Change) {
 
   // The harm: nothing alters a measurement unless she set out to.
   claim identical(@survey, old @survey)
-    or change is :set_span(_) | :correct(_) | :add_landing(_) | :remove_landing(_) | :open(_)
+    or change is :set_span(_)
+      | :record(_, _, _)
+      | :rename(_, _)
+      | :add_landing(_)
+      | :remove_landing(_)
+      | :new_shaft
+      | :open(_)
 
   match change {
     :move(position) => @position = position
+    :move_across(across) => @position.across = across
+    :move_back(back) => @position.back = back
     :nudge(across, back) =>
       @position = Position.nearest(@position.across + across, @position.back + back)
     :center => @position = best_position(@survey, @lift) else @position
-    :resize(lift) => @lift = lift
+    :resize(setting) => @lift.set(setting)
     :retitle(title) => @title = title
     :choose_paper(paper) => @paper = paper
     :set_span(span) => @survey = Survey { ..@survey, span, has_span: true }
-    :correct(landing) => @survey.correct(landing)
+    :record(landing, tape, reading) => @survey.record(landing, tape, reading)
+    :rename(landing, to) => @survey.rename(landing, to)
     :add_landing(end) => @survey.add_landing(end)
-    :remove_landing(id) => @survey.landings.retain(landing => landing.id != id)
+    :remove_landing(name) => @survey.landings.retain(landing => landing.name != name)
+    :new_shaft => self = @for_new_shaft()
     :open(job) => self = job
   }
 }

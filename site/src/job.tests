@@ -13,7 +13,7 @@ test "centering follows the landings that are left" {
   expect after([:center]).position.across == 548
 
   // Without landing 3, the left wall is 8 mm further away.
-  expect after([:remove_landing(3), :center]).position.across == 544
+  expect after([:remove_landing("3"), :center]).position.across == 544
 }
 
 test "a job reads back as it was saved" (job: Job) {

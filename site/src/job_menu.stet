@@ -5,13 +5,14 @@ import widgets/dialog
 import widgets/menus { Menu, MenuItem }
 import widgets/toasts
 import ./desk
-import ./job { Job, sample_job }
+import ./job { Change, Job, sample_job }
 
 // This keys the file field, so that the same file can be chosen twice.
 var files_read = 0
 
 // Undo brings the old job back, but not after a reload, so she's asked first.
-fn replace_with(take next: Job) {
+fn replace_with(take next: Change) {
+  desk.catch_up()
   if desk.job != sample_job {
     detail = "This browser keeps one job. To keep this one too, save it to a file first."
     if not await dialog.confirm("Replace the open job?", detail: detail, accept: "Replace") {
@@ -19,10 +20,10 @@ fn replace_with(take next: Job) {
     }
   }
 
-  desk.amend(:open(next))
+  desk.amend(next)
 }
 
-action start(next: Job) {
+action start(next: Change) {
   skip if running
 
   await replace_with(next)
@@ -35,7 +36,7 @@ action open_file(file: File) {
   @files_read += 1
   opened = Job.from_file(text else "")
     else return toasts.show("That file isn't a job saved by this page.", kind: :error)
-  await replace_with(opened)
+  await replace_with(:open(opened))
 }
 
 fn save_file() {
@@ -46,8 +47,8 @@ fn save_file() {
 pub view JobMenu() {
   <Menu class="ghost">
     view label() { "Job" }
-    <MenuItem on.click={start(desk.job.for_new_shaft())}>"Start a new shaft"</MenuItem>
-    <MenuItem on.click={start(sample_job)}>"Load the sample"</MenuItem>
+    <MenuItem on.click={start(:new_shaft)}>"Start a new shaft"</MenuItem>
+    <MenuItem on.click={start(:open(sample_job))}>"Load the sample"</MenuItem>
     <MenuItem on.click={save_file()}>"Save to a file"</MenuItem>
   </Menu>
   <label class="button ghost open">

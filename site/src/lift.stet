@@ -31,6 +31,44 @@ pub data Lift {
 
 pub Lift is Json
 
+// One of a lift's sizes, as she enters it.
+pub type Setting =
+  | car_width(Length)
+  | car_depth(Length)
+  | door_width(Length)
+  | gauge(Length)
+  | rail_setback(Length)
+  | rail_height(RailSize)
+  | rail_foot(RailSize)
+  | wire_standoff(Standoff)
+  | has_weight(Bool)
+  | weight_gauge(Length)
+  | weight_depth(Thickness)
+  | weight_gap(Gap)
+  | side_room(Gap)
+  | front_room(Gap)
+  | back_room(Gap)
+
+pub fn Lift.set(edit self, setting: Setting) {
+  match setting {
+    :car_width(mm) => @car_width = mm
+    :car_depth(mm) => @car_depth = mm
+    :door_width(mm) => @door_width = mm
+    :gauge(mm) => @gauge = mm
+    :rail_setback(mm) => @rail_setback = mm
+    :rail_height(mm) => @rail_height = mm
+    :rail_foot(mm) => @rail_foot = mm
+    :wire_standoff(mm) => @wire_standoff = mm
+    :has_weight(has_one) => @has_weight = has_one
+    :weight_gauge(mm) => @weight_gauge = mm
+    :weight_depth(mm) => @weight_depth = mm
+    :weight_gap(mm) => @weight_gap = mm
+    :side_room(mm) => @side_room = mm
+    :front_room(mm) => @front_room = mm
+    :back_room(mm) => @back_room = mm
+  }
+}
+
 // Where the middle of the car's sill is, in millimeters to the right of T1 and behind it.
 pub data Position { across: Offset, back: Offset }
 pub Position is Json

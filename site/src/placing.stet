@@ -3,7 +3,6 @@ import widgets/toasts
 import ./centering { best_position }
 import ./desk
 import ./entry { MmField }
-import ./lift { Position }
 
 pub view Status() {
   <div class="verdict" class.failing={not desk.verdict.fits()} role="status">
@@ -27,13 +26,13 @@ pub view Placing() {
       label="Car center, right of T1"
       mm={@position.across}
       is_signed={true}
-      on.enter={desk.apply(:move(Position { ..@position, across: value }))}
+      on.enter={desk.apply(:move_across(value))}
     />
     <MmField
       label="Car sill, behind T1"
       mm={@position.back}
       is_signed={true}
-      on.enter={desk.apply(:move(Position { ..@position, back: value }))}
+      on.enter={desk.apply(:move_back(value))}
     />
     <div class="actions">
       <button on.click={center()}>"Center the car"</button>

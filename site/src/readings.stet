@@ -19,25 +19,33 @@ fn retitle(typed: Str) {
 
 fn set_span(span: Span) { desk.amend(:set_span(span)) }
 
+// Tells her if another tab has just removed or renamed the landing that she's changing.
+fn is_still_there(landing: Landing) -> Bool {
+  desk.catch_up()
+  if desk.job.survey.has_landing(landing.name) { return true }
+  entry.refuse("Landing {landing.name}", "Another tab has removed or renamed it.")
+  false
+}
+
 fn rename(landing: Landing, typed: Str) {
+  if not is_still_there(landing) { return }
+
   // The stamp prints a run of spaces as one, so extra ones can't tell two names apart.
   name = entry.read_text<Name>("The name", typed.words().list().join(" ")) else return
   var survey = copy desk.job.survey
-  survey.correct(Landing { ..landing, name })
+  survey.rename(landing.name, name)
   if survey.repeated_name() is some(repeated) {
     return entry.refuse("The name", "There's already a landing named {repeated}.")
   }
 
-  desk.amend(:correct(Landing { ..landing, name }))
+  desk.amend(:rename(landing.name, name))
 }
 
 fn record(landing: Landing, tape: Tape, typed: Str) {
-  if typed.is_blank() {
-    return desk.amend(:correct(landing.with_reading(tape, none)))
-  }
-
+  if not is_still_there(landing) { return }
+  if typed.is_blank() { return desk.amend(:record(landing.name, tape, none)) }
   reading = entry.read_mm<Reading>("{tape.label} at landing {landing.name}", typed) else return
-  desk.amend(:correct(landing.with_reading(tape, reading)))
+  desk.amend(:record(landing.name, tape, reading))
 }
 
 // In a tall shaft the new row is out of sight, and isn't drawn until the table has scrolled to it.
@@ -105,7 +113,8 @@ view Cell(landing: Landing, field: Str) {
 
 // Without its worst landing a shaft looks roomier than it is, so a removal is never silent.
 fn remove(landing: Landing) {
-  desk.amend(:remove_landing(landing.id))
+  if not is_still_there(landing) { return }
+  desk.amend(:remove_landing(landing.name))
   toasts.show("Removed landing {landing.name}. Undo brings it back.")
 }
 

@@ -108,3 +108,14 @@ test "the span between the trial lines places the right wall" {
   tab.click("Center the car")
   expect tab.is_visible("No position leaves enough room at every landing.")
 }
+
+test "a landing can be measured or removed straight after it's renamed" {
+  tab = open_tab("/")
+  tab.type("Name of landing 3", "M")
+  tab.press("tab")
+  enter(tab, "T1 left at landing M", "280")
+  expect verdict_lines(tab) == ["Fails at landing M"]
+  tab.type("Name of landing M", "N")
+  tab.click("Remove landing M")
+  expect verdict_lines(tab) == ["Fits all 8 landings"]
+}

@@ -1,15 +1,11 @@
 // The lift's sizes, which she copies from its maker's drawing.
 import ./desk
 import ./entry { MmField }
-import ./lift { Lift }
+import ./lift { Setting }
 
 live lift = desk.job.lift
 
-fn resize(change: fn(edit Lift)) {
-  var resized = copy @lift
-  change(edit resized)
-  desk.apply(:resize(resized))
-}
+fn resize(setting: Setting) { desk.apply(:resize(setting)) }
 
 pub view Sizes() {
   <div class="sizes"><Car/><Rails/><Counterweight/><Room/></div>
@@ -18,17 +14,13 @@ pub view Sizes() {
 view Car() {
   <fieldset>
     <legend class="caps">"Car"</legend>
-    <MmField label="Car width" mm={@lift.car_width} on.enter={resize(it => it.car_width = value)}/>
-    <MmField label="Car depth" mm={@lift.car_depth} on.enter={resize(it => it.car_depth = value)}/>
-    <MmField
-      label="Door opening"
-      mm={@lift.door_width}
-      on.enter={resize(it => it.door_width = value)}
-    />
+    <MmField label="Car width" mm={@lift.car_width} on.enter={resize(:car_width(value))}/>
+    <MmField label="Car depth" mm={@lift.car_depth} on.enter={resize(:car_depth(value))}/>
+    <MmField label="Door opening" mm={@lift.door_width} on.enter={resize(:door_width(value))}/>
     <MmField
       label="Sill to rail line"
       mm={@lift.rail_setback}
-      on.enter={resize(it => it.rail_setback = value)}
+      on.enter={resize(:rail_setback(value))}
     />
   </fieldset>
 }
@@ -36,17 +28,13 @@ view Car() {
 view Rails() {
   <fieldset>
     <legend class="caps">"Rails"</legend>
-    <MmField label="Gauge, tip to tip" mm={@lift.gauge} on.enter={resize(it => it.gauge = value)}/>
-    <MmField
-      label="Rail height"
-      mm={@lift.rail_height}
-      on.enter={resize(it => it.rail_height = value)}
-    />
-    <MmField label="Rail foot" mm={@lift.rail_foot} on.enter={resize(it => it.rail_foot = value)}/>
+    <MmField label="Gauge, tip to tip" mm={@lift.gauge} on.enter={resize(:gauge(value))}/>
+    <MmField label="Rail height" mm={@lift.rail_height} on.enter={resize(:rail_height(value))}/>
+    <MmField label="Rail foot" mm={@lift.rail_foot} on.enter={resize(:rail_foot(value))}/>
     <MmField
       label="Wire to rail tip"
       mm={@lift.wire_standoff}
-      on.enter={resize(it => it.wire_standoff = value)}
+      on.enter={resize(:wire_standoff(value))}
     />
   </fieldset>
 }
@@ -56,27 +44,23 @@ view Counterweight() {
     <legend class="caps">"Counterweight"</legend>
     <label class="entry">
       "Has a counterweight"
-      <input
-        type="checkbox"
-        checked={@lift.has_weight}
-        on.change={resize(it => it.has_weight = checked)}
-      />
+      <input type="checkbox" checked={@lift.has_weight} on.change={resize(:has_weight(checked))}/>
     </label>
     if @lift.has_weight {
       <MmField
         label="Its rail gauge"
         mm={@lift.weight_gauge}
-        on.enter={resize(it => it.weight_gauge = value)}
+        on.enter={resize(:weight_gauge(value))}
       />
       <MmField
         label="Its thickness"
         mm={@lift.weight_depth}
-        on.enter={resize(it => it.weight_depth = value)}
+        on.enter={resize(:weight_depth(value))}
       />
       <MmField
         label="Gap behind the car"
         mm={@lift.weight_gap}
-        on.enter={resize(it => it.weight_gap = value)}
+        on.enter={resize(:weight_gap(value))}
       />
     }
   </fieldset>
@@ -85,20 +69,8 @@ view Counterweight() {
 view Room() {
   <fieldset>
     <legend class="caps">"Least clearance"</legend>
-    <MmField
-      label="At the sides"
-      mm={@lift.side_room}
-      on.enter={resize(it => it.side_room = value)}
-    />
-    <MmField
-      label="At the front"
-      mm={@lift.front_room}
-      on.enter={resize(it => it.front_room = value)}
-    />
-    <MmField
-      label="At the back"
-      mm={@lift.back_room}
-      on.enter={resize(it => it.back_room = value)}
-    />
+    <MmField label="At the sides" mm={@lift.side_room} on.enter={resize(:side_room(value))}/>
+    <MmField label="At the front" mm={@lift.front_room} on.enter={resize(:front_room(value))}/>
+    <MmField label="At the back" mm={@lift.back_room} on.enter={resize(:back_room(value))}/>
   </fieldset>
 }

@@ -126,11 +126,26 @@ fn Survey.next_name(self, end: End) -> Name {
   "{number}"
 }
 
-// Puts this in place of the landing that has its id.
-pub fn Survey.correct(edit self, corrected: Landing) {
-  for edit landing in @landings {
-    if landing.id == corrected.id { landing = corrected }
+pub fn Survey.has_landing(self, name: Str) -> Bool { @landings.any(it => it.name == name) }
+
+pub fn Survey.record(edit self, name: Str, tape: Tape, reading: Reading?) {
+  claim identical(self, Survey { ..old self, landings: @landings })
+  claim @landings.size == old @landings.size
+
+  // The harm: no reading changes but the one that she entered.
+  claim every i in 0..@landings.size {
+    (was, now) = ((old @landings)[i], @landings[i])
+    now.id == was.id and now.name == was.name and every other: Tape {
+      now.reading(other)
+        == if was.name == name and other == tape { reading } else { was.reading(other) }
+    }
   }
+
+  @landings = @landings.map(it => if it.name == name { it.with_reading(tape, reading) } else { it })
+}
+
+pub fn Survey.rename(edit self, name: Str, to: Name) {
+  @landings = @landings.map(it => if it.name == name { Landing { ..it, name: to } } else { it })
 }
 
 // A warning that named one of two landings with the same name would send her to the wrong floor.

@@ -28,10 +28,12 @@ test "added landings never share a name or an id" (ends: List<End>) {
   expect Set.of(survey.landings.map(landing => landing.id)).size == ends.size + 3
 }
 
-test "a correction changes only the landing with its id" {
+test "a correction changes only the landing that it names" {
   var survey = named(["2", "1"])
-  survey.correct(Landing { id: 1, name: "G", left: 5 })
-  survey.correct(Landing { id: 9, name: "Gone" })
+  survey.rename("1", "G")
+  survey.record("G", :left, 5)
+  survey.record("Gone", :left, 6)
+  survey.rename("Gone", "3")
   expect survey.landings == [Landing { id: 0, name: "2" }, Landing { id: 1, name: "G", left: 5 }]
 }
 
