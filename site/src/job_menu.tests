@@ -53,3 +53,13 @@ test "she's told if the sample stands in for a saved job that can't be read" {
   tab.reload()
   expect tab.is_visible("The job saved in this browser couldn't be read, so this is the sample.")
 }
+
+test "a job from a file is still there after a landing is added to it" {
+  text = json.encode(sample_job).replace(`"name":"8"`, `"name":"8 "`).replace("306", "299")
+  tab = open_tab("/")
+  tab.add_file("edited.json", "application/json", text.bytes)
+  tab.type("Open", "edited.json")
+  tab.click("Add a landing above")
+  tab.reload()
+  expect tab.value("T1 left at landing 3") == "299"
+}
