@@ -4,7 +4,7 @@ import ./centering { best_position }
 import ./lift { Layout, Lift, Offset, Position, Setting }
 import ./paper { Paper }
 import ./sample
-import ./survey { End, Landing, Name, Reading, Span, Survey, Tape }
+import ./survey { End, Landing, Name, Reading, Span, Survey, Tape, are_distinct }
 
 pub type Title = Text where it.char_count() <= 40, "Use at most 40 characters."
 
@@ -20,6 +20,13 @@ pub const sample_job = Job {
 }
 
 pub fn Job.from_file(text: Str) -> Job? {
+  claim result
+    == if json.try_decode<Job>(text) is some(job) and are_distinct(job.survey.landings) {
+      some(job)
+    } else {
+      none
+    }
+
   job = try json.try_decode<Job>(text)
   ids = Set.of(job.survey.landings.map(landing => landing.id))
   if ids.size < job.survey.landings.size or job.survey.repeated_name() is not none { return none }
@@ -81,6 +88,11 @@ pub fn Job.apply(edit self, change: Change) {
       | :remove_landing(_)
       | :new_shaft
       | :open(_)
+
+  // The harm: no change leaves her with a job that the page would refuse to read back.
+  claim if are_distinct(old @survey.landings) and change is not :open(_) {
+    are_distinct(@survey.landings)
+  }
 
   match change {
     :move(position) => @position = position

@@ -159,3 +159,12 @@ pub fn Survey.repeated_name(self) -> Text? {
 
   none
 }
+
+pub spec fn are_distinct(landings: [Landing]) -> Bool {
+  every later in 0..landings.size {
+    every earlier in 0..later {
+      (one, other) = (landings[earlier], landings[later])
+      one.id != other.id and one.name.trim() != other.name.trim()
+    }
+  }
+}
