@@ -28,8 +28,7 @@ pub fn Job.from_file(text: Str) -> Job? {
     }
 
   job = try json.try_decode<Job>(text)
-  ids = Set.of(job.survey.landings.map(landing => landing.id))
-  if ids.size < job.survey.landings.size or job.survey.repeated_name() is not none { return none }
+  if job.survey.has_repeats() { return none }
   job
 }
 

@@ -32,10 +32,8 @@ fn rename(landing: Landing, typed: Str) {
 
   // The stamp prints a run of spaces as one, so extra ones can't tell two names apart.
   name = entry.read_text<Name>("The name", typed.words().list().join(" ")) else return
-  var survey = copy desk.job.survey
-  survey.rename(landing.name, name)
-  if survey.repeated_name() is some(repeated) {
-    return entry.refuse("The name", "There's already a landing named {repeated}.")
+  if not desk.job.survey.can_rename(landing.name, name) {
+    return entry.refuse("The name", "There's already a landing named {name}.")
   }
 
   desk.amend(:rename(landing.name, name))

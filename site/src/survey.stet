@@ -122,7 +122,7 @@ fn Survey.next_name(self, end: End) -> Name {
   numbers = @landings.filter_map(landing => i32.of(try landing.name.to_int()))
   (nearest, step) = if end == :top { (numbers.first(), 1) } else { (numbers.last(), -1) }
   var number = Int(nearest else 0) + step
-  while @landings.any(landing => landing.name == "{number}") { number += step }
+  while @landings.any(landing => are_alike(landing.name, "{number}")) { number += step }
   "{number}"
 }
 
@@ -144,22 +144,18 @@ pub fn Survey.record(edit self, name: Str, tape: Tape, reading: Reading?) {
   @landings = @landings.map(it => if it.name == name { it.with_reading(tape, reading) } else { it })
 }
 
+fn are_alike(name: Str, other: Str) -> Bool { name.trim() == other.trim() }
+
+pub fn Survey.can_rename(self, name: Str, to: Str) -> Bool {
+  not @landings.any(it => it.name != name and are_alike(it.name, to))
+}
+
 pub fn Survey.rename(edit self, name: Str, to: Name) {
+  if not @can_rename(name, to) { return }
   @landings = @landings.map(it => if it.name == name { Landing { ..it, name: to } } else { it })
 }
 
 // A warning that named one of two landings with the same name would send her to the wrong floor.
-pub fn Survey.repeated_name(self) -> Text? {
-  var seen = Set<Text>()
-  for landing in @landings {
-    name = landing.name.trim()
-    if seen.has(name) { return name }
-    seen.add(name)
-  }
-
-  none
-}
-
 pub spec fn are_distinct(landings: [Landing]) -> Bool {
   every later in 0..landings.size {
     every earlier in 0..later {
@@ -167,4 +163,27 @@ pub spec fn are_distinct(landings: [Landing]) -> Bool {
       one.id != other.id and one.name.trim() != other.name.trim()
     }
   }
+}
+
+pub fn Survey.has_repeats(self) -> Bool {
+  claim result == not are_distinct(@landings)
+
+  var ids = Set<u32>(), names = Set<Text>()
+  for at, landing in @landings {
+    invariant are_distinct(@landings[..at])
+    invariant every id: u32 {
+      ids.has(id) == any i in 0..at { @landings[i].id == id }
+    }
+
+    invariant every seen: Text {
+      names.has(seen) == any i in 0..at { @landings[i].name.trim() == seen }
+    }
+
+    name = landing.name.trim()
+    if ids.has(landing.id) or names.has(name) { return true }
+    ids.add(landing.id)
+    names.add(name)
+  }
+
+  false
 }

@@ -24,7 +24,7 @@ test "a new landing counts on from its neighbors, and has no readings" {
 test "added landings never share a name or an id" (ends: List<End>) {
   var survey = named(["1", "2", "G"])
   for end in ends { survey.add_landing(end) }
-  expect survey.repeated_name() is none
+  expect not survey.has_repeats()
   expect Set.of(survey.landings.map(landing => landing.id)).size == ends.size + 3
 }
 
@@ -37,4 +37,4 @@ test "a correction changes only the landing that it names" {
   expect survey.landings == [Landing { id: 0, name: "2" }, Landing { id: 1, name: "G", left: 5 }]
 }
 
-expect named(["2", "G", " G "]).repeated_name() == "G"
+expect named(["2", "G", " G "]).has_repeats()
