@@ -93,6 +93,13 @@ test "a name that would be stamped just like another is refused" {
   expect tightest_landings(tab)[0] == "landing 3"
 }
 
+test "a pasted name that looks like another, or like none, is refused" {
+  tab = open_tab("/")
+  enter(tab, "Name of landing 3", each("G\u{a0}", "\u{200e}"))
+  enter(tab, "Car center, right of T1", "530")
+  expect verdict_lines(tab) == ["Fails at landing 3"]
+}
+
 test "a removed landing stops counting, until Undo brings it back" {
   tab = open_tab("/")
   tab.click("Remove landing 3")
