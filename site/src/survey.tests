@@ -1,3 +1,5 @@
+import unicode
+
 fn named(names: [Str]) -> Survey {
   Survey {
     span: 900,
@@ -38,3 +40,28 @@ test "a correction changes only the landing that it names" {
 }
 
 expect named(["2", "G", " G "]).has_repeats()
+
+fn takes_both(name: Str, other: Str) -> Bool {
+  var survey = named([name, "3"])
+  survey.rename("3", other)
+  survey.has_landing(other)
+}
+
+test "no character that leaves no ink makes a new name" {
+  for code in 0..0xe1000 {
+    unseen = Char.of(code) else continue
+    if not unseen.is_space() and not unicode.is_default_ignorable(unseen) { continue }
+    for name in ["{unseen}Level 0", "Level {unseen}0", "Level 0{unseen}"] {
+      expect not takes_both("Level 0", name) and not takes_both(name, "Level 0")
+    }
+
+    var survey = named(["2{unseen}", "1"])
+    survey.add_landing(:top)
+    expect survey.landings[0].name == "3"
+  }
+}
+
+test "names are the same if they print the same, and not otherwise" {
+  expect not takes_both("Café", "Cafe\u{301}")
+  expect takes_both("Café", "Cafe") and takes_both("B", "b") and takes_both("1 1", "11")
+}
