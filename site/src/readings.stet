@@ -5,7 +5,7 @@ import widgets/toasts
 import ./desk
 import ./entry { MmField }
 import ./job { Title }
-import ./survey { End, Landing, Name, Reading, Span, Tape }
+import ./survey { End, Landing, Name, Reading, Span, Tape, as_printed }
 
 live columns = [data_table.column("name", "Landing", sortable: false, width: 48)]
   + Tape.all.map(
@@ -30,8 +30,8 @@ fn is_still_there(landing: Landing) -> Bool {
 fn rename(landing: Landing, typed: Str) {
   if not is_still_there(landing) { return }
 
-  // The stamp prints a run of spaces as one, so extra ones can't tell two names apart.
   name = entry.read_text<Name>("The name", typed.words().list().join(" ")) else return
+  if as_printed(name).is_empty() { return entry.refuse("The name", "None of it would print.") }
   if not desk.job.survey.can_rename(landing.name, name) {
     return entry.refuse("The name", "There's already a landing named {name}.")
   }

@@ -2,6 +2,7 @@
 // with T1 on the left as she looks in from a landing. All readings are whole millimeters.
 import fields
 import json { Json }
+import unicode
 
 pub table Side | label: Str {
   left         | "Left"
@@ -144,7 +145,20 @@ pub fn Survey.record(edit self, name: Str, tape: Tape, reading: Reading?) {
   @landings = @landings.map(it => if it.name == name { it.with_reading(tape, reading) } else { it })
 }
 
-fn are_alike(name: Str, other: Str) -> Bool { name.trim() == other.trim() }
+// What can be seen of a name on the stamp, which prints a run of spaces as one.
+pub fn as_printed(name: Str) -> Text {
+  var inked = ""
+  for char in name.chars {
+    if not unicode.is_default_ignorable(char) { inked.push_char(char) }
+  }
+
+  unicode.words(unicode.nfc(inked)).join(" ")
+}
+
+// A new name has to meet the rule for saved jobs, which is `are_distinct`, and to look new too.
+fn are_alike(name: Str, other: Str) -> Bool {
+  name.trim() == other.trim() or as_printed(name) == as_printed(other)
+}
 
 pub fn Survey.can_rename(self, name: Str, to: Str) -> Bool {
   not @landings.any(it => it.name != name and are_alike(it.name, to))
