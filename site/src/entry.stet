@@ -1,7 +1,20 @@
 // Fields that say why an entry is refused. The limits and their messages belong to each value's
 // type, and reading the entry as JSON is how they're applied to any type.
+import browser
 import json { Json }
 import widgets/toasts
+
+// A field stores its entry when it loses the focus, which it keeps while the page is printed,
+// hidden or closed. Without this, the sheets or the saved job would have her old figure.
+task store_unfinished_entry {
+  loop {
+    await Window.wait_for(["beforeprint", "visibilitychange", "pagehide"])
+    if document.active_element?.as<HTMLInputElement>() is some(field) {
+      field.blur()
+      field.focus(prevent_scroll: true)
+    }
+  }
+}
 
 pub view MmField<T: Json + Copy + Owned + Equal>(
   label: Str,

@@ -1,5 +1,4 @@
 // The template on the screen, and the sheets that go to the printer.
-import browser
 import extra/zoomable { Zoomable }
 import ./desk
 import ./geometry { to_mm }
@@ -16,15 +15,6 @@ live longest = @printout.sheets.map(it => it.pieces * @printout.job.paper.step).
 // The letter of the sheet that's shown large.
 var chosen = "E"
 live shown = @printout.sheets.find_where(it => it.letter == @chosen)
-
-// A field stores its entry when it loses the focus, which the browser's Print command doesn't take.
-// Without this, the screen would show her new figure while the sheets had the old one.
-task finish_entry_before_printing {
-  loop {
-    await Window.wait_for(["beforeprint"])
-    if document.active_element?.as<HTMLElement>() is some(field) { field.blur() }
-  }
-}
 
 pub view Template() {
   <header>
