@@ -104,3 +104,12 @@ test "moving the car, or taking a move back, keeps a reading that another tab ha
   tab.reload()
   expect tab.value("T1 left at landing 3") == "299"
 }
+
+test "Undo during a drag takes back the drag, and not the reading before it" {
+  tab = open_tab("/")
+  enter(tab, "T1 left at landing 3", "280")
+  pull(tab, 100.0, 0.0)
+  tab.press("ctrl+z")
+  tab.pointer_up()
+  expect position(tab) == "541, -124" and verdict_lines(tab) == ["Fails at landing 3"]
+}
