@@ -113,3 +113,29 @@ test "Undo during a drag takes back the drag, and not the reading before it" {
   tab.pointer_up()
   expect position(tab) == "541, -124" and verdict_lines(tab) == ["Fails at landing 3"]
 }
+
+type Move = drag | unfinished_drag | arrow | arrow_in_drag | typing | centering
+
+fn make(tab: BrowserTab, move: Move) {
+  if move is :drag | :unfinished_drag | :arrow_in_drag { pull(tab, 30.0, 5.0) }
+  match move {
+    :drag => tab.pointer_up()
+    :unfinished_drag => {}
+    :arrow | :arrow_in_drag => tab.press_in(plan, "left")
+    :typing => enter(tab, "Car sill, behind T1", "-100")
+    :centering => tab.click("Center the car")
+  }
+}
+
+test "after any kind of move, one Undo leaves the whole job as it was" {
+  set_time_limit(120s)
+  tab = open_tab("/")
+  enter(tab, "T1 left at landing 3", "280")
+  before = tab.stored(:unsent, "job")
+  make(tab, Move.all[each(0..Move.all.size)])
+  expect position(tab) != "541, -124"
+  tab.press_in(plan, "ctrl+z")
+  expect position(tab) == "541, -124" and tab.stored(:unsent, "job") == before
+  tab.press("ctrl+z")
+  expect tab.value("T1 left at landing 3") == "306"
+}
