@@ -58,6 +58,8 @@ pub fn hold(position: Position?) { @held_at = position }
 pub fn point_out(id: u32?) { @pointed_out = id }
 
 pub fn step_back() {
+  // A drag isn't in the history until she lets go, so the last step there may be a reading.
+  if @held_at is not none { return hold(none) }
   catch_up()
   var earlier = copy @job
   if @history.undo(edit earlier) { restore(earlier) }
