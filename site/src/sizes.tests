@@ -45,3 +45,14 @@ test "a size that's out of range is refused, and sizes that conflict are reporte
   enter(tab, "Car width", "1500")
   expect verdict_lines(tab) == ["The car is wider than its rail gauge"]
 }
+
+test "a car that would run into the counterweight's rails doesn't fit" {
+  tab = open_tab("/")
+
+  // The rails' feet reach 44.5 mm from their line, which is 25 mm into the counterweight.
+  enter(tab, "Its thickness", "50")
+  enter(tab, "Gap behind the car", "20")
+  expect verdict_lines(tab) == ["Fits all 9 landings"]
+  enter(tab, "Gap behind the car", "19")
+  expect verdict_lines(tab) == ["The car and counterweight, or their rails, collide"]
+}
