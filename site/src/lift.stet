@@ -90,10 +90,36 @@ pub fn Lift.room_needed(self, side: Side) -> Gap {
   }
 }
 
+// How many of the lift's parts are at a point, in tenths out from its center line and behind its
+// sill. As with the walls, a rail counts as the whole rectangle around it.
+pub spec fn parts_at(lift: Lift, x: Int, y: Int) -> Int {
+  rails = 10 * lift.rail_setback
+  weight = 10 * (lift.car_depth + lift.weight_gap) + 5 * lift.weight_depth
+  [
+    0 <= x < 5 * lift.car_width and 0 <= y < 10 * lift.car_depth,
+    is_in_rail(lift, x - 5 * lift.gauge, y - rails),
+    lift.has_weight
+      and 0 <= x < 5 * lift.weight_gauge
+      and -5 * lift.weight_depth <= y - weight < 5 * lift.weight_depth,
+    lift.has_weight and is_in_rail(lift, x - 5 * lift.weight_gauge, y - weight),
+  ].count(it => it)
+}
+
+pub spec fn is_in_rail(lift: Lift, past_tip: Int, behind: Int) -> Bool {
+  0 <= past_tip < 10 * lift.rail_height and -5 * lift.rail_foot <= behind < 5 * lift.rail_foot
+}
+
 // Sizes that can't be built together. They're reported and not refused, since she has to pass
 // through them while she changes one size after another.
 pub fn Lift.conflicts(self) -> List<Text> {
   claim result.is_empty() == (@door_width <= @car_width <= @gauge and @rail_setback <= @car_depth)
+
+  // The harm: in a lift that's passed, no two parts are in the same place.
+  claim if result.is_empty() {
+    every x: Int {
+      every y: Int { parts_at(self, x, y) <= 1 }
+    }
+  }
 
   var found = List<Text>()
   if @gauge < @car_width { found.push("The car is wider than its rail gauge") }
