@@ -8,6 +8,11 @@ pub data Point { x: Tenths, y: Tenths }
 pub data Block { left: Tenths, right: Tenths, front: Tenths, back: Tenths }
   where left <= right and front <= back
 
+// Blocks that only touch don't overlap.
+pub fn Block.overlaps(self, other: Block) -> Bool {
+  @left < other.right and other.left < @right and @front < other.back and other.front < @back
+}
+
 pub fn tenths(millimeters: Int) -> Tenths { millimeters * 10 }
 pub fn half_of(millimeters: Int) -> Tenths { millimeters * 5 }
 pub fn to_mm(length: Tenths) -> F64 { F64(length) / 10.0 }

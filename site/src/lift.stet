@@ -109,10 +109,43 @@ pub spec fn is_in_rail(lift: Lift, past_tip: Int, behind: Int) -> Bool {
   0 <= past_tip < 10 * lift.rail_height and -5 * lift.rail_foot <= behind < 5 * lift.rail_foot
 }
 
+// A lift is the same on both sides, so only its right rails are tried.
+pub fn Lift.hits_weight(self) -> Bool {
+  claim if result {
+    any x: Int {
+      any y: Int { parts_at(self, x, y) > 1 }
+    }
+  }
+
+  if not @has_weight { return false }
+  layout = Layout { lift: self, position: Position { across: 0, back: 0 } }
+  car_rail = Block { ..layout.rails_on(layout.rail_line(), @gauge), left: half_of(@gauge) }
+  weight_rail = Block {
+    ..layout.rails_on(layout.weight_line(), @weight_gauge),
+    left: half_of(@weight_gauge),
+  }
+
+  // Where two parts overlap, both are at the front left corner of the overlap.
+  prove if weight_rail.overlaps(layout.car()) {
+    parts_at(self, weight_rail.left, weight_rail.front) > 1
+  }
+
+  prove every other in [weight_rail, layout.weight()] {
+    if car_rail.overlaps(other) {
+      parts_at(self, max(car_rail.left, other.left), max(car_rail.front, other.front)) > 1
+    }
+  }
+
+  weight_rail.overlaps(layout.car())
+    or car_rail.overlaps(weight_rail)
+    or car_rail.overlaps(layout.weight())
+}
+
 // Sizes that can't be built together. They're reported and not refused, since she has to pass
 // through them while she changes one size after another.
 pub fn Lift.conflicts(self) -> List<Text> {
-  claim result.is_empty() == (@door_width <= @car_width <= @gauge and @rail_setback <= @car_depth)
+  claim result.is_empty()
+    == (@door_width <= @car_width <= @gauge and @rail_setback <= @car_depth and not @hits_weight())
 
   // The harm: in a lift that's passed, no two parts are in the same place.
   claim if result.is_empty() {
@@ -125,6 +158,10 @@ pub fn Lift.conflicts(self) -> List<Text> {
   if @gauge < @car_width { found.push("The car is wider than its rail gauge") }
   if @door_width > @car_width { found.push("The door is wider than the car") }
   if @rail_setback > @car_depth { found.push("The rails are behind the car") }
+  if @hits_weight() {
+    found.push("The car and counterweight, or their rails, collide")
+  }
+
   found
 }
 
