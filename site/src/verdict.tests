@@ -37,3 +37,11 @@ test "an empty survey doesn't fit, and nor does a lift that can't be built" {
   expect warnings_at(541, -124, lift: Lift { ..passenger_lift, gauge: 1399 })
     == ["The car is wider than its rail gauge"]
 }
+
+test "a template whose boards would lie across each other doesn't fit" {
+  // The counterweight's rails are 1420 mm behind the sill.
+  lift = Lift { ..passenger_lift, weight_gap: 20, weight_depth: 100 }
+  expect warnings_at(541, -124, lift: Lift { ..lift, rail_setback: 1320 }).is_empty()
+  expect warnings_at(541, -124, lift: Lift { ..lift, rail_setback: 1321 })
+    == ["The two rail boards overlap"]
+}
