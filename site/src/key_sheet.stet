@@ -5,7 +5,7 @@ import ./job { Job }
 import ./outline { Frame, corners, spot_of, svg_points }
 import ./printout { Printout }
 import ./sheet { Leaf }
-import ./strip_drawing { board_width, wire_line }
+import ./strips { board_width, wire_line }
 import ./survey { Side }
 import ./wires { Wire, plumb_wires, trial_lines }
 

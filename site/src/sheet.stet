@@ -4,7 +4,8 @@ import ./paper { bleed }
 import ./printout { Printout }
 import ./ruler { Ruler }
 import ./stamp { Stamp }
-import ./strip_drawing { StripDrawing, board_width }
+import ./strip_drawing { StripDrawing }
+import ./strips { board_width }
 
 // Every sheet is laid out for the lowest paper, and is centered on a taller one.
 const layout_height = 210

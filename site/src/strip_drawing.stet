@@ -3,12 +3,8 @@ import ./geometry { figure, to_mm }
 import ./job { Job }
 import ./outline { Spot, rail_section, svg_points }
 import ./ruler { ticks }
-import ./strips { Dimension, Strip }
+import ./strips { Dimension, Strip, board_width, notch_depth, wire_line }
 import ./wires { Pair, Wire, plumb_wires, trial_lines }
-
-pub const board_width = 100
-const notch_depth = 20
-pub const wire_line = board_width - notch_depth
 
 // `from` and `to` are the whole millimeters between which the running scale is needed.
 pub view StripDrawing(strip: Strip, job: Job, from: Int, to: Int) {

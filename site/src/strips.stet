@@ -5,6 +5,11 @@ import ./geometry { Point, Tenths, half_of, tenths }
 import ./lift { Layout }
 import ./wires { Pair, Wire, behind_sill, out_from_center, pairs }
 
+// These are millimeters across a board. Its wires are `wire_line` from its back edge.
+pub const board_width = 100
+pub const notch_depth = 20
+pub const wire_line = board_width - notch_depth
+
 pub type Feature = notch(Wire) | rail_center | center_line | crossing(Pair)
 pub data Mark { station: Tenths, feature: Feature }
 
@@ -65,11 +70,28 @@ pub spec fn has_dimension(strip: Strip, from: Int, to: Int) -> Bool {
   any dimension in strip.dimensions { dimension.from == from and dimension.to == to }
 }
 
+// Whether a strip's board is over a point of the shaft, once the frame is in place.
+pub spec fn covers(strip: Strip, point: Point) -> Bool {
+  (right, back) = (point.x - strip.start.x, point.y - strip.start.y)
+  (along, across) = if strip.runs_back { (back, -right) } else { (right, back) }
+  0 <= along <= strip.length and -10 * notch_depth < across <= 10 * wire_line
+}
+
 pub fn for_layout(layout: Layout) -> List<Strip> {
   spec boards = pairs(layout.lift)
   claim result.size == boards.size + 1
   claim every i in 0..boards.size { is_board_for(result[i], boards[i], layout) }
   claim is_spine_for(result[boards.size], layout)
+
+  // In the shaft, each board lies along its wires, and the spine along the car's center line.
+  spec center = 10 * layout.position.across
+  claim every i in 0..boards.size {
+    not result[i].runs_back
+      and result[i].start.x + result[i].length / 2 == center
+      and result[i].start.y == 10 * layout.position.back + behind_sill(boards[i], layout.lift)
+  }
+
+  claim result[boards.size].runs_back and result[boards.size].start.x == center
 
   pairs(layout.lift).map(pair => cross_strip(layout, pair)) + [spine(layout)]
 }

@@ -7,7 +7,8 @@ import ./paper { Paper }
 import ./placing { Status }
 import ./printout { Printout, Sheet }
 import ./sheet { StripSheet }
-import ./strip_drawing { StripDrawing, board_width }
+import ./strip_drawing { StripDrawing }
+import ./strips { board_width }
 
 live printout = Printout(desk.job)
 live longest = @printout.sheets.map(it => it.pieces * @printout.job.paper.step).max() else 1

@@ -1,7 +1,10 @@
 // Whether a layout works on every floor, and if not, where it fails.
 import ./clearance { gap_on, is_block_clear }
+import ./geometry { Point }
 import ./lift { Layout }
+import ./strips { covers }
 import ./survey { Landing, Name, Side, Span, Survey }
+import ./wires { Pair, pairs }
 
 pub data Verdict {
   too_tight: List<Name>,
@@ -75,6 +78,25 @@ pub fn judge(survey: Survey, layout: Layout) -> Verdict {
     conflicts: layout.lift.conflicts(),
     has_landings: not survey.landings.is_empty(),
     has_span: survey.has_span,
+  }
+}
+
+// The harm: a template that fits can be put together. No two boards cross, apart from the spine,
+// and the spine is in no wire's way.
+pub proof fn frame_can_be_built(survey: Survey, layout: Layout, point: Point, pair: Pair) {
+  require judge(survey, layout).fits()
+
+  spec boards = strips.for_layout(layout)
+  spec spine = boards.size - 1
+  claim every later in 0..spine {
+    every earlier in 0..later {
+      not (covers(boards[earlier], point) and covers(boards[later], point))
+    }
+  }
+
+  claim if pairs(layout.lift).has(pair) {
+    (left, right) = pair.wires(layout)
+    not covers(boards[spine], left.point) and not covers(boards[spine], right.point)
   }
 }
 
