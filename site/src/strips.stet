@@ -77,6 +77,29 @@ pub spec fn covers(strip: Strip, point: Point) -> Bool {
   0 <= along <= strip.length and -10 * notch_depth < across <= 10 * wire_line
 }
 
+// Sizes for which the boards can't be put together.
+pub fn conflicts(layout: Layout) -> List<Text> {
+  spec lift = layout.lift
+  spec apart = (behind_sill(:weight, lift) - behind_sill(:car, lift)).abs()
+  claim result.is_empty()
+    == ((not lift.has_weight or apart >= 1000)
+      and every pair in pairs(lift) { out_from_center(pair, lift) > 800 })
+
+  var found = List<Text>()
+  between_rails = (layout.weight_line() - layout.rail_line()).abs()
+  if layout.lift.has_weight and between_rails < tenths(board_width) {
+    found.push("The two rail boards overlap")
+  }
+
+  // The spine's wider side is on the left.
+  spine_edge = layout.center_line() - tenths(wire_line)
+  if pairs(layout.lift).any(pair => pair.wires(layout).0.point.x >= spine_edge) {
+    found.push("The spine covers a wire")
+  }
+
+  found
+}
+
 pub fn for_layout(layout: Layout) -> List<Strip> {
   spec boards = pairs(layout.lift)
   claim result.size == boards.size + 1

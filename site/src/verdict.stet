@@ -66,6 +66,7 @@ pub fn judge(survey: Survey, layout: Layout) -> Verdict {
     == (survey.has_span
       and not survey.landings.is_empty()
       and layout.lift.conflicts().is_empty()
+      and strips.conflicts(layout).is_empty()
       and every landing in survey.landings {
         landing.is_measured() and has_room(landing, layout, survey.span)
       })
@@ -75,7 +76,7 @@ pub fn judge(survey: Survey, layout: Layout) -> Verdict {
       .filter(it => is_too_tight(it, layout, survey.span))
       .map(it => it.name),
     unmeasured: survey.landings.filter(it => not it.is_measured()).map(it => it.name),
-    conflicts: layout.lift.conflicts(),
+    conflicts: layout.lift.conflicts() + strips.conflicts(layout),
     has_landings: not survey.landings.is_empty(),
     has_span: survey.has_span,
   }

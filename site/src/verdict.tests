@@ -45,3 +45,10 @@ test "a template whose boards would lie across each other doesn't fit" {
   expect warnings_at(541, -124, lift: Lift { ..lift, rail_setback: 1321 })
     == ["The two rail boards overlap"]
 }
+
+test "a template whose spine would cover a wire doesn't fit" {
+  lift = Lift { ..passenger_lift, weight_gauge: 300 }
+  expect warnings_at(541, -124, lift: Lift { ..lift, wire_standoff: 69 }).is_empty()
+  expect warnings_at(541, -124, lift: Lift { ..lift, wire_standoff: 70 })
+    == ["The spine covers a wire"]
+}
