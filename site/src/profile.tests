@@ -24,3 +24,9 @@ test "pointing at a landing picks out its outline in the plan" {
   tab.hover(css("h1"))
   expect tab.count(css("#plan .pointed")) == 0
 }
+
+test "the keyboard can pick out a landing's outline" {
+  tab = open_tab("/")
+  tab.press_in("Center the car", "tab")
+  expect tab.count(css("#plan .pointed")) == 1
+}
