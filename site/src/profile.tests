@@ -30,3 +30,23 @@ test "the keyboard can pick out a landing's outline" {
   tab.press_in("Center the car", "tab")
   expect tab.count(css("#plan .pointed")) == 1
 }
+
+test "Tab picks out each outline that the pointer does" {
+  tab = open_tab("/")
+  pointed = css("#plan .pointed")
+  outlines = tab.texts(css(".profile .name")).map(name => {
+    tab.hover(css(".profile .name", text: name))
+    tab.attribute(pointed, "points")
+  })
+
+  expect Set.of(outlines).size == 9
+  tab.hover(css("h1"))
+  tab.focus("Center the car")
+  for points in outlines {
+    tab.press("tab")
+    expect tab.count(pointed) == 1 and tab.attribute(pointed, "points") == points
+  }
+
+  tab.press("tab")
+  expect tab.count(pointed) == 0
+}
