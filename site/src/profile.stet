@@ -41,7 +41,12 @@ pub view Profile() {
         <g
           class="landing"
           class.pointed={desk.pointed_out == landing.id}
+          tabindex="0"
+          role="img"
+          aria-label="Outline of landing {landing.name}"
           on.pointerenter={desk.point_out(landing.id)}
+          on.focus={desk.point_out(landing.id)}
+          on.blur={desk.point_out(none)}
         >
           <rect y={y_of(row) - @row_height / 2.0} width={width} height={@row_height}/>
           <text
