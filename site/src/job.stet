@@ -88,6 +88,18 @@ pub fn Job.apply(edit self, change: Change) {
       | :new_shaft
       | :open(_)
 
+  // The harm: a landing keeps all its readings through a change that isn't to them or to the whole
+  // job.
+  claim every was in old @survey.landings {
+    match change {
+      :new_shaft | :open(_) => true
+      :record(name, _, _) | :remove_landing(name) => was.name == name or @survey.landings.has(was)
+      :rename(_, to) =>
+        @survey.landings.has(was) or @survey.landings.has(Landing { ..was, name: to })
+      else => @survey.landings.has(was)
+    }
+  }
+
   // The harm: no change leaves her with a job that the page would refuse to read back.
   claim if are_distinct(old @survey.landings) and change is not :open(_) {
     are_distinct(@survey.landings)

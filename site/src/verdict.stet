@@ -45,6 +45,7 @@ pub fn judge(survey: Survey, layout: Layout) -> Verdict {
   // The landings that are named are those that fail, and no others.
   claim result.too_tight
     == survey.landings.filter(it => not has_room(it, layout, survey.span)).map(it => it.name)
+  claim result.unmeasured == survey.landings.filter(it => not it.is_measured()).map(it => it.name)
   claim every landing in survey.landings {
     landing.is_measured() or result.unmeasured.has(landing.name)
   }
