@@ -7,12 +7,20 @@ A web page that turns floor-by-floor shaft measurements into a full-size templat
     stet test --thorough --scripts   # needs Node 22.15 or later, and Chromium
     stet release                     # writes the site to site/dist
 
+## Questions for the owner
+
+- **Should a side wall have two readings?** With one, a wall that slants inward toward the back is nearer the rails than the page says, by 10 mm for each degree in the sample. A second reading would need trial lines at the back.
+- **Should the frame have to clear the walls?** The spine reaches 70 mm in front of the sill and 110 mm behind the last rails, and a rail board 18 mm past its rails. Where the clearances are less, a template fits though those ends need sawing off. It could be stamped instead.
+- **Should a refused correction stamp the template?** If she corrects 306 to 280.5, a notice shows for ten seconds, and the template goes by 306. The reading could be cleared, or rounded down.
+- **Should a new shaft show clearances before its T1 to T2 is in?** They go by the last shaft's, and may name a landing that doesn't fail. The template is stamped meanwhile. They could be left blank.
+- **Should a saved job that can't be read be offered as a file?** The page shows the sample and says so. At the next change, the old text is set aside in the browser's storage as `job.unread`, which no control reaches.
+
 ## Using it
 
 It opens on a sample shaft. For your own, choose **Job**, then **Start a new shaft**.
 
 1. **Measure.** Hang two trial lines, T1 and T2. Type in the distance between them, six readings to the walls at each landing, and the sizes of the car and rails.
-2. **Slide.** Drag the car within the stacked outlines, use the arrow keys, or press **Center the car**. Each side shows its worst clearance and names the landing.
+2. **Slide.** Drag the car within the stacked outlines, use the arrow keys, or press **Center the car**. Each side shows its worst clearance and names the landing. To pick out a landing's outline, point at its row in the chart, or Tab to it.
 3. **Print** at 100% on A4, Letter, A3 or Tabloid. You get a key sheet, and lettered sheets that overlap by 20 mm. They make a strip each for the sill, the car rails and the counterweight, and a spine that spaces those. Check each sheet's ruler before you paste it.
 
 ## The rules, and how each is checked
@@ -21,7 +29,7 @@ No proof covers what's drawn. So the scripts in `test/` print the page to PDF in
 
 **Printed distances are true across joins, and every sheet has a ruler.**
 - Proved (`wires.stet`): each wire hangs where the entered sizes and position put it, and rails that are set by the wires stand where their clearance was worked out.
-- Proved (`strips.stet`): there's a strip for each pair of wires, and a spine. Each has all its notches, rail centers, center line or crossings at their true distances, a dimension across them, and no other marks.
+- Proved (`strips.stet`): there's a strip for each pair of wires, and a spine. Each has all its notches, rail centers, center line or crossings at their true distances, a dimension across them, and no other marks. Each board lies along its wires.
 - Proved (`printout.stet`, `paper.stet`): a printout has every sheet of every strip, once and in order. By the arithmetic that places a strip on sheets, any two points end up their true distance apart once the sheets are joined. No part of a strip's length is left off, or comes within 12 mm of the paper's ends.
 - Proved (`geometry.stet`): a distance between two points is right to the nearest 0.1 mm.
 - Only tested (`test/print.mjs`): the ruler, the overlap, and that a pasted strip is whole, with every millimeter of its scale, on all four papers.
@@ -34,27 +42,32 @@ No proof covers what's drawn. So the scripts in `test/` print the page to PDF in
 
 **A template that fails anywhere prints with that landing named across it.**
 - Proved (`verdict.stet`): the verdict lists as too tight just the landings that have less than the least clearance. A layout fits exactly when there's a landing, everything is measured, every landing has its room, and the sizes don't conflict. Otherwise the warnings name every landing that's too tight or short of a reading.
+- Proved (`lift.stet`, `verdict.stet`): in a layout that fits, the car, the counterweight and their rails don't overlap, though they may touch. Nor do the three boards, and the spine covers no wire. Nothing checks the boards against the walls or the trial lines.
 - Proved (`printout.stet`, `lettering.stet`): a printout's verdict is that of the job on its sheets. There's lettering for a stamp exactly when the verdict doesn't fit, and its lines have every word of the warnings, in order, and then "Do not cut".
 - Only tested: that the type shrinks to fit the strip, and (`test/stamp.mjs`) that those lines are printed across every sheet in ink that shows.
 
 **Moving the layout never alters the measurements.**
 - Proved (`job.stet`): moving, nudging or centering changes the position and nothing else. Nor does a change of sizes, paper or job name touch a measurement.
+- Proved (`job.stet`, `survey.stet`): entering a reading changes no other. Adding or renaming a landing, or entering T1 to T2, loses no reading, and removing a landing loses only its own. None of these can repeat a landing's name or id, for which the page would refuse the saved job.
 - Proved (`desk.stet`), on Stet's experimental model of a page: no control passes any other change to `desk.apply`. The compiler checks (`app.stet`) that only the controls for measurements, and for replacing the job, use `desk.amend`.
-- Only tested: that the desk saves the change that it's given, that each control moves the car as far as it should, and Undo, even with a second tab open.
+- Only tested: that the desk saves the change that it's given, that each control moves the car as far as it should, Undo, and that an entry keeps what a second tab has just saved.
 
-Centering, the outlines, saving and files are only tested. An entry's limits are checked at run time, as it's typed or read from a file.
+Centering, the outlines, saving, files, and telling whether two names print alike are only tested. An entry's limits are checked at run time, as it's typed or read from a file.
 
 ## What was decided where the brief is silent
 
 - Entries are whole millimeters. One that's refused leaves the old value, and a notice says why.
+- What's in a field is entered when the page is printed, hidden or left, even if it's half typed.
+- Undo during a drag only ends the drag.
 - The front and back walls are straight through their two readings, and are carried on to the corners. A side wall has one reading, and is taken to be square to the line from T1 to T2. Nothing is known of a wall between landings.
 - The car slides but doesn't turn, so the trial lines have to hang parallel to the sills. Clearances are measured square to the car.
 - A landing fails if it has less than the least clearance that's set for a side. Brackets and landing doors aren't drawn, so that clearance has to allow for them.
 - The counterweight is behind the car, or left out. It uses the same size of rail as the car.
-- A missing reading also stamps the template, and the walls that are measured at that landing still count. So do sizes that conflict: a door wider than the car, a car wider than its gauge, or rails behind the car.
-- Nothing warns that two boards overlap, as they do if the counterweight's rails are within 100 mm of the car's. The key sheet's drawing shows it.
+- A missing reading also stamps the template, and the walls that are measured at that landing still count. So do sizes that conflict: a door wider than the car, a car wider than its gauge, rails behind the car, or parts that collide. A rail counts as the rectangle around it.
+- A frame that can't be put together is stamped too. That's when the counterweight's rails are less than 100 mm from the car's, so that their boards overlap, or a wire is within 80 mm of the center line, under the spine.
 - A new shaft keeps the lift's sizes. Until its T1 to T2 is entered, the plan goes by the last shaft's, and the template is stamped.
-- Two landings can't share a name, and a run of spaces in one is entered as a single space. Sheet letters skip I and O.
+- A landing can't be given a name that differs from another's only in the kind or number of its spaces, in invisible characters, or in how an accent is typed. A saved job or a file is refused only if two names are the same but for plain spaces at their ends.
+- Sheet letters skip I and O.
 - Red is used only for what fails.
 
 ## The code
