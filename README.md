@@ -9,7 +9,7 @@ A web page that turns floor-by-floor shaft measurements into a full-size templat
 
 ## Questions for the owner
 
-- **Should a side wall have two readings?** With one, a wall that slants inward toward the back is nearer the rails than the page says, by 10 mm for each degree in the sample. A second reading would need trial lines at the back.
+- **Should a side wall have two readings?** With one, a wall that slants inward toward the back is nearer the rails than the page says, by about 10 mm for each degree in the sample. A second reading would need trial lines at the back.
 - **Should the frame have to clear the walls?** The spine reaches 70 mm in front of the sill and 110 mm behind the last rails, and a rail board 18 mm past its rails. Where the clearances are less, a template fits though those ends need sawing off. It could be stamped instead.
 - **Should a refused correction stamp the template?** If she corrects 306 to 280.5, a notice shows for ten seconds, and the template goes by 306. The reading could be cleared, or rounded down.
 - **Should a new shaft show clearances before its T1 to T2 is in?** They go by the last shaft's, and may name a landing that doesn't fail. The template is stamped meanwhile. They could be left blank.
@@ -66,7 +66,7 @@ Centering, the outlines, saving, files, and telling whether two names print alik
 - A missing reading also stamps the template, and the walls that are measured at that landing still count. So do sizes that conflict: a door wider than the car, a car wider than its gauge, rails behind the car, or parts that collide. A rail counts as the rectangle around it.
 - A frame that can't be put together is stamped too. That's when the counterweight's rails are less than 100 mm from the car's, so that their boards overlap, or a wire is within 80 mm of the center line, under the spine.
 - A new shaft keeps the lift's sizes. Until its T1 to T2 is entered, the plan goes by the last shaft's, and the template is stamped.
-- A landing can't be given a name that differs from another's only in the kind or number of its spaces, in invisible characters, or in how an accent is typed. A saved job or a file is refused only if two names are the same but for plain spaces at their ends.
+- A landing can't be given a name that differs from another's only in the spaces at its ends, in the width of a gap, in invisible characters, or in how an accent is typed. A saved job or a file is refused only if two names are the same but for plain spaces at their ends.
 - Sheet letters skip I and O.
 - Red is used only for what fails.
 
