@@ -9,11 +9,8 @@ A web page that turns floor-by-floor shaft measurements into a full-size templat
 
 ## Questions for the owner
 
-- **Should a side wall have two readings?** With one, a wall that slants inward toward the back is nearer the rails than the page says, by about 10 mm for each degree in the sample. A second reading would need trial lines at the back.
-- **Should the frame have to clear the walls?** The spine reaches 70 mm in front of the sill and 110 mm behind the last rails, and a rail board 18 mm past its rails. Where the clearances are less, a template fits though those ends need sawing off. It could be stamped instead.
 - **Should a refused correction stamp the template?** If she corrects 306 to 280.5, a notice shows for ten seconds, and the template goes by 306. The reading could be cleared, or rounded down.
 - **Should a new shaft show clearances before its T1 to T2 is in?** They go by the last shaft's, and may name a landing that doesn't fail. The template is stamped meanwhile. They could be left blank.
-- **Should a saved job that can't be read be offered as a file?** The page shows the sample and says so. At the next change, the old text is set aside in the browser's storage as `job.unread`, which no control reaches.
 
 ## Using it
 
@@ -59,12 +56,16 @@ Centering, the outlines, saving, files, and telling whether two names print alik
 - Entries are whole millimeters. One that's refused leaves the old value, and a notice says why.
 - What's in a field is entered when the page is printed, hidden or left, even if it's half typed.
 - Undo during a drag only ends the drag.
-- The front and back walls are straight through their two readings, and are carried on to the corners. A side wall has one reading, and is taken to be square to the line from T1 to T2. Nothing is known of a wall between landings.
+- The front and back walls are straight through their two readings, and are carried on to the corners. Nothing is known of a wall between landings.
+- A side wall has one reading, since she has only two trial lines. It's taken to be square to the line from T1 to T2, and the instructions for measuring say so. One that slants inward toward the back is nearer the rails than the page says, by about 10 mm for each degree in the sample.
+- So the key sheet's last step has her check, at every landing, that R1 and R2 are far enough from the side walls: wire to rail tip, plus rail height, plus the least clearance at the sides. That checks the walls only beside the car's rails, and not at the car's corners or the counterweight.
 - The car slides but doesn't turn, so the trial lines have to hang parallel to the sills. Clearances are measured square to the car.
 - A landing fails if it has less than the least clearance that's set for a side. Brackets and landing doors aren't drawn, so that clearance has to allow for them.
 - The counterweight is behind the car, or left out. It uses the same size of rail as the car.
 - A missing reading also stamps the template, and the walls that are measured at that landing still count. So do sizes that conflict: a door wider than the car, a car wider than its gauge, rails behind the car, or parts that collide. A rail counts as the rectangle around it.
 - A frame that can't be put together is stamped too. That's when the counterweight's rails are less than 100 mm from the car's, so that their boards overlap, or a wire is within 80 mm of the center line, under the spine.
+- The frame needn't clear the walls or the trial lines, and isn't stamped for that. The spine reaches 70 mm in front of the sill and 110 mm behind the last rails, and a rail board 18 mm past its rails. The key sheet says to trim any board that meets a wall or a trial line, but not which will, or whether the cut would reach a notch.
+- A saved job that can't be read isn't offered as a file. The page shows the sample and says so. At the next change, the old text is set aside in the browser's storage as `job.unread`, which no control reaches.
 - A new shaft keeps the lift's sizes. Until its T1 to T2 is entered, the plan goes by the last shaft's, and the template is stamped.
 - A landing can't be given a name that differs from another's only in the spaces at its ends, in the width of a gap, in invisible characters, or in how an accent is typed. A saved job or a file is refused only if two names are the same but for plain spaces at their ends.
 - Sheet letters skip I and O.
