@@ -11,6 +11,17 @@ pub fn position(tab: BrowserTab) -> Text {
   "{tab.value("Car center, right of T1")}, {tab.value("Car sill, behind T1")}"
 }
 
+pub fn printed(tab: BrowserTab, selector: Str) -> List<Text> {
+  tab.set_printing(true)
+  texts = tab.texts(css(".printed {selector}"))
+  tab.set_printing(false)
+  texts
+}
+
+pub fn printed_stamps(tab: BrowserTab) -> Text {
+  printed(tab, ".stamp text").map(line => "{line} ").join("")
+}
+
 pub fn enter(tab: BrowserTab, label: Str, text: Str) {
   tab.type(label, text)
   tab.press("enter")

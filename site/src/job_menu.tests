@@ -1,5 +1,5 @@
-import test_tabs { css, open_tab }
-import ./helpers { enter, gaps, verdict_lines }
+import test_tabs { BrowserTab, css, open_tab }
+import ./helpers { enter, gaps, position, printed, printed_stamps, verdict_lines }
 import ./survey { Tape }
 
 with test_tabs
@@ -22,6 +22,36 @@ test "a new shaft goes from no readings to a template that fits" {
     and verdict_lines(tab) == ["Fits the only landing"]
   tab.press_in("Remove landing 1", "enter")
   expect verdict_lines(tab) == ["No landing has been measured"]
+}
+
+// Enters all six readings, but not T1 to T2.
+fn measure_new_shaft(tab: BrowserTab, left: Str) {
+  for label in ["Job", "Start a new shaft"] { tab.click(label) }
+  for i, text in [left, "167", "268", "277", "1516", "1507"] {
+    enter(tab, "{Tape.all[i].label} at landing 1", text)
+  }
+}
+
+test "a new shaft isn't judged by the last shaft's T1 to T2" {
+  tab = open_tab("/")
+  measure_new_shaft(tab, "306")
+  expect gaps(tab) == ["50"]
+  expect verdict_lines(tab) == ["T1 to T2 hasn't been measured"]
+  expect not printed(tab, ":is(.check, .distances)").any(line => line.contains("T2"))
+  tab.click("Center the car")
+  expect position(tab) == "541, -124"
+  enter(tab, "T1 to T2", "1300")
+  expect gaps(tab) == ["50", "129", "142", "83"] and printed_stamps(tab) == ""
+  expect printed(tab, ".distances")[0] == "T2 1300.0"
+    and printed(tab, ".check")[1] == "to T2 1165.6"
+}
+
+test "a new shaft can fail on the left before its T1 to T2 is in" {
+  tab = open_tab("/")
+  measure_new_shaft(tab, "280")
+  expect gaps(tab) == ["24"]
+  expect printed_stamps(tab)
+    == "Fails at landing 1 T1 to T2 hasn't been measured Do not cut ".repeat(23)
 }
 
 test "her own work isn't replaced unasked, and comes back from its file" {

@@ -1,15 +1,8 @@
 import json
-import test_tabs { BrowserTab, css, open_tab }
-import ./helpers { enter, verdict_lines }
+import test_tabs { css, open_tab }
+import ./helpers { enter, printed_stamps, verdict_lines }
 import ./job { Job, sample_job }
 import ./survey { Landing, Survey }
-
-fn printed_stamps(tab: BrowserTab) -> Text {
-  tab.set_printing(true)
-  lines = tab.texts(css(".printed .stamp text"))
-  tab.set_printing(false)
-  lines.map(line => "{line} ").join("")
-}
 
 test "a failing landing is named on every sheet, until the layout fits" with test_tabs {
   tab = open_tab("/")
