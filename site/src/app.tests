@@ -1,6 +1,8 @@
 import json
 import test_tabs { becomes_true, css, open_tab }
-import ./helpers { enter, gaps, verdict_lines }
+import ./helpers {
+  earlier_sample, enter, gaps, position, printed, printed_stamps, tightest_landings, verdict_lines,
+}
 import ./job { Job, sample_job }
 import ./survey { Landing, Survey }
 
@@ -35,6 +37,36 @@ test "the worst of 120 landings counts, though its row is out of sight" {
   tab.click("Add a landing below")
   expect becomes_true(2s, () => tab.is_visible("Name of landing 0"))
   expect tab.is_focused("Name of landing 0")
+}
+
+// Earlier versions saved the last shaft's T1 to T2 with a new shaft, as a stand-in.
+test "nothing that's shown or printed goes by a T1 to T2 that she hasn't measured" {
+  set_time_limit(120s)
+  saved = earlier_sample(`"has_span":false,"span":` + each("200", "1100", "9999"))
+  tab = open_tab("/")
+  tab.store(:unsent, "job", saved)
+  expect tab.value("T1 to T2") == "" and verdict_lines(tab) == ["T1 to T2 hasn't been measured"]
+  expect gaps(tab) == ["50"] and tightest_landings(tab) == ["landing 3"]
+  expect tab.texts(css(".profile .gap")).join(" ")
+    == "116 109 95 82 63 50 58 73 88" + " –".repeat(27)
+  expect tab.count(css("#plan :is(.floor, .shared, .outline)[points='']")) == 19
+  expect tab.texts(css("#plan .trial")) == ["T1"] and tab.count(css("#plan .pinch")) == 1
+  tab.click("Center the car")
+  expect position(tab) == "541, -124"
+
+  expect printed_stamps(tab) == "T1 to T2 hasn't been measured Do not cut ".repeat(23)
+  expect printed(tab, ".worst") == [
+    "Left 50 needs 40 at landing 3",
+    "Right not measured",
+    "Front not measured",
+    "Back not measured",
+  ]
+
+  expect printed(tab, ".distances")[..3] == ["D1 187.8", "D2 949.1 800.0", "R1 600.3 765.6 1312.3"]
+  expect printed(tab, ".check")[..2] == ["to T1 187.8", "to R2 1312.3"]
+  expect not printed(tab, ":is(.check, .distances, .assembly)").any(it => it.contains("T2"))
+  tab.set_printing(true)
+  expect tab.attribute(css(".printed .assembly polygon"), "points") == ""
 }
 
 test "the key is shown if the chosen sheet goes away" {

@@ -27,6 +27,15 @@ pub fn enter(tab: BrowserTab, label: Str, text: Str) {
   tab.press("enter")
 }
 
+// The sample as earlier versions of the page saved it, with these members for T1 to T2.
+pub fn earlier_sample(span: Str) -> Text {
+  [
+    `{"title":"Sample shaft","survey":{`, span, `,"landings":`,
+    json.encode(sample_job.survey.landings), `},"lift":`, json.encode(sample_job.lift),
+    `,"position":{"across":541,"back":-124},"paper":"a4"}`,
+  ].join("")
+}
+
 // Another tab replaces this text in the saved job, and this tab hasn't yet been told.
 pub fn change_elsewhere(tab: BrowserTab, from: Str, to: Str) {
   saved = tab.stored(:unsent, "job") else json.encode(sample_job)

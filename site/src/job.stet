@@ -45,6 +45,11 @@ fn Job.for_new_shaft(self) -> Job {
   }
 }
 
+// The harm: no measurement of one shaft can reach the next, which starts the same whatever they were.
+pub proof fn new_shaft_forgets_the_last(job: Job, other: Survey) {
+  claim identical(job.for_new_shaft(), Job { ..job, survey: other }.for_new_shaft())
+}
+
 pub fn Job.layout(self) -> Layout {
   claim result.lift == @lift and result.position == @position
 
