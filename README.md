@@ -10,7 +10,6 @@ A web page that turns floor-by-floor shaft measurements into a full-size templat
 ## Questions for the owner
 
 - **Should a refused correction stamp the template?** If she corrects 306 to 280.5, a notice shows for ten seconds, and the template goes by 306. The reading could be cleared, or rounded down.
-- **Should a new shaft show clearances before its T1 to T2 is in?** They go by the last shaft's, and may name a landing that doesn't fail. The template is stamped meanwhile. They could be left blank.
 
 ## Using it
 
@@ -66,7 +65,8 @@ Centering, the outlines, saving, files, and telling whether two names print alik
 - A frame that can't be put together is stamped too. That's when the counterweight's rails are less than 100 mm from the car's, so that their boards overlap, or a wire is within 80 mm of the center line, under the spine.
 - The frame needn't clear the walls or the trial lines, and isn't stamped for that. The spine reaches 70 mm in front of the sill and 110 mm behind the last rails, and a rail board 18 mm past its rails. The key sheet says to trim any board that meets a wall or a trial line, but not which will, or whether the cut would reach a notch.
 - A saved job that can't be read isn't offered as a file. The page shows the sample and says so. At the next change, the old text is set aside in the browser's storage as `job.unread`, which no control reaches.
-- A new shaft keeps the lift's sizes. Until its T1 to T2 is entered, the plan goes by the last shaft's, and the template is stamped.
+- A new shaft keeps the lift's sizes. It keeps none of the last shaft's measurements.
+- While T1 to T2 is missing, only the left has a clearance or can fail, since it's measured from T1 alone. No walls are drawn, T2 isn't drawn and has no distances, and **Center the car** leaves the car where it is. The template is stamped "T1 to T2 hasn't been measured".
 - A landing can't be given a name that differs from another's only in the spaces at its ends, in the width of a gap, in invisible characters, or in how an accent is typed. A saved job or a file is refused only if two names are the same but for plain spaces at their ends.
 - Sheet letters skip I and O.
 - Red is used only for what fails.

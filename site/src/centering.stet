@@ -6,6 +6,8 @@ import ./survey { Side, Survey }
 // The position that shares the spare room evenly between opposite sides. It's none until each
 // side has been measured at some landing.
 pub fn best_position(survey: Survey, lift: Lift) -> Position? {
+  claim if survey.span is none { result is none }
+
   (left, right) = try spares(survey, lift, 0, :left, :right)
   (leftmost, rightmost) = (-left, right)
   middle = (leftmost + rightmost).floor_div(2)

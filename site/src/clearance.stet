@@ -1,95 +1,98 @@
 // How near the lift comes to the walls, and at which landing.
 import ./geometry { Block, Point, Tenths, tenths }
 import ./lift { Layout }
-import ./survey { Landing, Side, Span, Survey, Wall }
+import ./survey { Landing, Reading, Side, Span, Survey, Wall }
 
 // Whether a point is at least `room` millimeters inside a wall. This is what clearance means, and
 // it's multiplied out so that nothing is rounded.
-pub spec fn is_clear(x: Int, y: Int, side: Side, wall: Wall, span: Int, room: Int) -> Bool {
-  wall_here = wall.at_1 * (10 * span - x) + wall.at_2 * x
-  match side {
-    :left => x - 10 * room >= -10 * wall.at_1
-    :right => x + 10 * room <= 10 * (span + wall.at_2)
-    :front => (y - 10 * room) * span >= -wall_here
-    :back => (y + 10 * room) * span <= wall_here
+pub spec fn is_clear(x: Int, y: Int, wall: Wall, room: Int) -> Bool {
+  match wall {
+    :left(at_1) => x - 10 * room >= -10 * at_1
+    :right(at_2, span) => x + 10 * room <= 10 * (span + at_2)
+    :front(at_1, at_2, span) => (y - 10 * room) * span >= -(at_1 * (10 * span - x) + at_2 * x)
+    :back(at_1, at_2, span) => (y + 10 * room) * span <= at_1 * (10 * span - x) + at_2 * x
   }
 }
 
 // A wall is straight, so a block is clear of it if all four corners are.
-pub spec fn is_block_clear(block: Block, side: Side, wall: Wall, span: Int, room: Int) -> Bool {
-  is_clear(block.left, block.front, side, wall, span, room)
-    and is_clear(block.right, block.front, side, wall, span, room)
-    and is_clear(block.left, block.back, side, wall, span, room)
-    and is_clear(block.right, block.back, side, wall, span, room)
+pub spec fn is_block_clear(block: Block, wall: Wall, room: Int) -> Bool {
+  is_clear(block.left, block.front, wall, room)
+    and is_clear(block.right, block.front, wall, room)
+    and is_clear(block.left, block.back, wall, room)
+    and is_clear(block.right, block.back, wall, room)
 }
 
 // The whole millimeters between a point and a wall. It's rounded down, so it never flatters.
-pub fn gap_at(point: Point, side: Side, wall: Wall, span: Span) -> Int {
-  claim every room: Int {
-    (room <= result) == is_clear(point.x, point.y, side, wall, span, room)
-  }
+pub fn gap_at(point: Point, wall: Wall) -> Int {
+  claim every room: Int { (room <= result) == is_clear(point.x, point.y, wall, room) }
 
-  reach = tenths(wall.at_1) + ((wall.at_2 - wall.at_1) * point.x).floor_div(span)
-  gap: Tenths = match side {
-    :left => tenths(wall.at_1) + point.x
-    :right => tenths(span + wall.at_2) - point.x
-    :front => reach + point.y
-    :back => reach - point.y
+  gap: Tenths = match wall {
+    :left(at_1) => tenths(at_1) + point.x
+    :right(at_2, span) => tenths(span + at_2) - point.x
+    :front(at_1, at_2, span) => reach_at(point.x, at_1, at_2, span) + point.y
+    :back(at_1, at_2, span) => reach_at(point.x, at_1, at_2, span) - point.y
   }
 
   gap.floor_div(10)
 }
 
+// How far a front or back wall stands from the line through T1 and T2.
+fn reach_at(x: Tenths, at_1: Reading, at_2: Reading, span: Span) -> Tenths {
+  tenths(at_1) + ((at_2 - at_1) * x).floor_div(span)
+}
+
 // The point of the lift that's nearest to a wall, and its gap in millimeters.
 pub data Pinch { point: Point, gap: Int }
 
-fn block_pinch(block: Block, side: Side, wall: Wall, span: Span) -> Pinch {
-  claim every room: Int {
-    (room <= result.gap) == is_block_clear(block, side, wall, span, room)
-  }
+fn block_pinch(block: Block, wall: Wall) -> Pinch {
+  claim every room: Int { (room <= result.gap) == is_block_clear(block, wall, room) }
 
   // A slanting wall is nearest at the end that has the smaller reading.
-  near_end = if wall.at_1 <= wall.at_2 { block.left } else { block.right }
   middle = (block.front + block.back) / 2
-  point = match side {
-    :left => Point { x: block.left, y: middle }
-    :right => Point { x: block.right, y: middle }
-    :front => Point { x: near_end, y: block.front }
-    :back => Point { x: near_end, y: block.back }
+  point = match wall {
+    :left(_) => Point { x: block.left, y: middle }
+    :right(_, _) => Point { x: block.right, y: middle }
+    :front(at_1, at_2, _) => Point {
+      x: if at_1 <= at_2 { block.left } else { block.right },
+      y: block.front,
+    }
+    :back(at_1, at_2, _) => Point {
+      x: if at_1 <= at_2 { block.left } else { block.right },
+      y: block.back,
+    }
   }
 
-  Pinch { point, gap: gap_at(point, side, wall, span) }
+  Pinch { point, gap: gap_at(point, wall) }
 }
 
-pub fn pinch(layout: Layout, side: Side, wall: Wall, span: Span) -> Pinch {
+pub fn pinch(layout: Layout, wall: Wall) -> Pinch {
   // The lift has that much room, and not a millimeter more.
   claim every room: Int {
-    (room <= result.gap)
-      == every block in layout.blocks() { is_block_clear(block, side, wall, span, room) }
+    (room <= result.gap) == every block in layout.blocks() { is_block_clear(block, wall, room) }
   }
 
-  pinches = layout.blocks().map(block => block_pinch(block, side, wall, span))
+  pinches = layout.blocks().map(block => block_pinch(block, wall))
   pinches.min_by(it => it.gap) else panic("every lift has a car")
 }
 
 // It's none if that wall hasn't been measured.
-pub fn gap_on(landing: Landing, side: Side, layout: Layout, span: Span) -> Int? {
-  claim (result is none) == (landing.wall(side) is none)
-  claim if result is some(gap) and landing.wall(side) is some(wall) {
+pub fn gap_on(landing: Landing, side: Side, layout: Layout, span: Span?) -> Int? {
+  claim (result is none) == (landing.wall(side, span) is none)
+  claim if result is some(gap) and landing.wall(side, span) is some(wall) {
     every room: Int {
-      (room <= gap)
-        == every block in layout.blocks() { is_block_clear(block, side, wall, span, room) }
+      (room <= gap) == every block in layout.blocks() { is_block_clear(block, wall, room) }
     }
   }
 
-  pinch(layout, side, try landing.wall(side), span).gap
+  pinch(layout, try landing.wall(side, span)).gap
 }
 
 // The least gap on one side of the shaft, and every landing that has it.
 pub data Tightest { gap: Int, landings: List<Landing> }
 
 pub fn tightest(survey: Survey, layout: Layout, side: Side) -> Tightest? {
-  claim (result is none) == every landing in survey.landings { landing.wall(side) is none }
+  claim (result is none)
+    == every landing in survey.landings { landing.wall(side, survey.span) is none }
   claim if result is some(worst) {
     not worst.landings.is_empty()
       and worst.landings
@@ -110,16 +113,9 @@ pub fn tightest(survey: Survey, layout: Layout, side: Side) -> Tightest? {
 }
 
 // The harm: no part of a block is nearer to a wall than its corners have been found to be.
-pub proof fn corners_are_nearest(
-  block: Block,
-  point: Point,
-  side: Side,
-  wall: Wall,
-  span: Span,
-  room: Int,
-) {
+pub proof fn corners_are_nearest(block: Block, point: Point, wall: Wall, room: Int) {
   require block.left <= point.x <= block.right and block.front <= point.y <= block.back
-  require is_block_clear(block, side, wall, span, room)
+  require is_block_clear(block, wall, room)
 
-  claim is_clear(point.x, point.y, side, wall, span, room)
+  claim is_clear(point.x, point.y, wall, room)
 }

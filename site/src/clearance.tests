@@ -34,12 +34,12 @@ test "a twisted landing can be the worst though none of its readings is the leas
 }
 
 test "a steep back wall meets the car before the counterweight" {
-  found = pinch(sample_layout, :back, Wall { at_1: 1400, at_2: 2500 }, 1100)
+  found = pinch(sample_layout, :back(1400, 2500, 1100))
   expect found == Pinch { point: Point { x: -1590, y: 12_260 }, gap: 15 }
 }
 
 test "an overlap of less than a millimeter isn't rounded to nothing" {
-  expect gap_at(Point { x: 1000, y: 1000 }, :back, Wall { at_1: 100, at_2: 99 }, 1000) == -1
+  expect gap_at(Point { x: 1000, y: 1000 }, :back(100, 99, 1000)) == -1
 }
 
 test "a tie names every landing in it, and an unmeasured side has no answer" {
@@ -56,18 +56,13 @@ test "a tie names every landing in it, and an unmeasured side has no answer" {
   expect worst(survey, sample_layout, :right) is none
 }
 
-test "a gap is the least at any corner of any block" (
-  layout: Layout,
-  side: Side,
-  wall: Wall,
-  span: Span,
-) {
+test "a gap is the least at any corner of any block" (layout: Layout, wall: Wall) {
   var gaps = List<Int>()
   for block in layout.blocks() {
     for x in [block.left, block.right] {
-      for y in [block.front, block.back] { gaps.push(gap_at(Point { x, y }, side, wall, span)) }
+      for y in [block.front, block.back] { gaps.push(gap_at(Point { x, y }, wall)) }
     }
   }
 
-  expect gaps.min() == pinch(layout, side, wall, span).gap
+  expect gaps.min() == pinch(layout, wall).gap
 }

@@ -21,7 +21,6 @@ pub view MmField<T: Json + Copy + Owned + Equal>(
   mm: T,
   on.enter: T,
   is_signed: Bool = false,
-  is_missing: Bool = false,
 ) {
   <label class="entry">
     {label}
@@ -29,7 +28,7 @@ pub view MmField<T: Json + Copy + Owned + Equal>(
     <input
       inputmode={if is_signed { "text" } else { "numeric" }}
       placeholder="—"
-      value={if is_missing { "" } else { json.encode(mm) }}
+      value={json.encode(mm)}
       on.change={on.enter(read_mm<T>(label, value) else return)}
     />
   </label>

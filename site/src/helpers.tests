@@ -30,8 +30,12 @@ pub fn enter(tab: BrowserTab, label: Str, text: Str) {
 // The sample as earlier versions of the page saved it, with these members for T1 to T2.
 pub fn earlier_sample(span: Str) -> Text {
   [
-    `{"title":"Sample shaft","survey":{`, span, `,"landings":`,
-    json.encode(sample_job.survey.landings), `},"lift":`, json.encode(sample_job.lift),
+    `{"title":"Sample shaft","survey":{`,
+    span,
+    `,"landings":`,
+    json.encode(sample_job.survey.landings),
+    `},"lift":`,
+    json.encode(sample_job.lift),
     `,"position":{"across":541,"back":-124},"paper":"a4"}`,
   ].join("")
 }

@@ -9,7 +9,7 @@ import ./survey { End, Landing, Name, Reading, Span, Survey, Tape, are_distinct 
 pub type Title = Text where it.char_count() <= 40, "Use at most 40 characters."
 
 pub data Job { title: Title, survey: Survey, lift: Lift, position: Position, paper: Paper }
-pub Job is Json
+pub Job is Json { is_saved = true }
 
 pub const sample_job = Job {
   title: "Sample shaft",
@@ -37,15 +37,12 @@ fn Job.for_new_shaft(self) -> Job {
   Job {
     ..self,
     title: "New shaft",
-    survey: Survey {
-      span: @survey.span,
-      has_span: false,
-      landings: [Landing { id: 0, name: "1" }],
-    },
+    survey: Survey { span: none, landings: [Landing { id: 0, name: "1" }] },
   }
 }
 
-// The harm: no measurement of one shaft can reach the next, which starts the same whatever they were.
+// The harm: no measurement of one shaft can reach the next, which starts the same whatever they
+// were.
 pub proof fn new_shaft_forgets_the_last(job: Job, other: Survey) {
   claim identical(job.for_new_shaft(), Job { ..job, survey: other }.for_new_shaft())
 }
@@ -82,6 +79,7 @@ pub fn Job.apply(edit self, change: Change) {
   }
 
   claim if change is :move(position) { @position == position }
+  claim if change is :center and @survey.span is none { @position == old @position }
 
   // The harm: nothing alters a measurement unless she set out to.
   claim identical(@survey, old @survey)
@@ -120,7 +118,7 @@ pub fn Job.apply(edit self, change: Change) {
     :resize(setting) => @lift.set(setting)
     :retitle(title) => @title = title
     :choose_paper(paper) => @paper = paper
-    :set_span(span) => @survey = Survey { ..@survey, span, has_span: true }
+    :set_span(span) => @survey.span = span
     :record(landing, tape, reading) => @survey.record(landing, tape, reading)
     :rename(landing, to) => @survey.rename(landing, to)
     :add_landing(end) => @survey.add_landing(end)

@@ -1,3 +1,5 @@
+import ./helpers { earlier_sample }
+
 fn after(changes: [Change]) -> Job {
   var job = sample_job
   for change in changes { job.apply(change) }
@@ -18,6 +20,13 @@ test "centering follows the landings that are left" {
 
 test "a job reads back as it was saved" (job: Job) {
   expect json.try_decode<Job>(json.encode(job)) == job
+}
+
+test "a job from an earlier version opens, without any stand-in for T1 to T2" {
+  expect Job.from_file(earlier_sample(`"span":1100`)) == sample_job
+  expect Job.from_file(earlier_sample(`"span":1100,"has_span":true`)) == sample_job
+  expect Job.from_file(earlier_sample(`"span":1100,"has_span":false`))
+    == Job { ..sample_job, survey: Survey { ..sample.shaft, span: none } }
 }
 
 test "a file with a repeated landing isn't read" {

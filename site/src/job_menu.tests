@@ -39,7 +39,7 @@ test "a new shaft isn't judged by the last shaft's T1 to T2" {
   expect verdict_lines(tab) == ["T1 to T2 hasn't been measured"]
   expect not printed(tab, ":is(.check, .distances)").any(line => line.contains("T2"))
   tab.click("Center the car")
-  expect position(tab) == "541, -124"
+  expect position(tab) == "541, -124" and tab.is_visible("Measure T1 to T2 first.")
   enter(tab, "T1 to T2", "1300")
   expect gaps(tab) == ["50", "129", "142", "83"] and printed_stamps(tab) == ""
   expect printed(tab, ".distances")[0] == "T2 1300.0"

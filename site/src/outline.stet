@@ -16,19 +16,19 @@ pub fn corners(block: Block) -> List<Spot> {
   ].map(((x, y)) => spot_of(Point { x, y }))
 }
 
-// It's empty until the landing has all its readings.
-pub fn of_landing(landing: Landing, span: Span) -> List<Spot> {
+// It's empty until the landing has all its readings, and T1 to T2 is measured.
+pub fn of_landing(landing: Landing, span: Span?) -> List<Spot> {
   shared_space(Survey { span, landings: [landing] })
 }
 
 // The space that's inside every measured wall. It's empty until some landing closes it in.
 pub fn shared_space(survey: Survey) -> List<Spot> {
-  if not survey.landings.any(landing => landing.is_measured()) { return [] }
+  if survey.span is none or not survey.landings.any(it => it.is_measured()) { return [] }
   var space = corners(Block { left: -300_000, right: 300_000, front: -300_000, back: 300_000 })
   for landing in survey.landings {
     for side in Side.all {
-      if landing.wall(side) is some(wall) {
-        space = cut(space, spot => depth_inside(spot, side, wall, survey.span))
+      if landing.wall(side, survey.span) is some(wall) {
+        space = cut(space, spot => depth_inside(spot, wall))
       }
     }
   }
@@ -36,24 +36,23 @@ pub fn shared_space(survey: Survey) -> List<Spot> {
   space
 }
 
-fn depth_inside(spot: Spot, side: Side, wall: Wall, span: Span) -> F64 {
-  reach = F64(wall.at_1) + F64(wall.at_2 - wall.at_1) * spot.x / F64(span)
-  match side {
-    :left => F64(wall.at_1) + spot.x
-    :right => F64(span + wall.at_2) - spot.x
-    :front => reach - spot.y
-    :back => reach + spot.y
+fn depth_inside(spot: Spot, wall: Wall) -> F64 {
+  match wall {
+    :left(at_1) => F64(at_1) + spot.x
+    :right(at_2, span) => F64(span + at_2) - spot.x
+    :front(at_1, at_2, span) => F64(at_1) + F64(at_2 - at_1) * spot.x / F64(span) - spot.y
+    :back(at_1, at_2, span) => F64(at_1) + F64(at_2 - at_1) * spot.x / F64(span) + spot.y
   }
 }
 
 // Where a line from a spot, square to the car, meets a wall.
-pub fn onto_wall(spot: Spot, side: Side, wall: Wall, span: Span) -> Spot {
-  depth = depth_inside(spot, side, wall, span)
-  match side {
-    :left => Spot { ..spot, x: spot.x - depth }
-    :right => Spot { ..spot, x: spot.x + depth }
-    :front => Spot { ..spot, y: spot.y + depth }
-    :back => Spot { ..spot, y: spot.y - depth }
+pub fn onto_wall(spot: Spot, wall: Wall) -> Spot {
+  depth = depth_inside(spot, wall)
+  match wall {
+    :left(_) => Spot { ..spot, x: spot.x - depth }
+    :right(_, _) => Spot { ..spot, x: spot.x + depth }
+    :front(_, _, _) => Spot { ..spot, y: spot.y + depth }
+    :back(_, _, _) => Spot { ..spot, y: spot.y - depth }
   }
 }
 

@@ -42,7 +42,9 @@ pub view Placing() {
 }
 
 fn center() {
-  if best_position(desk.job.survey, desk.job.lift) is none {
+  survey = desk.job.survey
+  if best_position(survey, desk.job.lift) is none {
+    if survey.landings.any(it => it.is_measured()) { return toasts.show("Measure T1 to T2 first.") }
     return toasts.show("Measure all four walls at a landing first.")
   }
 

@@ -7,12 +7,13 @@ import ./outline { Frame, Spot, corners, onto_wall, spot_of, svg_points }
 import ./sliding
 import ./survey { Side }
 import ./verdict { name_landings }
+import ./wires
 
 live outlines =
   desk.job.survey.landings.map(it => (it.id, outline.of_landing(it, desk.job.survey.span)))
 
 live shared_space = outline.shared_space(desk.job.survey)
-live trial_lines = [Spot { x: 0.0, y: 0.0 }, Spot { x: F64(desk.job.survey.span), y: 0.0 }]
+live trial_lines = wires.trial_lines(desk.job.survey.span).map(it => spot_of(it.point))
 
 // The frame goes by the saved position, so that it holds still during a drag.
 live frame = Frame.around(
@@ -62,11 +63,10 @@ view Shaft() {
 
 // A dimension line across the tightest gap on one side.
 view Pinch(side: Side) {
-  span = desk.job.survey.span
   worst = tightest(desk.job.survey, desk.layout, side) else return
-  wall = worst.landings[0].wall(side) else return
-  from = spot_of(pinch(desk.layout, side, wall, span).point)
-  to = onto_wall(from, side, wall, span)
+  wall = worst.landings[0].wall(side, desk.job.survey.span) else return
+  from = spot_of(pinch(desk.layout, wall).point)
+  to = onto_wall(from, wall)
 
   <g class="pinch" class.failing={worst.gap < desk.layout.lift.room_needed(side)}>
     <polyline points={svg_points([from, to])}/>

@@ -3,7 +3,7 @@ import icons { Icon }
 import extra/data_table { Table }
 import widgets/toasts
 import ./desk
-import ./entry { MmField }
+import ./entry
 import ./job { Title }
 import ./survey { End, Landing, Name, Reading, Span, Tape, as_printed }
 
@@ -17,7 +17,9 @@ fn retitle(typed: Str) {
   desk.apply(:retitle(entry.read_text<Title>("The job's name", typed) else return))
 }
 
-fn set_span(span: Span) { desk.amend(:set_span(span)) }
+fn set_span(typed: Str) {
+  desk.amend(:set_span(entry.read_mm<Span>("T1 to T2", typed) else return))
+}
 
 // Tells her if another tab has just removed or renamed the landing that she's changing.
 fn is_still_there(landing: Landing) -> Bool {
@@ -142,10 +144,13 @@ pub view HowToMeasure() {
     "Job name"
     <input class="words" value={desk.job.title} on.change={retitle(value)}/>
   </label>
-  <MmField
-    label="T1 to T2"
-    mm={desk.job.survey.span}
-    is_missing={not desk.job.survey.has_span}
-    on.enter={set_span(value)}
-  />
+  <label class="entry">
+    "T1 to T2"
+    <input
+      inputmode="numeric"
+      placeholder="—"
+      value={desk.job.survey.span.map(mm => "{mm}") else ""}
+      on.change={set_span(value)}
+    />
+  </label>
 }

@@ -59,47 +59,62 @@ pub fn Landing.with_reading(self, tape: Tape, reading: Reading?) -> Landing {
   }
 }
 
-// A straight wall, by how far out it stands from T1 and from T2.
-pub data Wall { at_1: Reading, at_2: Reading }
+// A straight wall, by how far out it stands from T1 and from T2, which are `span` apart. A side
+// wall has only one reading, so it's taken to be square to the line from T1 to T2.
+pub type Wall =
+  | left(at_1: Reading)
+  | right(at_2: Reading, span: Span)
+  | front(at_1: Reading, at_2: Reading, span: Span)
+  | back(at_1: Reading, at_2: Reading, span: Span)
 
-// A wall is known just when both its readings have been taken, and then it stands at them.
-pub spec fn is_wall_through(wall: Wall?, at_1: Reading?, at_2: Reading?) -> Bool {
-  if wall is some(known) {
-    at_1 == known.at_1 and at_2 == known.at_2
-  } else {
-    at_1 is none or at_2 is none
+pub fn Landing.wall(self, side: Side, span: Span?) -> Wall? {
+  // A wall is known just when all that places it has been measured, and then it stands there.
+  claim (result is none) == match side {
+    :left => @left is none
+    :right => @right is none or span is none
+    :front => @front_1 is none or @front_2 is none or span is none
+    :back => @back_1 is none or @back_2 is none or span is none
   }
-}
 
-// A side wall has only one reading, so it's taken to be square to the line from T1 to T2.
-pub fn Landing.wall(self, side: Side) -> Wall? {
-  claim if side == :left { is_wall_through(result, @left, @left) }
-  claim if side == :right { is_wall_through(result, @right, @right) }
-  claim if side == :front { is_wall_through(result, @front_1, @front_2) }
-  claim if side == :back { is_wall_through(result, @back_1, @back_2) }
+  claim if result is some(wall) {
+    match wall {
+      :left(at_1) => side == :left and @left == at_1
+      :right(at_2, apart) => side == :right and @right == at_2 and span == apart
+      :front(at_1, at_2, apart) =>
+        side == :front and @front_1 == at_1 and @front_2 == at_2 and span == apart
+      :back(at_1, at_2, apart) =>
+        side == :back and @back_1 == at_1 and @back_2 == at_2 and span == apart
+    }
+  }
 
   match side {
-    :left => Wall { at_1: try @left, at_2: try @left }
-    :right => Wall { at_1: try @right, at_2: try @right }
-    :front => Wall { at_1: try @front_1, at_2: try @front_2 }
-    :back => Wall { at_1: try @back_1, at_2: try @back_2 }
+    :left => :left(try @left)
+    :right => :right(try @right, try span)
+    :front => :front(try @front_1, try @front_2, try span)
+    :back => :back(try @back_1, try @back_2, try span)
   }
 }
 
 pub fn Landing.is_measured(self) -> Bool {
-  claim result == every side: Side { @wall(side) is not none }
+  claim result == every tape: Tape { @reading(tape) is not none }
 
   [@left, @right, @front_1, @front_2, @back_1, @back_2].all(reading => reading is not none)
 }
 
-// `span` is the distance from T1 to T2. The landings run from the top of the shaft down.
-pub data Survey {
-  span: Span,
-  has_span: Bool = true,  // While it's false, `span` is only a stand-in to draw with.
-  landings: List<Landing>,
+// `span` is the distance from T1 to T2, and is none until it's measured. The landings run from the
+// top of the shaft down.
+pub data Survey { span: Span?, landings: List<Landing> }
+
+pub Survey is Json {
+  version = 2
+  fn upgrade(take old: SurveyV1) -> Survey {
+    Survey { span: if old.has_span { old.span } else { none }, landings: old.landings }
+  }
 }
 
-pub Survey is Json
+// A survey as earlier versions saved it. If `has_span` is false, `span` is another shaft's.
+data SurveyV1 { span: Span, has_span: Bool = true, landings: List<Landing> }
+pub SurveyV1 is Json
 
 pub type End = top | bottom
 

@@ -9,9 +9,9 @@ fn named(names: [Str]) -> Survey {
 
 test "a wall is known only once all its readings are taken" {
   landing = Landing { id: 0, name: "G", left: 410, front_1: 240, back_1: 1500, back_2: 1512 }
-  expect landing.wall(:left) == Wall { at_1: 410, at_2: 410 }
-  expect landing.wall(:back) == Wall { at_1: 1500, at_2: 1512 }
-  expect landing.wall(:right) is none and landing.wall(:front) is none
+  expect landing.wall(:left, 900) == Wall.left(410)
+  expect landing.wall(:back, 900) == Wall.back(1500, 1512, 900)
+  expect landing.wall(:right, 900) is none and landing.wall(:front, 900) is none
   expect not landing.is_measured()
 }
 

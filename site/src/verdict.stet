@@ -23,17 +23,15 @@ pub fn Verdict.fits(self) -> Bool {
 }
 
 // Whether the whole lift has the room that it needs at each wall that has been measured.
-pub spec fn has_room(landing: Landing, layout: Layout, span: Span) -> Bool {
+pub spec fn has_room(landing: Landing, layout: Layout, span: Span?) -> Bool {
   every side: Side {
-    if landing.wall(side) is some(wall) {
-      every block in layout.blocks() {
-        is_block_clear(block, side, wall, span, layout.lift.room_needed(side))
-      }
+    if landing.wall(side, span) is some(wall) {
+      every block in layout.blocks() { is_block_clear(block, wall, layout.lift.room_needed(side)) }
     }
   }
 }
 
-fn is_too_tight(landing: Landing, layout: Layout, span: Span) -> Bool {
+fn is_too_tight(landing: Landing, layout: Layout, span: Span?) -> Bool {
   claim result == not has_room(landing, layout, span)
 
   Side.all.any(
@@ -54,17 +52,17 @@ pub fn judge(survey: Survey, layout: Layout) -> Verdict {
   claim if result.fits() {
     every landing in survey.landings {
       every side: Side {
-        landing.wall(side) is some(wall)
-          and every block in layout.blocks() { is_block_clear(block, side, wall, survey.span, 0) }
+        landing.wall(side, survey.span) is some(wall)
+          and every block in layout.blocks() { is_block_clear(block, wall, 0) }
       }
     }
   }
 
-  claim if survey.landings.is_empty() or not survey.has_span { not result.fits() }
+  claim if survey.landings.is_empty() or survey.span is none { not result.fits() }
 
   // It fits whenever nothing is wrong, so a verdict can't be safe by refusing everything.
   claim result.fits()
-    == (survey.has_span
+    == (survey.span is not none
       and not survey.landings.is_empty()
       and layout.lift.conflicts().is_empty()
       and strips.conflicts(layout).is_empty()
@@ -79,7 +77,7 @@ pub fn judge(survey: Survey, layout: Layout) -> Verdict {
     unmeasured: survey.landings.filter(it => not it.is_measured()).map(it => it.name),
     conflicts: layout.lift.conflicts() + strips.conflicts(layout),
     has_landings: not survey.landings.is_empty(),
-    has_span: survey.has_span,
+    has_span: survey.span is not none,
   }
 }
 

@@ -104,9 +104,15 @@ pub fn plumb_wires(layout: Layout) -> List<Wire> {
   all
 }
 
-pub fn trial_lines(span: Span) -> List<Wire> {
-  [
-    Wire { name: "T1", point: Point { x: 0, y: 0 } },
-    Wire { name: "T2", point: Point { x: tenths(span), y: 0 } },
-  ]
+// T2 has no place until T1 to T2 is measured.
+pub fn trial_lines(span: Span?) -> List<Wire> {
+  claim result.size == if span is none { 1 } else { 2 }
+  claim result[0].name == "T1" and result[0].point.x == 0 and result[0].point.y == 0
+  claim if span is some(apart) {
+    result[1].name == "T2" and result[1].point.x == 10 * apart and result[1].point.y == 0
+  }
+
+  first = Wire { name: "T1", point: Point { x: 0, y: 0 } }
+  measured = span else return [first]
+  [first, Wire { name: "T2", point: Point { x: tenths(measured), y: 0 } }]
 }
