@@ -1,5 +1,5 @@
 import test_tabs { BrowserTab, css, open_tab }
-import ./helpers { enter, gaps, position, tightest_landings, verdict_lines }
+import ./helpers { enter, gaps, position, printed_stamps, tightest_landings, verdict_lines }
 
 with test_tabs
 
@@ -67,6 +67,52 @@ test "a new landing holds up the verdict until its readings are in" {
   expect tightest_landings(tab)[0] == "landings 9, 3"
   enter(tab, "T2 back at landing G", "")
   expect verdict_lines(tab) == ["Readings missing at landing G"]
+}
+
+test "a refused correction leaves the reading missing, until one Undo" {
+  set_time_limit(120s)
+  (text, reason) = each(
+    ("280.5", "Enter a whole number of millimeters."),
+    ("28o", "Enter a whole number of millimeters."),
+    ("−5", "Enter 0 to 9999 mm."),
+    ("10000", "Enter 0 to 9999 mm."),
+  )
+
+  tab = open_tab("/")
+  enter(tab, "T1 left at landing 3", text)
+  expect printed_stamps(tab) == "Readings missing at landing 3 Do not cut ".repeat(23)
+  expect tab.value("T1 left at landing 3") == ""
+  expect tab.is_visible("T1 left at landing 3 is now empty. {reason}")
+  expect gaps(tab)[0] == "58" and tightest_landings(tab)[0] == "landing 2"
+  tab.click("Undo")
+  expect tab.value("T1 left at landing 3") == "306" and tab.is_disabled("Undo")
+  expect gaps(tab)[0] == "50" and tightest_landings(tab)[0] == "landing 3"
+  expect verdict_lines(tab) == ["Fits all 9 landings"]
+}
+
+test "a refused correction that's still in its field stamps the sheets" {
+  tab = open_tab("/")
+  tab.type("T1 left at landing 3", "280.5")
+  expect printed_stamps(tab) == "Readings missing at landing 3 Do not cut ".repeat(23)
+  tab.reload()
+  expect tab.value("T1 left at landing 3") == ""
+  enter(tab, "T1 left at landing 3", "280")
+  expect gaps(tab)[0] == "24" and tightest_landings(tab)[0] == "landing 3"
+  expect printed_stamps(tab) == "Fails at landing 3 Do not cut ".repeat(23)
+}
+
+test "a refused correction leaves T1 to T2 missing" {
+  set_time_limit(120s)
+  tab = open_tab("/")
+  before = readings(tab)
+  enter(tab, "T1 to T2", "1050.5")
+  expect verdict_lines(tab) == ["T1 to T2 hasn't been measured"] and tab.value("T1 to T2") == ""
+  expect tab.is_visible("T1 to T2 is now empty. Enter a whole number of millimeters.")
+  expect gaps(tab) == ["50"] and tightest_landings(tab) == ["landing 3"]
+  expect readings(tab) == before
+  enter(tab, "T1 to T2", "1050")
+  expect gaps(tab)[1] == "14" and tightest_landings(tab)[1] == "landing 7"
+  expect printed_stamps(tab) == "Fails at landings 8, 7, 6, G Do not cut ".repeat(23)
 }
 
 test "a mistyped reading or a repeated name is refused" {
