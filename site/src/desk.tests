@@ -69,12 +69,23 @@ test "every button saves the same job, whether or not its tab has heard of anoth
   }
 }
 
-test "she's told of a reading for a landing that another tab has just renamed" {
+test "a reading for a landing that another tab has just renamed is refused, and goes" {
   tab = open_tab("/")
   change_elsewhere(tab, `"name":"3"`, `"name":"M"`)
   enter(tab, "T1 left at landing 3", "280")
-  expect tab.is_visible("Landing 3 wasn't changed. Another tab has removed or renamed it.")
+  expect tab.value("T1 left at landing M") == ""
+  expect tab.is_visible("T1 left at landing M is now empty. Another tab has renamed landing 3.")
+  expect verdict_lines(tab) == ["Readings missing at landing M"]
+  tab.click("Undo")
   expect tab.value("T1 left at landing M") == "306"
+}
+
+test "a reading for a landing that another tab has just removed alters no other landing" {
+  tab = open_tab("/")
+  change_elsewhere(tab, `"name":"3","left":306`, `"name":"M","left":400`)
+  enter(tab, "T1 left at landing 3", "280")
+  expect tab.is_visible("Landing 3 wasn't changed. Another tab has removed or renamed it.")
+  expect tab.value("T1 left at landing M") == "400" and tab.is_disabled("Undo")
 }
 
 test "work that another tab has just saved isn't replaced unasked" {

@@ -1,5 +1,6 @@
-import test_tabs { open_tab }
-import ./helpers { verdict_lines }
+import test_tabs { BrowserTab, open_tab }
+import ./helpers { change_elsewhere, enter, verdict_lines }
+import ./job { Job, sample_job }
 
 with test_tabs
 
@@ -12,18 +13,21 @@ test "a reading that's still being typed outlasts a reload" {
 
 type Exit = reload | close | hide
 
+fn leave(tab: BrowserTab, exit: Exit) {
+  match exit {
+    :reload => tab.reload()
+    :close => tab.close()
+    :hide => tab.hide()
+  }
+}
+
 // A phone may end a hidden page with no further warning.
 test "what's in a field is saved, however she leaves the page" {
   set_time_limit(120s)
   label = each("T2 back at landing G", "Job name", "Gauge, tip to tip")
   tab = open_tab("/")
   tab.type(label, "1477")
-  match each(Exit.reload, Exit.close, Exit.hide) {
-    :reload => tab.reload()
-    :close => tab.close()
-    :hide => tab.hide()
-  }
-
+  leave(tab, each(Exit.all))
   expect open_tab("/").value(label) == "1477"
 }
 
@@ -35,4 +39,73 @@ test "she can look at her notes partway through a figure, and go on typing" {
   for key in ["0", "enter"] { tab.press(key) }
   tab.reload()
   expect tab.value("T1 left at landing 3") == "280"
+}
+
+// One field of each kind that holds a measurement, with its member in the sample's saved text.
+table Measurement | label: Str              | member: Str | mm: Int {
+  span            | "T1 to T2"              | "span"      | 1100
+  left            | "T1 left at landing 3"  | "left"      | 306
+  right           | "T2 right at landing 8" | "right"     | 311
+  front_1         | "T1 front at landing 6" | "front_1"   | 236
+  front_2         | "T2 front at landing 5" | "front_2"   | 247
+  back_1          | "T1 back at landing 2"  | "back_1"    | 1499
+  back_2          | "T2 back at landing G"  | "back_2"    | 1533
+}
+
+fn sample_with(field: Measurement, figure: Str) -> Job {
+  (from, to) = ("\"{field.member}\":{field.mm}", "\"{field.member}\":{figure}")
+  Job.from_file(json.encode(sample_job).replace(from, to)) else panic("that figure is in range")
+}
+
+fn saved_job(tab: BrowserTab) -> Job? { Job.from_file(try tab.stored(:unsent, "job")) }
+
+test "a measurement that's typed over becomes what she typed, or goes, and no other changes" {
+  set_time_limit(120s)
+  field = each(Measurement.all)
+  tab = open_tab("/")
+  for (typed, figure) in [
+    ("777", "777"),
+    (" 9999 ", "9999"),
+    ("199", if field == :span { "null" } else { "199" }),
+    ("", "null"),
+    (" ", "null"),
+    ("777.0", "null"),
+    ("777,5", "null"),
+    ("777 mm", "null"),
+    ("-1", "null"),
+    ("10000", "null"),
+    ("99999999999999999999", "null"),
+  ] {
+    enter(tab, field.label, typed)
+    expect saved_job(tab) == sample_with(field, figure)
+    expect tab.value(field.label) == figure.replace("null", "")
+    tab.press_in("Undo", "enter")
+    expect saved_job(tab) == sample_job and tab.is_disabled("Undo")
+  }
+}
+
+test "a refused measurement goes, however she leaves the page" {
+  set_time_limit(120s)
+  field = each(Measurement.span, Measurement.back_2)
+  tab = open_tab("/")
+  tab.type(field.label, "1477.5")
+  leave(tab, each(Exit.all))
+  expect saved_job(open_tab("/")) == sample_with(field, "null")
+}
+
+test "a refused entry in an empty field gives Undo no step" {
+  field = each(Measurement.span, Measurement.left)
+  tab = open_tab("/")
+  tab.store(:unsent, "job", json.encode(sample_with(field, "null")))
+  enter(tab, field.label, "777.5")
+  expect tab.is_visible("{field.label} is now empty. Enter a whole number of millimeters.")
+  expect tab.value(field.label) == "" and tab.is_disabled("Undo")
+}
+
+test "a refused measurement erases nothing else that another tab has just saved" {
+  field = each(Measurement.span, Measurement.left)
+  tab = open_tab("/")
+  change_elsewhere(tab, `"right":367`, `"right":360`)
+  enter(tab, field.label, "777.5")
+  expect tab.value(field.label) == "" and tab.value("T2 right at landing 3") == "360"
 }

@@ -91,6 +91,23 @@ pub fn Job.apply(edit self, change: Change) {
       | :new_shaft
       | :open(_)
 
+  // The harm: an entry leaves nothing of the figure that it replaces, and alters no other.
+  claim if change is :set_span(span) {
+    @survey.span == span and identical(@survey.landings, old @survey.landings)
+  }
+
+  claim if change is :record(name, tape, reading) {
+    @survey.landings.size == old @survey.landings.size and every i in 0..@survey.landings.size {
+      (was, now) = ((old @survey.landings)[i], @survey.landings[i])
+      every other: Tape {
+        now.reading(other)
+          == if was.name == name and other == tape { reading } else { was.reading(other) }
+      }
+    }
+  }
+
+  claim @survey.span == old @survey.span or change is :set_span(_) | :new_shaft | :open(_)
+
   // The harm: a landing keeps all its readings through a change that isn't to them or to the whole
   // job.
   claim every was in old @survey.landings {

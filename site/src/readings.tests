@@ -115,18 +115,11 @@ test "a refused correction leaves T1 to T2 missing" {
   expect printed_stamps(tab) == "Fails at landings 8, 7, 6, G Do not cut ".repeat(23)
 }
 
-test "a mistyped reading or a repeated name is refused" {
+test "a repeated or blank name is refused" {
   set_time_limit(120s)
-  (label, text) = each(
-    ("T1 left at", "3o0"),
-    ("T1 left at", "-4"),
-    ("T1 left at", "30.5"),
-    ("Name of", "G"),
-    ("Name of", " "),
-  )
   tab = open_tab("/")
   before = readings(tab)
-  enter(tab, "{label} landing 3", text)
+  enter(tab, "Name of landing 3", each("G", " "))
   tab.press("tab")
   expect readings(tab) == before and tab.is_disabled("Undo")
 }
