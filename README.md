@@ -7,10 +7,6 @@ A web page that turns floor-by-floor shaft measurements into a full-size templat
     stet test --thorough --scripts   # needs Node 22.15 or later, and Chromium
     stet release                     # writes the site to site/dist
 
-## Questions for the owner
-
-- **Should a refused correction stamp the template?** If she corrects 306 to 280.5, a notice shows for ten seconds, and the template goes by 306. The reading could be cleared, or rounded down.
-
 ## Using it
 
 It opens on a sample shaft. For your own, choose **Job**, then **Start a new shaft**.
@@ -52,8 +48,11 @@ Centering, the outlines, saving, files, and telling whether two names print alik
 
 ## What was decided where the brief is silent
 
-- Entries are whole millimeters. One that's refused leaves the old value, and a notice says why.
-- What's in a field is entered when the page is printed, hidden or left, even if it's half typed.
+- Entries are whole millimeters. Nothing is rounded, and a notice says why an entry is refused.
+- A refused reading or T1 to T2 leaves that measurement missing, as emptying its field does, so the template is stamped. One Undo brings back the old figure, if there was one, but not after a reload.
+- A reading is also refused if another tab has just renamed or removed its landing. The old figure then goes if a landing with the same id still has it.
+- A refused size, position or name keeps its old value.
+- What's in a field is entered when the page is printed, hidden or left, even if it's half typed. It's taken or refused like any other entry.
 - Undo during a drag only ends the drag.
 - The front and back walls are straight through their two readings, and are carried on to the corners. Nothing is known of a wall between landings.
 - A side wall has one reading, since she has only two trial lines. It's taken to be square to the line from T1 to T2, and the instructions for measuring say so. One that slants inward toward the back is nearer the rails than the page says, by about 10 mm for each degree in the sample.

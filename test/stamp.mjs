@@ -5,7 +5,7 @@ import assert from "node:assert/strict";
 import { paste } from "./support/boards.mjs";
 import { withPage } from "./support/chromium.mjs";
 import { boxAround, isWhole } from "./support/marks.mjs";
-import { enter, printOn } from "./support/page.mjs";
+import { enter, print, printOn, typeWithoutLeaving } from "./support/page.mjs";
 
 // The sample's sill strip takes this many sheets, which follow the key.
 const sillSheets = { a4: 4, letter: 5, a3: 3, tabloid: 3 };
@@ -38,7 +38,12 @@ await withPage(process.env.SITE, async (send) => {
   const fitting = await printOn(send, { name: "a4" });
   assert.deepEqual(fitting.map((page) => wordsOf(stampLines(page.marks))), Array(23).fill(""));
 
-  await enter(send, { "Car center, right of T1": 530 });
+  // The browser doesn't wait for the page, so a refusal has to reach the sheets as printing begins.
+  await typeWithoutLeaving(send, "T1 left at landing Mezzanine", "280.5");
+  const refused = (await print(send)).map((page) => wordsOf(stampLines(page.marks)));
+  assert.deepEqual(refused, Array(23).fill("Readings missing at landing Mezzanine Do not cut"));
+
+  await enter(send, { "T1 left at landing Mezzanine": 306, "Car center, right of T1": 530 });
   for (const name of Object.keys(sillSheets)) await checkStamps(send, name, "Fails at landing Mezzanine", 10);
 
   // A dark screen mustn't turn the ink pale.

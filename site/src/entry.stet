@@ -34,26 +34,46 @@ pub view MmField<T: Json + Copy + Owned + Equal>(
   </label>
 }
 
-pub fn read_mm<T: Json + Owned>(label: Str, typed: Str) -> T? {
-  number = typed.trim().replace("−", "-").to_int() else {
-    refuse(label, "Enter a whole number of millimeters.")
+type Refusal { reason: Text }
+
+fn read_mm<T: Json + Owned>(label: Str, typed: Str) -> T? {
+  parse_mm<T>(typed) catch e {
+    refuse(label, e.reason)
     return none
   }
-
-  decode<T>(label, "{number}")
 }
 
 pub fn read_text<T: Json + Owned>(label: Str, typed: Str) -> T? {
-  decode<T>(label, json.quote(typed.trim()))
-}
-
-fn decode<T: Json + Owned>(label: Str, encoded: Str) -> T? {
-  json.decode<T>(encoded) catch e {
-    refuse(label, "{e}")
+  decode<T>(json.quote(typed.trim())) catch e {
+    refuse(label, e.reason)
     return none
   }
+}
+
+// What a measurement becomes when she enters this. It's missing if the entry is blank or refused,
+// since she wouldn't have typed over a figure that was right.
+pub fn read_measurement<T: Json + Owned>(label: Str, typed: Str) -> T? {
+  if typed.is_blank() { return none }
+  parse_mm<T>(typed) catch e {
+    report_emptied(label, e.reason)
+    return none
+  }
+}
+
+fn parse_mm<T: Json + Owned>(typed: Str) -> T {
+  number = typed.trim().replace("−", "-").to_int()
+    else fail Refusal { reason: "Enter a whole number of millimeters." }
+  decode<T>("{number}")
+}
+
+fn decode<T: Json + Owned>(encoded: Str) -> T {
+  json.decode<T>(encoded) catch e { fail Refusal { reason: "{e}" } }
 }
 
 pub fn refuse(label: Str, reason: Str) {
   toasts.show("{label} wasn't changed. {reason}", kind: :error, duration: 10s)
+}
+
+pub fn report_emptied(label: Str, reason: Str) {
+  toasts.show("{label} is now empty. {reason}", kind: :error, duration: 10s)
 }

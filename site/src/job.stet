@@ -64,7 +64,7 @@ pub type Change =
   | resize(Setting)
   | retitle(Title)
   | choose_paper(Paper)
-  | set_span(Span)
+  | set_span(Span?)
   | record(landing: Name, tape: Tape, reading: Reading?)
   | rename(landing: Name, to: Name)
   | add_landing(End)

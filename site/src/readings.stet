@@ -18,7 +18,7 @@ fn retitle(typed: Str) {
 }
 
 fn set_span(typed: Str) {
-  desk.amend(:set_span(entry.read_mm<Span>("T1 to T2", typed) else return))
+  desk.amend(:set_span(entry.read_measurement<Span>("T1 to T2", typed)))
 }
 
 // Tells her if another tab has just removed or renamed the landing that she's changing.
@@ -41,11 +41,28 @@ fn rename(landing: Landing, typed: Str) {
   desk.amend(:rename(landing.name, name))
 }
 
+fn label_of(name: Name, tape: Tape) -> Text { "{tape.label} at landing {name}" }
+
 fn record(landing: Landing, tape: Tape, typed: Str) {
+  if renamed_elsewhere(landing, tape) is some(name) {
+    entry.report_emptied(label_of(name, tape), "Another tab has renamed landing {landing.name}.")
+    return desk.amend(:record(name, tape, none))
+  }
+
   if not is_still_there(landing) { return }
-  if typed.is_blank() { return desk.amend(:record(landing.name, tape, none)) }
-  reading = entry.read_mm<Reading>("{tape.label} at landing {landing.name}", typed) else return
+  reading = entry.read_measurement<Reading>(label_of(landing.name, tape), typed)
   desk.amend(:record(landing.name, tape, reading))
+}
+
+// The name under which another tab has just saved the figure that she's typing over. The id alone
+// wouldn't tell, since a removed landing's is used again.
+fn renamed_elsewhere(landing: Landing, tape: Tape) -> Name? {
+  desk.catch_up()
+  if desk.job.survey.has_landing(landing.name) { return none }
+  figure = try landing.reading(tape)
+  desk.job.survey.landings.first_where(
+    it => it.id == landing.id and it.reading(tape) == figure
+  )?.name
 }
 
 // In a tall shaft the new row is out of sight, and isn't drawn until the table has scrolled to it.
@@ -86,7 +103,7 @@ pub view Readings() {
 view Cell(landing: Landing, field: Str) {
   if Tape.from_name(field) is some(tape) {
     <input
-      aria-label="{tape.label} at landing {landing.name}"
+      aria-label={label_of(landing.name, tape)}
       inputmode="numeric"
       placeholder="—"
       value={landing.reading(tape).map(mm => "{mm}") else ""}

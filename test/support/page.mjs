@@ -19,8 +19,8 @@ export async function print(send) {
 }
 
 export async function typeWithoutLeaving(send, label, text) {
-  const expression = `[...document.querySelectorAll("label")]
-    .find((label) => label.textContent === "${label}").control.select()`;
+  const expression = `[...document.querySelectorAll("input")]
+    .find((it) => it.ariaLabel === "${label}" || it.labels[0]?.textContent === "${label}").select()`;
   await send("Runtime.evaluate", { expression });
   await send("Input.insertText", { text });
 }
