@@ -16,32 +16,38 @@ task store_unfinished_entry {
   }
 }
 
+const briefly = 10s
+const until_closed = 0s
+
+// A field for a size or a position, which keeps its old value if an entry is refused. No stamp
+// tells her that a size is still the old one, so its notice stays.
 pub view MmField<T: Json + Copy + Owned + Equal>(
   label: Str,
   mm: T,
   on.enter: T,
-  is_signed: Bool = false,
+  is_position: Bool = false,
 ) {
+  fn enter(typed: Str) {
+    entered = parse_mm<T>(typed) catch e {
+      return refuse(label, e.reason, duration: if is_position { briefly } else { until_closed })
+    }
+
+    on.enter(entered)
+  }
+
   <label class="entry">
     {label}
     // A phone's number pad has no minus sign.
     <input
-      inputmode={if is_signed { "text" } else { "numeric" }}
+      inputmode={if is_position { "text" } else { "numeric" }}
       placeholder="—"
       value={json.encode(mm)}
-      on.change={on.enter(read_mm<T>(label, value) else return)}
+      on.change={enter(value)}
     />
   </label>
 }
 
 type Refusal { reason: Text }
-
-fn read_mm<T: Json + Owned>(label: Str, typed: Str) -> T? {
-  parse_mm<T>(typed) catch e {
-    refuse(label, e.reason)
-    return none
-  }
-}
 
 pub fn read_text<T: Json + Owned>(label: Str, typed: Str) -> T? {
   decode<T>(json.quote(typed.trim())) catch e {
@@ -70,10 +76,10 @@ fn decode<T: Json + Owned>(encoded: Str) -> T {
   json.decode<T>(encoded) catch e { fail Refusal { reason: "{e}" } }
 }
 
-pub fn refuse(label: Str, reason: Str) {
-  toasts.show("{label} wasn't changed. {reason}", kind: :error, duration: 10s)
+pub fn refuse(label: Str, reason: Str, duration: Duration = briefly) {
+  toasts.show("{label} wasn't changed. {reason}", kind: :error, duration: duration)
 }
 
 pub fn report_emptied(label: Str, reason: Str) {
-  toasts.show("{label} is now empty. {reason}", kind: :error, duration: 10s)
+  toasts.show("{label} is now empty. {reason}", kind: :error, duration: briefly)
 }

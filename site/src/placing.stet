@@ -25,13 +25,13 @@ pub view Placing() {
     <MmField
       label="Car center, right of T1"
       mm={@position.across}
-      is_signed={true}
+      is_position={true}
       on.enter={desk.apply(:move_across(value))}
     />
     <MmField
       label="Car sill, behind T1"
       mm={@position.back}
-      is_signed={true}
+      is_position={true}
       on.enter={desk.apply(:move_back(value))}
     />
     <div class="actions">

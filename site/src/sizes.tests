@@ -1,4 +1,4 @@
-import test_tabs { css, open_tab }
+import test_tabs { css, open_tab, wait }
 import ./helpers { enter, gaps, verdict_lines }
 
 with test_tabs
@@ -44,6 +44,34 @@ test "a size that's out of range is refused, and sizes that conflict are reporte
     and tab.is_visible("Car width wasn't changed. Enter 300 to 6000 mm.")
   enter(tab, "Car width", "1500")
   expect verdict_lines(tab) == ["The car is wider than its rail gauge"]
+}
+
+test "the notice for a refused size stays until she closes it" {
+  notice = "Gauge, tip to tip wasn't changed. Enter a whole number of millimeters."
+  tab = open_tab("/")
+  enter(tab, "Gauge, tip to tip", "1480.5")
+  expect tab.value("Gauge, tip to tip") == "1470" and verdict_lines(tab) == ["Fits all 9 landings"]
+  wait(1m)
+  expect tab.is_visible(notice)
+  tab.set_printing(true)
+  expect not tab.is_visible(notice)
+  tab.set_printing(false)
+  tab.click("Dismiss")
+  expect not tab.is_visible(notice)
+}
+
+test "a refused position or name keeps its old value, and its notice goes by itself" {
+  (label, typed, kept) = each(
+    ("Car center, right of T1", "530.5", "541"),
+    ("Car sill, behind T1", "", "-124"),
+    ("Name of landing 3", "G", "3"),
+  )
+
+  tab = open_tab("/")
+  enter(tab, label, typed)
+  expect tab.value(label) == kept and tab.count(css(".toast")) == 1
+  wait(11s)
+  expect tab.count(css(".toast")) == 0
 }
 
 test "a car that would run into the counterweight's rails doesn't fit" {
