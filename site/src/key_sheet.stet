@@ -2,22 +2,27 @@
 import ./clearance { tightest }
 import ./geometry { figure, to_mm, whole_figure }
 import ./job { Job }
+import ./lift { Lift }
 import ./outline { Frame, corners, spot_of, svg_points }
 import ./printout { Printout }
 import ./sheet { Leaf }
 import ./strips { board_width, wire_line }
 import ./survey { Side }
-import ./wires { Wire, plumb_wires, trial_lines }
+import ./wires { Wire, least_wire_to_wall, plumb_wires, trial_lines }
 
 pub const key_letter = "Key"
 
-const steps = [
-  "Check the ruler on each sheet. Join the sheets in order, and check the joins with a tape.",
-  "Paste each strip to a board with a dry or spray glue, since wet glue stretches paper.",
-  "Drill 1 mm at each wire's circle, and saw out its notch.",
-  "Fix the boards across the spine, notches to the front, and check the diagonals.",
-  "Set the frame in the shaft by the distances to T1 and T2, and hang the wires.",
-]
+fn steps(lift: Lift) -> List<Text> {
+  least = least_wire_to_wall(lift)
+  [
+    "Check the ruler on each sheet. Join the sheets in order, and check the joins with a tape.",
+    "Paste each strip to a board with a dry or spray glue, since wet glue stretches paper.",
+    "Drill 1 mm at each wire's circle, and saw out its notch.",
+    "Fix the boards across the spine, notches to the front, and check the diagonals.",
+    "Set the frame in the shaft by the distances to T1 and T2, and hang the wires.",
+    "At every landing, check that R1 and R2 are at least {least} mm from the side walls.",
+  ]
+}
 
 fn all_wires(job: Job) -> List<Wire> { trial_lines(job.survey.span) + plumb_wires(job.layout()) }
 
@@ -35,8 +40,8 @@ pub view KeySheet(printout: Printout) {
       <Distances wires={all_wires(printout.job)}/>
       <g transform="translate(0 66)"><WorstClearances job={printout.job}/></g>
     </g>
-    for i, step in steps key i {
-      <text x={to_mm(size.left_join())} y={156 + 5 * i}>"{i + 1}. {step}"</text>
+    for i, step in steps(printout.job.lift) key i {
+      <text class="step" x={to_mm(size.left_join())} y={153 + 5 * i}>"{i + 1}. {step}"</text>
     }
   </Leaf>
 }

@@ -1,5 +1,5 @@
 import test_tabs { css, open_tab }
-import ./helpers { enter }
+import ./helpers { enter, printed }
 
 with test_tabs
 
@@ -41,4 +41,15 @@ test "a new shaft's key gives no clearance" {
   tab.set_printing(true)
   expect tab.texts(css(".printed .worst"))
     == ["Left not measured", "Right not measured", "Front not measured", "Back not measured"]
+}
+
+test "the last step asks for the wire's standoff, the rail's height and the room at the sides" {
+  tab = open_tab("/")
+  expect printed(tab, ".step").last()
+    == "6. At every landing, check that R1 and R2 are at least 127 mm from the side walls."
+  enter(tab, "Wire to rail tip", "30")
+  enter(tab, "Rail height", "75")
+  enter(tab, "At the sides", "35")
+  expect printed(tab, ".step").last()
+    == "6. At every landing, check that R1 and R2 are at least 140 mm from the side walls."
 }

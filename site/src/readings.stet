@@ -138,7 +138,8 @@ fn remove(landing: Landing) {
 pub view HowToMeasure() {
   <p class="hint">
     "Hang two trial lines near the doors, on a line parallel to the sills. At each landing, "
-    "measure square from them to the walls, in whole millimeters."
+    "measure square from them to the walls, in whole millimeters. Each side wall is taken to be "
+    "square to the line from T1 to T2."
   </p>
   <svg
     class="legend"

@@ -165,3 +165,8 @@ test "a landing can be measured or removed straight after it's renamed" {
   tab.click("Remove landing M")
   expect verdict_lines(tab) == ["Fits all 8 landings"]
 }
+
+test "the instructions say what's assumed of the side walls" {
+  assumed = "Each side wall is taken to be square to the line from T1 to T2."
+  expect open_tab("/").has_text(css("#measurements .hint"), assumed)
+}

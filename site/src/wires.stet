@@ -1,7 +1,8 @@
 // The plumb wires that the template hangs. They come in pairs, one each side of the center line.
+import ./clearance { is_block_clear, is_clear }
 import ./geometry { Block, Point, Tenths, half_of, tenths }
 import ./lift { Layout, Lift }
-import ./survey { Span }
+import ./survey { Span, Wall }
 
 pub table Pair | letter: Str | title: Str {
   door         | "D"         | "Sill"
@@ -92,6 +93,22 @@ pub spec fn is_set_by(rails: Block, wires: (Wire, Wire), lift: Lift) -> Bool {
     and rails.right == right.x + wire_to_foot
     and rails.front == left.y - 5 * lift.rail_foot
     and rails.back == right.y + 5 * lift.rail_foot
+}
+
+// The millimeters that she has to find from R1 and R2 to the side walls.
+pub fn least_wire_to_wall(lift: Lift) -> Int {
+  lift.wire_standoff + lift.rail_height + lift.side_room
+}
+
+// The harm: wherever a side wall really stands, her check never passes a rail that lacks its least
+// clearance, and never fails one that has it.
+pub proof fn wire_check_finds_a_tight_rail(layout: Layout, wall: Wall) {
+  spec r1 = Pair.car.wires(layout).0.point
+  spec r2 = Pair.car.wires(layout).1.point
+  spec least = least_wire_to_wall(layout.lift)
+  spec has_room = is_block_clear(layout.blocks()[1], wall, layout.lift.side_room)
+  claim if wall is :left(_) { is_clear(r1.x, r1.y, wall, least) == has_room }
+  claim if wall is :right(_, _) { is_clear(r2.x, r2.y, wall, least) == has_room }
 }
 
 pub fn plumb_wires(layout: Layout) -> List<Wire> {
