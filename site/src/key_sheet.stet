@@ -19,7 +19,8 @@ fn steps(lift: Lift) -> List<Text> {
     "Paste each strip to a board with a dry or spray glue, since wet glue stretches paper.",
     "Drill 1 mm at each wire's circle, and saw out its notch.",
     "Fix the boards across the spine, notches to the front, and check the diagonals.",
-    "Set the frame in the shaft by the distances to T1 and T2, and hang the wires.",
+    "Set the frame in the shaft by the distances to T1 and T2, and hang the wires. "
+      + "Trim any board that meets a wall or a trial line.",
     "At every landing, check that R1 and R2 are at least {least} mm from the side walls.",
   ]
 }

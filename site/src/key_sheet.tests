@@ -1,5 +1,5 @@
 import test_tabs { css, open_tab }
-import ./helpers { enter, printed }
+import ./helpers { enter, gaps, printed, printed_stamps, tightest_landings }
 
 with test_tabs
 
@@ -52,4 +52,14 @@ test "the last step asks for the wire's standoff, the rail's height and the room
   enter(tab, "At the sides", "35")
   expect printed(tab, ".step").last()
     == "6. At every landing, check that R1 and R2 are at least 140 mm from the side walls."
+}
+
+test "a spine that meets the front wall isn't stamped, and she's told to trim it" {
+  tab = open_tab("/")
+  enter(tab, "At the front", "30")
+  enter(tab, "Car sill, behind T1", "−201")
+  expect gaps(tab)[2] == "30" and tightest_landings(tab)[2] == "landing 6"
+  expect printed_stamps(tab) == ""
+  expect printed(tab, ".step")[4].starts_with("5. Set the frame")
+  expect printed(tab, ".step")[4].ends_with(" Trim any board that meets a wall or a trial line.")
 }

@@ -1,0 +1,35 @@
+#!/usr/bin/env node
+// Prints the key sheet on each paper, and checks that its steps are whole and touch no other ink.
+import assert from "node:assert/strict";
+import { withPage } from "./support/chromium.mjs";
+import { crop, isWhole } from "./support/marks.mjs";
+import { printOn } from "./support/page.mjs";
+
+const stepsFor = (toWall) => [
+  "1. Check the ruler on each sheet. Join the sheets in order, and check the joins with a tape.",
+  "2. Paste each strip to a board with a dry or spray glue, since wet glue stretches paper.",
+  "3. Drill 1 mm at each wire's circle, and saw out its notch.",
+  "4. Fix the boards across the spine, notches to the front, and check the diagonals.",
+  "5. Set the frame in the shaft by the distances to T1 and T2, and hang the wires. "
+    + "Trim any board that meets a wall or a trial line.",
+  `6. At every landing, check that R1 and R2 are at least ${toWall} mm from the side walls.`,
+];
+
+async function checkSteps(send, toWall) {
+  for (const name of ["a4", "letter", "a3", "tabloid"]) {
+    const [key] = await printOn(send, { name });
+    const steps = key.marks.filter((it) => /^\d\. /.test(it.text));
+    assert.deepEqual(steps.map((it) => it.text), stepsFor(toWall));
+    for (const step of steps) {
+      assert(isWhole(step) && step.left > 12 && step.right < key.width - 12, `${name} crops "${step.text}"`);
+
+      // A run's box ends at its baseline, so this leaves more room below it.
+      const around = { left: step.left - 1, right: step.right + 1, top: step.top - 1, bottom: step.bottom + 2 };
+      assert.equal(crop(key.marks, around).length, 1, `on ${name}, other ink touches "${step.text}"`);
+    }
+  }
+}
+
+await withPage(process.env.SITE, async (send) => {
+  await checkSteps(send, 127);
+});
