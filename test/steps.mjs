@@ -3,7 +3,7 @@
 import assert from "node:assert/strict";
 import { withPage } from "./support/chromium.mjs";
 import { crop, isWhole } from "./support/marks.mjs";
-import { printOn } from "./support/page.mjs";
+import { enter, printOn } from "./support/page.mjs";
 
 const stepsFor = (toWall) => [
   "1. Check the ruler on each sheet. Join the sheets in order, and check the joins with a tape.",
@@ -32,4 +32,11 @@ async function checkSteps(send, toWall) {
 
 await withPage(process.env.SITE, async (send) => {
   await checkSteps(send, 127);
+
+  // With no walls to draw, a small lift's boards are drawn large.
+  await enter(send, {
+    "T1 to T2": "", "Has a counterweight": false, "Car width": 600, "Car depth": 900, "Door opening": 500,
+    "Gauge, tip to tip": 650, "Wire to rail tip": 30, "Rail height": 75, "At the sides": 35,
+  });
+  await checkSteps(send, 140);
 });

@@ -3,10 +3,10 @@ import ./clearance { tightest }
 import ./geometry { figure, to_mm, whole_figure }
 import ./job { Job }
 import ./lift { Lift }
-import ./outline { Frame, corners, spot_of, svg_points }
+import ./outline { Frame, Spot, corners, spot_of, svg_points }
 import ./printout { Printout }
 import ./sheet { Leaf }
-import ./strips { board_width, wire_line }
+import ./strips { Strip, board_width, wire_line }
 import ./survey { Side }
 import ./wires { Wire, least_wire_to_wall, plumb_wires, trial_lines }
 
@@ -47,12 +47,18 @@ pub view KeySheet(printout: Printout) {
   </Leaf>
 }
 
+fn ends_of(strip: Strip) -> List<Spot> {
+  (start, length) = (spot_of(strip.start), to_mm(strip.length))
+  if strip.runs_back { return [start, Spot { ..start, y: start.y - length }] }
+  [start, Spot { ..start, x: start.x + length }]
+}
+
 view Assembly(printout: Printout) {
   job = printout.job
   space = outline.shared_space(job.survey)
   spots =
     space + job.layout().blocks().flat_map(corners) + all_wires(job).map(it => spot_of(it.point))
-  frame = Frame.around(spots, 0.01)
+  frame = Frame.around(spots + printout.sheets.flat_map(it => ends_of(it.strip)), 0.01)
   unit = frame.size / 104.0
 
   <svg

@@ -15,9 +15,15 @@ live outlines =
 live shared_space = outline.shared_space(desk.job.survey)
 live trial_lines = wires.trial_lines(desk.job.survey.span).map(it => spot_of(it.point))
 
+// The left gap is drawn even when no landing has an outline.
+live left_walls = desk.job.survey.landings.filter_map(it => Spot { x: -F64(try it.left), y: 0.0 })
+
 // The frame goes by the saved position, so that it holds still during a drag.
 live frame = Frame.around(
-  @outlines.flat_map(it => it.1) + desk.job.layout().blocks().flat_map(corners) + @trial_lines,
+  @outlines.flat_map(it => it.1)
+    + desk.job.layout().blocks().flat_map(corners)
+    + @trial_lines
+    + @left_walls,
   0.03,
 )
 

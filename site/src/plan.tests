@@ -1,5 +1,5 @@
 import test_tabs { css, open_tab }
-import ./helpers { gaps, tightest_landings }
+import ./helpers { enter, gaps, tightest_landings }
 
 with test_tabs
 
@@ -30,4 +30,11 @@ test "the plan has the trial lines and the rails' tips in their places" {
   for tip in ["-194.0,-584.0", "1276.0,-584.0", "161.0,-1364.0", "921.0,-1364.0"] {
     expect tab.count(css("#plan .rail[points^='{tip}']")) == 1
   }
+}
+
+test "with no walls drawn, the line across the left gap stays within the plan" {
+  tab = open_tab("/")
+  enter(tab, "T1 to T2", "")
+  enter(tab, "Car center, right of T1", "750")
+  expect tab.bounding_box(css("#plan .pinch")).x >= tab.bounding_box(css("#plan")).x
 }
