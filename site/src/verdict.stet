@@ -58,6 +58,7 @@ pub fn judge(survey: Survey, layout: Layout) -> Verdict {
     }
   }
 
+  claim result.has_span == (survey.span is not none)
   claim if survey.landings.is_empty() or survey.span is none { not result.fits() }
 
   // It fits whenever nothing is wrong, so a verdict can't be safe by refusing everything.
@@ -105,6 +106,7 @@ pub fn Verdict.warnings(self) -> List<Text> {
   claim result.is_empty() == @fits()
   claim @too_tight.is_empty() or result.has("Fails at {name_landings(@too_tight)}")
   claim @unmeasured.is_empty() or result.has("Readings missing at {name_landings(@unmeasured)}")
+  claim @has_span or result.has("T1 to T2 hasn't been measured")
   claim every conflict in @conflicts { result.has(conflict) }
 
   // The harm: no landing that's too tight, or short of a reading, goes unnamed.
