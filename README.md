@@ -30,6 +30,8 @@ No proof covers what's drawn. So the scripts in `test/` print the page to PDF in
 **The clearance reported is the worst floor's.**
 - Proved (`lift.stet`, `survey.stet`): the rectangles that have to clear the walls are the car, the counterweight and each pair of rails, at their entered sizes and places. Each wall stands at its own readings.
 - Proved (`clearance.stet`): each side's figure is the least gap from any point of those rectangles to that wall, over every landing where the wall is measured, rounded down to a millimeter. The landings given with it are just those that have that gap.
+- Proved (`wires.stet`): R1 or R2 is at least the key sheet's distance from a side wall exactly when its rail has the least clearance there.
+- Only tested (`test/steps.mjs`): that the key sheet prints that distance, and that its steps are whole and clear of other ink on all four papers.
 - Only tested: that each field sets its own reading or size, and showing the figures. The large numerals are read back glyph by glyph, but only an eye can tell that a glyph looks like its digit.
 
 **A template that fails anywhere prints with that landing named across it.**
@@ -37,6 +39,12 @@ No proof covers what's drawn. So the scripts in `test/` print the page to PDF in
 - Proved (`lift.stet`, `verdict.stet`): in a layout that fits, the car, the counterweight and their rails don't overlap, though they may touch. Nor do the three boards, and the spine covers no wire. Nothing checks the boards against the walls or the trial lines.
 - Proved (`printout.stet`, `lettering.stet`): a printout's verdict is that of the job on its sheets. There's lettering for a stamp exactly when the verdict doesn't fit, and its lines have every word of the warnings, in order, and then "Do not cut".
 - Only tested: that the type shrinks to fit the strip, and (`test/stamp.mjs`) that those lines are printed across every sheet in ink that shows.
+
+**Nothing goes by a measurement that she has typed over, or by another shaft's.**
+- Proved (`job.stet`): a new shaft starts the same, whatever was measured in the last. Setting or emptying a reading, or T1 to T2, replaces that measurement and alters no other.
+- Proved (`survey.stet`, `clearance.stet`, `verdict.stet`): while T1 to T2 is missing, the right, front and back have no clearance and fail no landing, the left still counts, and a warning says what's missing.
+- Proved (`wires.stet`, `job.stet`): while it's missing, T2 has no place, and centering leaves the car where it is.
+- Only tested: which entries are refused, that a refused one empties its measurement however she leaves the field, the notices, Undo, that no walls or distances to T2 are drawn, and that a job from an earlier version opens without the last shaft's T1 to T2.
 
 **Moving the layout never alters the measurements.**
 - Proved (`job.stet`): moving, nudging or centering changes the position and nothing else. Nor does a change of sizes, paper or job name touch a measurement.
@@ -49,7 +57,7 @@ Centering, the outlines, saving, files, and telling whether two names print alik
 ## What was decided where the brief is silent
 
 - Entries are whole millimeters. Nothing is rounded, and a notice says why an entry is refused.
-- A refused reading or T1 to T2 leaves that measurement missing, as emptying its field does, so the template is stamped. One Undo brings back the old figure, if there was one, but not after a reload.
+- A refused reading or T1 to T2 leaves that measurement missing, as emptying its field does, so the template is stamped. One Undo brings back the old figure, if there was one, but not after a reload. Inside a field, Ctrl+Z is the browser's and only undoes typing, so there it takes the Undo button.
 - A reading is also refused if another tab has just renamed or removed its landing. The old figure then goes if a landing with the same id still has it.
 - A refused size, position or name keeps its old value, and the template isn't stamped for that. The notice for a size stays until she closes it, or reloads the page.
 - What's in a field is entered when the page is printed, hidden or left, even if it's half typed. It's taken or refused like any other entry.
@@ -64,9 +72,10 @@ Centering, the outlines, saving, files, and telling whether two names print alik
 - A frame that can't be put together is stamped too. That's when the counterweight's rails are less than 100 mm from the car's, so that their boards overlap, or a wire is within 80 mm of the center line, under the spine.
 - The frame needn't clear the walls or the trial lines, and isn't stamped for that. The spine reaches 70 mm in front of the sill and 110 mm behind the last rails, and a rail board 18 mm past its rails. The key sheet says to trim any board that meets a wall or a trial line, but not which will, or whether the cut would reach a notch.
 - A saved job that can't be read isn't offered as a file. The page shows the sample and says so. At the next change, the old text is set aside in the browser's storage as `job.unread`, which no control reaches.
-- A new shaft keeps the lift's sizes. It keeps none of the last shaft's measurements.
+- A new shaft keeps the lift's sizes and position, but none of the last shaft's measurements.
 - While T1 to T2 is missing, only the left has a clearance or can fail, since it's measured from T1 alone. No walls are drawn, T2 isn't drawn and has no distances, and **Center the car** leaves the car where it is. The template is stamped "T1 to T2 hasn't been measured".
 - A landing can't be given a name that differs from another's only in the spaces at its ends, in the width of a gap, in invisible characters, or in how an accent is typed. A saved job or a file is refused only if two names are the same but for plain spaces at their ends.
+- Jobs and files from earlier versions of the page still open. Those versions can't read what this one saves.
 - Sheet letters skip I and O.
 - Red is used only for what fails.
 
