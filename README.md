@@ -15,6 +15,23 @@ It opens on a sample shaft. For your own, choose **Job**, then **Start a new sha
 2. **Slide.** Drag the car within the stacked outlines, use the arrow keys, or press **Center the car**. Each side shows its worst clearance and names the landing. To pick out a landing's outline, point at its row in the chart, or Tab to it.
 3. **Print** at 100% on A4, Letter, A3 or Tabloid. You get a key sheet, and lettered sheets that overlap by 20 mm. They make a strip each for the sill, the car rails and the counterweight, and a spine that spaces those. Check each sheet's ruler before you paste it.
 
+## Reaches
+
+Brackets and sills reach only so far. A landing has six reaches, measured square to the car and rounded up to a whole millimeter. One that starts beyond its wall is negative, and a wall that has no clearance has no reach.
+
+| Reach | From | To | Its limit, under Greatest reach |
+|-|-|-|-|
+| Left rail, Right rail | the back of that car rail's foot | its side wall | Car rail brackets |
+| Sill D1, Sill D2 | that wire | the front wall | Landing sills |
+| Counterweight W1, W2 | that wire | the back wall | Counterweight brackets |
+
+- A limit is 0 to 9999 mm, or empty for none, as it is in a job from an earlier version. Otherwise it behaves as a size does. Without a counterweight, its reaches aren't shown or judged, and its limit is hidden but kept.
+- A landing is out of reach if any of its reaches exceeds its limit. The layout then doesn't fit, and the status and every sheet's stamp name that landing.
+- **Center the car** keeps every least clearance and limit if any position can. Across, it stays as near as it can to the middle of what suits the side walls, to the right on a tie. Front to back, it takes the middle of what then works. Both middles are rounded down. If nothing works, it ignores the limits.
+- The bracket schedule prints after the key sheet, and lists every landing's reaches once, for the position that's printed.
+- With a limit for the car rails, the key sheet's last step also gives the most from R1 and R2 to the side walls: wire to rail tip, plus rail height, plus that limit.
+- Limits never alter a measurement or a clearance.
+
 ## The rules, and how each is checked
 
 No proof covers what's drawn. So the scripts in `test/` print the page to PDF in Chromium, and measure only the ink that would show: not what's cropped, covered, transparent or pale. No physical printer has been tried.
