@@ -123,6 +123,7 @@ nav.tools a { color: inherit; text-decoration: underline 1px; text-underline-off
 .readings input.name { text-align: left }
 .readings .actions { flex-wrap: wrap }
 input::placeholder { color: var(--alarm) }
+input.optional::placeholder { color: var(--faint) }
 
 .sizes {
   display: grid;

@@ -3,6 +3,7 @@
 import browser
 import json { Json }
 import widgets/toasts
+import ./lift { Limit }
 
 // A field stores its entry when it loses the focus, which it keeps while the page is printed,
 // hidden or closed. Without this, the sheets or the saved job would have her old figure.
@@ -42,6 +43,29 @@ pub view MmField<T: Json + Copy + Owned + Equal>(
       inputmode={if is_position { "text" } else { "numeric" }}
       placeholder="—"
       value={json.encode(mm)}
+      on.change={enter(value)}
+    />
+  </label>
+}
+
+// A field for a size that she can empty, for no limit.
+pub view LimitField(label: Str, mm: Limit?, on.enter: Limit?) {
+  fn enter(typed: Str) {
+    if typed.is_blank() { return on.enter(none) }
+    entered = parse_mm<Limit>(typed) catch e {
+      return refuse(label, e.reason, duration: until_closed)
+    }
+
+    on.enter(entered)
+  }
+
+  <label class="entry">
+    {label}
+    <input
+      class="optional"
+      inputmode="numeric"
+      placeholder="no limit"
+      value={mm.map(it => "{it}") else ""}
       on.change={enter(value)}
     />
   </label>

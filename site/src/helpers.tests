@@ -1,6 +1,22 @@
 import json
 import test_tabs { BrowserTab, css }
-import ./job { sample_job }
+import ./job { Job, sample_job }
+import ./lift { Lift }
+
+pub const limit_labels: List<Text> = [
+  "Car rail brackets",
+  "Landing sills",
+  "Counterweight brackets",
+]
+
+pub const unlimited_lift = Lift {
+  ..sample_job.lift,
+  rail_limit: none,
+  sill_limit: none,
+  weight_limit: none,
+}
+
+pub const unlimited_job = Job { ..sample_job, lift: unlimited_lift }
 
 // The four clearances beside the plan: left, right, front and back.
 pub fn gaps(tab: BrowserTab) -> List<Text> { tab.texts(css(".readout .numeral")) }
@@ -34,8 +50,10 @@ pub fn earlier_sample(span: Str) -> Text {
     span,
     `,"landings":`,
     json.encode(sample_job.survey.landings),
-    `},"lift":`,
-    json.encode(sample_job.lift),
+    `},"lift":{"car_width":1400,"car_depth":1350,"door_width":800,"gauge":1470,`,
+    `"rail_setback":700,"rail_height":62,"rail_foot":89,"wire_standoff":25,"has_weight":true,`,
+    `"weight_gauge":760,"weight_depth":140,"weight_gap":60,`,
+    `"side_room":40,"front_room":90,"back_room":50}`,
     `,"position":{"across":541,"back":-124},"paper":"a4"}`,
   ].join("")
 }

@@ -1,4 +1,4 @@
-import ./helpers { earlier_sample }
+import ./helpers { earlier_sample, unlimited_job }
 
 fn after(changes: [Change]) -> Job {
   var job = sample_job
@@ -22,11 +22,11 @@ test "a job reads back as it was saved" (job: Job) {
   expect json.try_decode<Job>(json.encode(job)) == job
 }
 
-test "a job from an earlier version opens, without any stand-in for T1 to T2" {
-  expect Job.from_file(earlier_sample(`"span":1100`)) == sample_job
-  expect Job.from_file(earlier_sample(`"span":1100,"has_span":true`)) == sample_job
+test "a job from an earlier version opens, without limits or any stand-in for T1 to T2" {
+  expect Job.from_file(earlier_sample(`"span":1100`)) == unlimited_job
+  expect Job.from_file(earlier_sample(`"span":1100,"has_span":true`)) == unlimited_job
   expect Job.from_file(earlier_sample(`"span":1100,"has_span":false`))
-    == Job { ..sample_job, survey: Survey { ..sample.shaft, span: none } }
+    == Job { ..unlimited_job, survey: Survey { ..sample.shaft, span: none } }
 }
 
 test "a file with a repeated landing isn't read" {

@@ -8,6 +8,7 @@ pub type Gap = Int where 0 <= it <= 999, "Enter 0 to 999 mm."
 pub type Thickness = Int where 50 <= it <= 999, "Enter 50 to 999 mm."
 pub type RailSize = Int where 30 <= it <= 140, "Enter 30 to 140 mm."
 pub type Standoff = Int where 5 <= it <= 100, "Enter 5 to 100 mm."
+pub type Limit = Int where 0 <= it <= 9999, "Enter 0 to 9999 mm."
 pub type Offset = Int where -20_000 <= it <= 20_000, "Stay within 20000 mm of T1."
 
 // All sizes are in millimeters. A gauge is the distance between the tips of a pair of rails.
@@ -27,6 +28,11 @@ pub data Lift {
   side_room: Gap,
   front_room: Gap,
   back_room: Gap,
+  // The greatest reach of the car rails' brackets, the landing sills and the counterweight's
+  // brackets. Each is none if there's no limit.
+  rail_limit: Limit? = none,
+  sill_limit: Limit? = none,
+  weight_limit: Limit? = none,
 }
 
 pub Lift is Json
@@ -48,6 +54,9 @@ pub type Setting =
   | side_room(Gap)
   | front_room(Gap)
   | back_room(Gap)
+  | rail_limit(Limit?)
+  | sill_limit(Limit?)
+  | weight_limit(Limit?)
 
 pub fn Lift.set(edit self, setting: Setting) {
   match setting {
@@ -66,6 +75,9 @@ pub fn Lift.set(edit self, setting: Setting) {
     :side_room(mm) => @side_room = mm
     :front_room(mm) => @front_room = mm
     :back_room(mm) => @back_room = mm
+    :rail_limit(mm) => @rail_limit = mm
+    :sill_limit(mm) => @sill_limit = mm
+    :weight_limit(mm) => @weight_limit = mm
   }
 }
 

@@ -34,6 +34,9 @@ pub const passenger_lift = Lift {
   side_room: 40,
   front_room: 90,
   back_room: 50,
+  rail_limit: 150,
+  sill_limit: 180,
+  weight_limit: 230,
 }
 
 pub const position = Position { across: 541, back: -124 }

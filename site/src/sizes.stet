@@ -1,6 +1,6 @@
 // The lift's sizes, which she copies from its maker's drawing.
 import ./desk
-import ./entry { MmField }
+import ./entry { LimitField, MmField }
 import ./lift { Setting }
 
 live lift = desk.job.lift
@@ -8,7 +8,7 @@ live lift = desk.job.lift
 fn resize(setting: Setting) { desk.apply(:resize(setting)) }
 
 pub view Sizes() {
-  <div class="sizes"><Car/><Rails/><Counterweight/><Room/></div>
+  <div class="sizes"><Car/><Rails/><Counterweight/><Room/><Limits/></div>
 }
 
 view Car() {
@@ -72,5 +72,24 @@ view Room() {
     <MmField label="At the sides" mm={@lift.side_room} on.enter={resize(:side_room(value))}/>
     <MmField label="At the front" mm={@lift.front_room} on.enter={resize(:front_room(value))}/>
     <MmField label="At the back" mm={@lift.back_room} on.enter={resize(:back_room(value))}/>
+  </fieldset>
+}
+
+view Limits() {
+  <fieldset>
+    <legend class="caps">"Greatest reach"</legend>
+    <LimitField
+      label="Car rail brackets"
+      mm={@lift.rail_limit}
+      on.enter={resize(:rail_limit(value))}
+    />
+    <LimitField label="Landing sills" mm={@lift.sill_limit} on.enter={resize(:sill_limit(value))}/>
+    if @lift.has_weight {
+      <LimitField
+        label="Counterweight brackets"
+        mm={@lift.weight_limit}
+        on.enter={resize(:weight_limit(value))}
+      />
+    }
   </fieldset>
 }

@@ -1,5 +1,5 @@
-import test_tabs { css, open_tab, wait }
-import ./helpers { enter, gaps, verdict_lines }
+import test_tabs { BrowserTab, css, open_tab, wait }
+import ./helpers { enter, gaps, limit_labels, verdict_lines }
 
 with test_tabs
 
@@ -83,4 +83,45 @@ test "a car that would run into the counterweight's rails doesn't fit" {
   expect verdict_lines(tab) == ["Fits all 9 landings"]
   enter(tab, "Gap behind the car", "19")
   expect verdict_lines(tab) == ["The car and counterweight, or their rails, collide"]
+}
+
+fn limits(tab: BrowserTab) -> List<Text> { limit_labels.map(label => tab.value(label)) }
+
+test "each limit can be set or emptied, and is undone, saved and kept for a new shaft" {
+  tab = open_tab("/")
+  expect limits(tab) == ["150", "180", "230"]
+  for i, typed in ["0", " ", "9999"] { enter(tab, limit_labels[i], typed) }
+  expect limits(tab) == ["0", "", "9999"] and tab.count(css(".toast")) == 0
+  expect gaps(tab) == ["50", "64", "107", "68"]
+  for label in ["Undo", "Undo"] { tab.click(label) }
+  expect limits(tab) == ["0", "180", "230"]
+  tab.click("Redo")
+  tab.reload()
+  for label in ["Job", "Start a new shaft", "Replace"] { tab.click(label) }
+  expect tab.value("T1 to T2") == "" and limits(tab) == ["0", "", "230"]
+}
+
+test "a refused limit stays as it was, and so does its notice until she closes it" {
+  set_time_limit(120s)
+  tab = open_tab("/")
+  for (kept, typed, reason) in [
+    ("110", "120.5", "Enter a whole number of millimeters."),
+    ("110", "10000", "Enter 0 to 9999 mm."),
+    ("", "-1", "Enter 0 to 9999 mm."),
+  ] {
+    for text in [kept, typed] { enter(tab, "Car rail brackets", text) }
+    wait(1m)
+    expect tab.value("Car rail brackets") == kept
+    expect tab.is_visible("Car rail brackets wasn't changed. {reason}")
+    tab.click("Dismiss")
+  }
+}
+
+test "without a counterweight, its limit is hidden but kept" {
+  tab = open_tab("/")
+  tab.click("Has a counterweight")
+  expect not tab.is_visible("Counterweight brackets")
+  tab.reload()
+  tab.click("Has a counterweight")
+  expect tab.value("Counterweight brackets") == "230"
 }
