@@ -29,15 +29,15 @@ pub fn gap_at(point: Point, wall: Wall) -> Int {
   gap: Tenths = match wall {
     :left(at_1) => tenths(at_1) + point.x
     :right(at_2, span) => tenths(span + at_2) - point.x
-    :front(at_1, at_2, span) => reach_at(point.x, at_1, at_2, span) + point.y
-    :back(at_1, at_2, span) => reach_at(point.x, at_1, at_2, span) - point.y
+    :front(at_1, at_2, span) => wall_at(point.x, at_1, at_2, span) + point.y
+    :back(at_1, at_2, span) => wall_at(point.x, at_1, at_2, span) - point.y
   }
 
   gap.floor_div(10)
 }
 
-// How far a front or back wall stands from the line through T1 and T2.
-fn reach_at(x: Tenths, at_1: Reading, at_2: Reading, span: Span) -> Tenths {
+// How far a front or back wall stands from the line through T1 and T2, rounded down.
+fn wall_at(x: Tenths, at_1: Reading, at_2: Reading, span: Span) -> Tenths {
   tenths(at_1) + ((at_2 - at_1) * x).floor_div(span)
 }
 
