@@ -1,7 +1,8 @@
 import json
 import test_tabs { becomes_true, css, open_tab }
 import ./helpers {
-  earlier_sample, enter, gaps, position, printed, printed_stamps, tightest_landings, verdict_lines,
+  earlier_sample, enter, gaps, position, printed, printed_stamps, tightest_landings, unlimited_job,
+  verdict_lines,
 }
 import ./job { Job, sample_job }
 import ./survey { Landing, Survey }
@@ -27,7 +28,7 @@ test "the worst of 120 landings counts, though its row is out of sight" {
 
   tab = open_tab("/")
   tab.store(:unsent, "job", json.encode(Job {
-    ..sample_job,
+    ..unlimited_job,
     survey: Survey { span: 1100, landings },
   }))
 

@@ -43,6 +43,10 @@ pub fn enter(tab: BrowserTab, label: Str, text: Str) {
   tab.press("enter")
 }
 
+pub fn empty_limits(tab: BrowserTab) {
+  for label in limit_labels { enter(tab, label, "") }
+}
+
 // The sample as earlier versions of the page saved it, with these members for T1 to T2.
 pub fn earlier_sample(span: Str) -> Text {
   [

@@ -1,5 +1,5 @@
 import test_tabs { css, open_tab }
-import ./helpers { enter, gaps, printed, printed_stamps, tightest_landings }
+import ./helpers { empty_limits, enter, gaps, printed, printed_stamps, tightest_landings }
 
 with test_tabs
 
@@ -56,6 +56,7 @@ test "the last step asks for the wire's standoff, the rail's height and the room
 
 test "a spine that meets the front wall isn't stamped, and she's told to trim it" {
   tab = open_tab("/")
+  empty_limits(tab)
   enter(tab, "At the front", "30")
   enter(tab, "Car sill, behind T1", "−201")
   expect gaps(tab)[2] == "30" and tightest_landings(tab)[2] == "landing 6"

@@ -102,6 +102,23 @@ pub fn Lift.room_needed(self, side: Side) -> Gap {
   }
 }
 
+// The longest reach that's allowed on a side, if there's a limit.
+pub fn Lift.limit(self, side: Side) -> Limit? {
+  claim if side == :left or side == :right { result == @rail_limit }
+  claim if side == :front { result == @sill_limit }
+  claim if side == :back { result == @weight_limit }
+
+  match side {
+    :left | :right => @rail_limit
+    :front => @sill_limit
+    :back => @weight_limit
+  }
+}
+
+pub fn Lift.is_over_limit(self, side: Side, length: Int?) -> Bool {
+  length is some(mm) and @limit(side) is some(most) and mm > most
+}
+
 // How many of the lift's parts are at a point, in tenths out from its center line and behind its
 // sill. As with the walls, a rail counts as the whole rectangle around it.
 pub spec fn parts_at(lift: Lift, x: Int, y: Int) -> Int {

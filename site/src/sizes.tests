@@ -1,5 +1,5 @@
 import test_tabs { BrowserTab, css, open_tab, wait }
-import ./helpers { enter, gaps, limit_labels, verdict_lines }
+import ./helpers { empty_limits, enter, gaps, limit_labels, verdict_lines }
 
 with test_tabs
 
@@ -76,6 +76,7 @@ test "a refused position or name keeps its old value, and its notice goes by its
 
 test "a car that would run into the counterweight's rails doesn't fit" {
   tab = open_tab("/")
+  empty_limits(tab)
 
   // The rails' feet reach 44.5 mm from their line, which is 25 mm into the counterweight.
   enter(tab, "Its thickness", "50")

@@ -58,3 +58,33 @@ test "during a drag, the stamp is for the position that's printed" with test_tab
   expect tab.texts(css(".printed .job"))[0] == "Sample shaft · car at 530, −124"
   expect printed_stamps(tab) == "Fails at landing 3 Do not cut ".repeat(23)
 }
+
+test "a landing that's out of reach is named on every sheet" with test_tabs {
+  tab = open_tab("/")
+  enter(tab, "Car rail brackets", "129")
+  expect verdict_lines(tab) == ["Fits all 9 landings"] and printed_stamps(tab) == ""
+  enter(tab, "Car rail brackets", "128")
+  enter(tab, "Gauge, tip to tip", "1471")
+  expect verdict_lines(tab) == ["Out of reach at landing 3"]
+
+  // This limit is still being typed as the page prints.
+  tab.type("Car rail brackets", "119")
+  expect printed_stamps(tab) == "Out of reach at landings 3, 2 Do not cut ".repeat(23)
+}
+
+test "out of reach comes after too tight, and before the other warnings" with test_tabs {
+  tab = open_tab("/")
+  enter(tab, "T1 left at landing 3", "3060")
+  expect verdict_lines(tab) == ["Out of reach at landing 3"]
+  enter(tab, "T1 left at landing 3", "280")
+  enter(tab, "Car rail brackets", "125")
+  enter(tab, "Landing sills", "160")
+  enter(tab, "T2 front at landing 2", "")
+  warnings: List<Text> = [
+    "Fails at landing 3",
+    "Out of reach at landing 3",
+    "Readings missing at landing 2",
+  ]
+  expect verdict_lines(tab) == warnings
+  expect printed_stamps(tab) == "{warnings.join(" ")} Do not cut ".repeat(23)
+}

@@ -1,13 +1,15 @@
 // Whether a layout works on every floor, and if not, where it fails.
 import ./clearance { gap_on, is_block_clear }
 import ./geometry { Point }
-import ./lift { Layout }
+import ./lift { Layout, Lift, Limit }
+import ./reach { Reach, is_long_enough }
 import ./strips { covers }
 import ./survey { Landing, Name, Side, Span, Survey }
 import ./wires { Pair, pairs }
 
 pub data Verdict {
   too_tight: List<Name>,
+  out_of_reach: List<Name>,
   unmeasured: List<Name>,
   conflicts: List<Text>,
   has_landings: Bool,
@@ -18,6 +20,7 @@ pub fn Verdict.fits(self) -> Bool {
   @has_landings
     and @has_span
     and @too_tight.is_empty()
+    and @out_of_reach.is_empty()
     and @unmeasured.is_empty()
     and @conflicts.is_empty()
 }
@@ -39,10 +42,29 @@ fn is_too_tight(landing: Landing, layout: Layout, span: Span?) -> Bool {
   )
 }
 
+// Whether each bracket and sill that has a limit can meet its wall, if that has been measured.
+pub spec fn is_in_reach(landing: Landing, layout: Layout, span: Span?) -> Bool {
+  every kind: Reach {
+    if kind.applies_to(layout.lift)
+        and landing.wall(kind.side, span) is some(wall)
+        and layout.lift.limit(kind.side) is some(most) {
+      is_long_enough(kind, layout, wall, most)
+    }
+  }
+}
+
+fn is_out_of_reach(landing: Landing, layout: Layout, span: Span?) -> Bool {
+  claim result == not is_in_reach(landing, layout, span)
+
+  Reach.all.any(it => layout.lift.is_over_limit(it.side, it.length_at(landing, layout, span)))
+}
+
 pub fn judge(survey: Survey, layout: Layout) -> Verdict {
   // The landings that are named are those that fail, and no others.
   claim result.too_tight
     == survey.landings.filter(it => not has_room(it, layout, survey.span)).map(it => it.name)
+  claim result.out_of_reach
+    == survey.landings.filter(it => not is_in_reach(it, layout, survey.span)).map(it => it.name)
   claim result.unmeasured == survey.landings.filter(it => not it.is_measured()).map(it => it.name)
   claim every landing in survey.landings {
     landing.is_measured() or result.unmeasured.has(landing.name)
@@ -58,6 +80,18 @@ pub fn judge(survey: Survey, layout: Layout) -> Verdict {
     }
   }
 
+  // The harm: in a lift that's said to fit, no bracket or sill is too short for its wall.
+  claim if result.fits() {
+    every landing in survey.landings {
+      every kind: Reach {
+        if kind.applies_to(layout.lift) and layout.lift.limit(kind.side) is some(most) {
+          landing.wall(kind.side, survey.span) is some(wall)
+            and is_long_enough(kind, layout, wall, most)
+        }
+      }
+    }
+  }
+
   claim result.has_span == (survey.span is not none)
   claim if survey.landings.is_empty() or survey.span is none { not result.fits() }
 
@@ -68,18 +102,45 @@ pub fn judge(survey: Survey, layout: Layout) -> Verdict {
       and layout.lift.conflicts().is_empty()
       and strips.conflicts(layout).is_empty()
       and every landing in survey.landings {
-        landing.is_measured() and has_room(landing, layout, survey.span)
+        landing.is_measured()
+          and has_room(landing, layout, survey.span)
+          and is_in_reach(landing, layout, survey.span)
       })
 
   Verdict {
     too_tight: survey.landings
       .filter(it => is_too_tight(it, layout, survey.span))
       .map(it => it.name),
+    out_of_reach: survey.landings
+      .filter(it => is_out_of_reach(it, layout, survey.span))
+      .map(it => it.name),
     unmeasured: survey.landings.filter(it => not it.is_measured()).map(it => it.name),
     conflicts: layout.lift.conflicts() + strips.conflicts(layout),
     has_landings: not survey.landings.is_empty(),
     has_span: survey.span is not none,
   }
+}
+
+// The harm: no limit alters a clearance, or which landings are too tight.
+pub proof fn limits_alter_no_clearance(
+  survey: Survey,
+  layout: Layout,
+  rail_limit: Limit?,
+  sill_limit: Limit?,
+  weight_limit: Limit?,
+) {
+  spec limited = Layout {
+    ..layout,
+    lift: Lift { ..layout.lift, rail_limit, sill_limit, weight_limit },
+  }
+
+  claim every landing in survey.landings {
+    every side: Side {
+      gap_on(landing, side, limited, survey.span) == gap_on(landing, side, layout, survey.span)
+    }
+  }
+
+  claim judge(survey, limited).too_tight == judge(survey, layout).too_tight
 }
 
 // The harm: a template that fits can be put together. No two boards cross, apart from the spine,
@@ -105,12 +166,17 @@ pub proof fn frame_can_be_built(survey: Survey, layout: Layout, point: Point, pa
 pub fn Verdict.warnings(self) -> List<Text> {
   claim result.is_empty() == @fits()
   claim @too_tight.is_empty() or result.has("Fails at {name_landings(@too_tight)}")
+  claim @out_of_reach.is_empty() or result.has("Out of reach at {name_landings(@out_of_reach)}")
   claim @unmeasured.is_empty() or result.has("Readings missing at {name_landings(@unmeasured)}")
   claim @has_span or result.has("T1 to T2 hasn't been measured")
   claim every conflict in @conflicts { result.has(conflict) }
 
-  // The harm: no landing that's too tight, or short of a reading, goes unnamed.
+  // The harm: no landing that's too tight, out of reach or short of a reading goes unnamed.
   claim every name in @too_tight {
+    any warning in result { warning.contains(name) }
+  }
+
+  claim every name in @out_of_reach {
     any warning in result { warning.contains(name) }
   }
 
@@ -120,6 +186,10 @@ pub fn Verdict.warnings(self) -> List<Text> {
 
   var warnings = List<Text>()
   if not @too_tight.is_empty() { warnings.push("Fails at {name_landings(@too_tight)}") }
+  if not @out_of_reach.is_empty() {
+    warnings.push("Out of reach at {name_landings(@out_of_reach)}")
+  }
+
   if not @unmeasured.is_empty() {
     warnings.push("Readings missing at {name_landings(@unmeasured)}")
   }
