@@ -21,6 +21,7 @@ pub const unlimited_job = Job { ..sample_job, lift: unlimited_lift }
 // The four clearances beside the plan: left, right, front and back.
 pub fn gaps(tab: BrowserTab) -> List<Text> { tab.texts(css(".readout .numeral")) }
 pub fn tightest_landings(tab: BrowserTab) -> List<Text> { tab.texts(css(".readout .where")) }
+pub fn longest_reaches(tab: BrowserTab) -> List<Text> { tab.texts(css(".readout .reach")) }
 pub fn verdict_lines(tab: BrowserTab) -> List<Text> { tab.texts(css(".position .verdict p")) }
 
 pub fn position(tab: BrowserTab) -> Text {

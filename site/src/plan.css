@@ -3,7 +3,7 @@
   grid-template:
     ".    back  ."
     "left plan  right"
-    ".    front ." / 6rem minmax(0, max(26rem, 100vh - 14.5rem)) 6rem;
+    ".    front ." / 6rem minmax(0, max(26rem, 100vh - 16.5rem)) 6rem;
   gap: .5rem .75rem;
   justify-content: center;
   align-items: center;
@@ -47,23 +47,36 @@ polygon, polyline, path, circle { fill: none; vector-effect: non-scaling-stroke 
 .need { color: var(--faint) }
 .failing .need { color: inherit }
 
+/* A reach and a clearance each turn red without the other. */
+.reach { font-size: .75rem }
+.reach:not(.failing) { color: black }
+.reach:not(.failing) .limit { color: var(--faint) }
+
 /* A long tie is cut short, so that the plan stays still under the pointer. */
-.where {
+.where, .furthest {
   display: -webkit-box;
   -webkit-box-orient: vertical;
   -webkit-line-clamp: 2;
   overflow: hidden;
 }
+.furthest { -webkit-line-clamp: 3; overflow-wrap: anywhere }
 
 @media (width > 44rem) {
   .front, .back {
     display: grid;
-    grid-template-columns: 1fr auto 1fr;
+    grid-template: 3.25rem 1rem / 1fr auto 1fr;
     align-items: center;
-    gap: 1rem;
-    height: 3.25rem;
+    gap: 0 1rem;
   }
   :is(.front, .back) h3 { text-align: right }
+  :is(.front, .back) .reach {
+    grid-area: 2 / 1 / 3 / -1;
+    display: flex;
+    justify-content: center;
+    gap: .75rem;
+    white-space: nowrap;
+  }
+  :is(.front, .back) .furthest { display: block; text-overflow: ellipsis }
 }
 
 @media (width <= 44rem) {

@@ -1,9 +1,11 @@
 // The shaft from above, with every landing's outline on top of the others.
 import ./clearance { pinch, tightest }
 import ./desk
+import ./geometry { whole_figure }
 import ./lift_drawing { LiftDrawing }
 import ./numerals { Numeral }
 import ./outline { Frame, Spot, corners, onto_wall, spot_of, svg_points }
+import ./reach { longest }
 import ./sliding
 import ./survey { Side }
 import ./verdict { name_landings }
@@ -110,5 +112,19 @@ view Readout(side: Side) {
     } else {
       <p class="need">"not measured"</p>
     }
+    <LongestReach side={side}/>
+  </div>
+}
+
+view LongestReach(side: Side) {
+  worst = longest(desk.job.survey, desk.layout, side) else return
+  lift = desk.layout.lift
+
+  <div class="reach" class.failing={lift.is_over_limit(side, worst.length)}>
+    <p>"reach {whole_figure(worst.length)}"</p>
+    <p class="furthest">{name_landings(worst.landings.map(it => it.name))}</p>
+    <p class="limit">
+      if lift.limit(side) is some(most) { "limit {most}" } else { "no limit" }
+    </p>
   </div>
 }

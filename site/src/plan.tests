@@ -1,5 +1,5 @@
 import test_tabs { css, open_tab }
-import ./helpers { enter, gaps, tightest_landings }
+import ./helpers { enter, gaps, longest_reaches, tightest_landings }
 
 with test_tabs
 
@@ -37,4 +37,37 @@ test "with no walls drawn, the line across the left gap stays within the plan" {
   enter(tab, "T1 to T2", "")
   enter(tab, "Car center, right of T1", "750")
   expect tab.bounding_box(css("#plan .pinch")).x >= tab.bounding_box(css("#plan")).x
+}
+
+test "each side shows its longest reach, the landings that have it, and its limit" {
+  tab = open_tab("/")
+  expect longest_reaches(tab) == [
+    "reach 116 landing 8 limit 150", "reach 129 landing 3 limit 150",
+    "reach 162 landing 2 limit 180", "reach 204 landing 6 limit 230",
+  ]
+
+  enter(tab, "T1 left at landing 3", "3060")
+  enter(tab, "T2 right at landing G", "367")
+  enter(tab, "Landing sills", "")
+  tab.click("Has a counterweight")
+  expect longest_reaches(tab) == [
+    "reach 2804 landing 3 limit 150",
+    "reach 129 landings 3, G limit 150",
+    "reach 162 landing 2 no limit",
+  ]
+
+  enter(tab, "T1 to T2", "")
+  expect longest_reaches(tab) == ["reach 2804 landing 3 limit 150"]
+}
+
+test "during a drag, a reach is marked only once it's over its limit, and its clearance isn't" {
+  tab = open_tab("/")
+  tab.point_at(css("#plan"), 200.0, 200.0)
+  tab.pointer_down()
+  tab.point_at(css("#plan"), 179.0, 200.0)
+  expect longest_reaches(tab)[1] == "reach 150 landing 3 limit 150"
+  expect tab.count(css(".reach.failing")) == 0
+  tab.point_at(css("#plan"), 178.0, 200.0)
+  expect tab.texts(css(".reach.failing")) == ["reach 151 landing 3 limit 150"]
+  expect tab.texts(css(".readout.failing .numeral")) == ["28"]
 }
