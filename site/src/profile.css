@@ -10,3 +10,4 @@ polyline { fill: none; stroke: black; stroke-width: .6 }
 circle { fill: white; stroke: currentColor; stroke-width: .75 }
 .worst { font-weight: 700 }
 .worst circle { fill: currentColor }
+.too-far { fill: none; stroke: var(--alarm) }

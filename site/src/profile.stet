@@ -4,7 +4,8 @@ import ./clearance { gap_on, tightest }
 import ./desk
 import ./geometry { whole_figure }
 import ./outline { Spot, svg_points }
-import ./survey { Side }
+import ./reach { reach_on }
+import ./survey { Landing, Side }
 
 const name_width = 56.0
 const column_width = 82.0
@@ -24,6 +25,10 @@ fn needed(side: Side) -> Int { desk.layout.lift.room_needed(side) }
 
 fn gaps_on(side: Side) -> List<Int?> {
   @landings.map(landing => gap_on(landing, side, desk.layout, desk.job.survey.span))
+}
+
+fn is_out_of_reach(landing: Landing, side: Side) -> Bool {
+  desk.layout.lift.is_over_limit(side, reach_on(landing, side, desk.layout, desk.job.survey.span))
 }
 
 fn x_of(spare: Int) -> F64 {
@@ -62,6 +67,7 @@ pub view Profile() {
     </svg>
     <figcaption class="hint">
       "Clearance by landing. The dotted line is the least allowed."
+      if not desk.verdict.out_of_reach.is_empty() { " A box marks a side that's out of reach." }
     </figcaption>
   </figure>
 }
@@ -86,6 +92,14 @@ view WallProfile(side: Side) {
           <text class="gap" x="-5" y={spot.y}>{whole_figure(gap)}</text>
           <circle cx={spot.x} cy={spot.y} r={if gap == worst { 3.0 } else { 1.5 }}/>
         </g>
+        if is_out_of_reach(@landings[row], side) {
+          <path
+            class="too-far"
+            d="M-2.5 {spot.y - 6.5}v13h{-5 - 7 * whole_figure(gap).char_count()}v-13z"
+            role="img"
+            aria-label="{side.label} is out of reach at landing {@landings[row].name}"
+          />
+        }
       } else {
         <text class="gap" x="-5" y={y_of(row)}>"–"</text>
       }

@@ -50,3 +50,22 @@ test "Tab picks out each outline that the pointer does" {
   tab.press("tab")
   expect tab.count(pointed) == 0
 }
+
+test "each side that's out of reach has a mark of its own, even if it's too tight as well" {
+  tab = open_tab("/")
+  note = "A box marks a side that's out of reach."
+  expect tab.count(css(".too-far")) == 0 and not tab.has_text(css(".profile"), note)
+  enter(tab, "Car rail brackets", "119")
+
+  // This wall slants, so it's 35 mm from the car's left corner and 272 mm from D2.
+  enter(tab, "T1 front at landing G", "194")
+  enter(tab, "T2 front at landing G", "430")
+  expect tab.texts(css(".profile .failing .gap")) == ["35"]
+  expect tab.count(css(".too-far")) == 3 and tab.has_text(css(".profile"), note)
+  for (side, name) in [(Side.right, "3"), (Side.right, "2"), (Side.front, "G")] {
+    label = "{side.label} is out of reach at landing {name}"
+    mark = tab.bounding_box(css(".profile .{side.name} [aria-label='{label}']"))
+    row = tab.bounding_box(css("[aria-label='Outline of landing {name}']"))
+    expect row.y < mark.y and mark.y + mark.height < row.y + row.height
+  }
+}
