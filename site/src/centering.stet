@@ -1,40 +1,59 @@
 // Finds a position for the lift, so that she has somewhere to start from.
 import ./clearance { tightest }
 import ./lift { Layout, Lift, Position }
+import ./reach { longest }
 import ./survey { Side, Survey }
 
-// The position that shares the spare room evenly between opposite sides. It's none until each
-// side has been measured at some landing.
+// The position that keeps every least clearance and limit, with as much to spare one way as the
+// other. If there's no such position, the limits are ignored. It's none until each side has been
+// measured at some landing.
 pub fn best_position(survey: Survey, lift: Lift) -> Position? {
   claim if survey.span is none { result is none }
 
-  (left, right) = try spares(survey, lift, 0, :left, :right)
-  (leftmost, rightmost) = (-left, right)
-  middle = (leftmost + rightmost).floor_div(2)
+  if working_position(survey, lift) is some(found) { return found }
+  unlimited = Lift { ..lift, rail_limit: none, sill_limit: none, weight_limit: none }
+  if unlimited != lift and working_position(survey, unlimited) is some(found) { return found }
 
-  // Where the front and back walls converge, the lift may fit only to one side of the middle.
-  for distance in 0..=rightmost - middle {
+  across = (try leeway(survey, unlimited, 0, :left, :right)).middle()
+  Position.nearest(across, (try leeway(survey, unlimited, across, :front, :back)).middle())
+}
+
+fn working_position(survey: Survey, lift: Lift) -> Position? {
+  sideways = try leeway(survey, lift, 0, :left, :right)
+  middle = sideways.middle()
+
+  // Where the front or back walls slant, the lift may fit only to one side of the middle.
+  for distance in 0..=sideways.most - middle {
     for across in [middle + distance, middle - distance] {
-      if across < leftmost { continue }
-      (front, back) = try spares(survey, lift, across, :front, :back)
-      if front + back >= 0 { return centered_at(survey, lift, across) }
+      if not sideways.has(across) { continue }
+      depthways = try leeway(survey, lift, across, :front, :back)
+      position = Position.nearest(across, depthways.middle())
+      if depthways.has(position.back) { return position }
     }
   }
 
-  centered_at(survey, lift, middle)
+  none
 }
 
-fn centered_at(survey: Survey, lift: Lift, across: Int) -> Position? {
-  (front, back) = try spares(survey, lift, across, :front, :back)
-  Position.nearest(across, (back - front).floor_div(2))
-}
+// The places along one axis that suit two opposite walls. If none does, `least` exceeds `most`.
+data Leeway { least: Int, most: Int }
 
-// The room to spare on two sides, if the car's sill were level with the trial lines.
-fn spares(survey: Survey, lift: Lift, across: Int, side: Side, opposite: Side) -> (Int, Int)? {
+fn Leeway.has(self, place: Int) -> Bool { @least <= place <= @most }
+fn Leeway.middle(self) -> Int { (@least + @most).floor_div(2) }
+
+// It's counted from where the car's sill would be level with the trial lines.
+fn leeway(survey: Survey, lift: Lift, across: Int, side: Side, opposite: Side) -> Leeway? {
   layout = Layout { lift, position: Position.nearest(across, 0) }
-  (try spare(survey, layout, side), try spare(survey, layout, opposite))
+  Leeway {
+    least: -(try travel(survey, layout, side, opposite)),
+    most: try travel(survey, layout, opposite, side),
+  }
 }
 
-fn spare(survey: Survey, layout: Layout, side: Side) -> Int? {
-  (try tightest(survey, layout, side)).gap - layout.lift.room_needed(side)
+// How far the lift can move before one wall is too near, or the one behind it is out of reach.
+fn travel(survey: Survey, layout: Layout, toward: Side, away_from: Side) -> Int? {
+  spare = (try tightest(survey, layout, toward)).gap - layout.lift.room_needed(toward)
+  limit = layout.lift.limit(away_from) else return spare
+  furthest = longest(survey, layout, away_from) else return spare
+  min(spare, limit - furthest.length)
 }

@@ -51,5 +51,7 @@ fn center() {
   desk.apply(:center)
   if not desk.verdict.too_tight.is_empty() {
     toasts.show("No position leaves enough room at every landing.")
+  } else if not desk.verdict.out_of_reach.is_empty() {
+    toasts.show("No position is within reach at every landing.")
   }
 }
