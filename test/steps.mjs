@@ -12,7 +12,7 @@ const stepsFor = (toWall) => [
   "4. Fix the boards across the spine, notches to the front, and check the diagonals.",
   "5. Set the frame in the shaft by the distances to T1 and T2, and hang the wires. "
     + "Trim any board that meets a wall or a trial line.",
-  `6. At every landing, check that R1 and R2 are at least ${toWall} mm from the side walls.`,
+  `6. At every landing, check that R1 and R2 are ${toWall} from the side walls.`,
 ];
 
 async function checkSteps(send, toWall) {
@@ -31,12 +31,13 @@ async function checkSteps(send, toWall) {
 }
 
 await withPage(process.env.SITE, async (send) => {
-  await checkSteps(send, 127);
+  await checkSteps(send, "at least 127 mm and at most 237 mm");
 
   // With no walls to draw, a small lift's boards are drawn large.
   await enter(send, {
     "T1 to T2": "", "Has a counterweight": false, "Car width": 600, "Car depth": 900, "Door opening": 500,
     "Gauge, tip to tip": 650, "Wire to rail tip": 30, "Rail height": 75, "At the sides": 35,
+    "Car rail brackets": "",
   });
-  await checkSteps(send, 140);
+  await checkSteps(send, "at least 140 mm");
 });

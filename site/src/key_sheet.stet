@@ -8,12 +8,13 @@ import ./printout { Printout }
 import ./sheet { Leaf }
 import ./strips { Strip, board_width, wire_line }
 import ./survey { Side }
-import ./wires { Wire, least_wire_to_wall, plumb_wires, trial_lines }
+import ./wires { Wire, least_wire_to_wall, most_wire_to_wall, plumb_wires, trial_lines }
 
 pub const key_letter = "Key"
 
 fn steps(lift: Lift) -> List<Text> {
   least = least_wire_to_wall(lift)
+  at_most = most_wire_to_wall(lift).map(most => " and at most {most} mm") else ""
   [
     "Check the ruler on each sheet. Join the sheets in order, and check the joins with a tape.",
     "Paste each strip to a board with a dry or spray glue, since wet glue stretches paper.",
@@ -21,7 +22,7 @@ fn steps(lift: Lift) -> List<Text> {
     "Fix the boards across the spine, notches to the front, and check the diagonals.",
     "Set the frame in the shaft by the distances to T1 and T2, and hang the wires. "
       + "Trim any board that meets a wall or a trial line.",
-    "At every landing, check that R1 and R2 are at least {least} mm from the side walls.",
+    "At every landing, check that R1 and R2 are at least {least} mm{at_most} from the side walls.",
   ]
 }
 

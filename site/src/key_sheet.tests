@@ -45,6 +45,7 @@ test "a new shaft's key gives no clearance" {
 
 test "the last step asks for the wire's standoff, the rail's height and the room at the sides" {
   tab = open_tab("/")
+  enter(tab, "Car rail brackets", "")
   expect printed(tab, ".step").last()
     == "6. At every landing, check that R1 and R2 are at least 127 mm from the side walls."
   enter(tab, "Wire to rail tip", "30")
@@ -52,6 +53,17 @@ test "the last step asks for the wire's standoff, the rail's height and the room
   enter(tab, "At the sides", "35")
   expect printed(tab, ".step").last()
     == "6. At every landing, check that R1 and R2 are at least 140 mm from the side walls."
+}
+
+test "with a limit for the car rails, the last step gives the most as well" {
+  tab = open_tab("/")
+  expect printed(tab, ".step").last()
+    == "6. At every landing, check that R1 and R2 are at least 127 mm and at most 237 mm from the "
+      + "side walls."
+  enter(tab, "Wire to rail tip", "30")
+  enter(tab, "Rail height", "75")
+  enter(tab, "Car rail brackets", "200")
+  expect printed(tab, ".step")[5].contains("at least 145 mm and at most 305 mm from")
 }
 
 test "a spine that meets the front wall isn't stamped, and she's told to trim it" {

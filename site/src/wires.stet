@@ -2,6 +2,7 @@
 import ./clearance { is_block_clear, is_clear }
 import ./geometry { Block, Point, Tenths, half_of, tenths }
 import ./lift { Layout, Lift }
+import ./reach { is_long_enough, is_within }
 import ./survey { Span, Wall }
 
 pub table Pair | letter: Str | title: Str {
@@ -109,6 +110,27 @@ pub proof fn wire_check_finds_a_tight_rail(layout: Layout, wall: Wall) {
   spec has_room = is_block_clear(layout.blocks()[1], wall, layout.lift.side_room)
   claim if wall is :left(_) { is_clear(r1.x, r1.y, wall, least) == has_room }
   claim if wall is :right(_, _) { is_clear(r2.x, r2.y, wall, least) == has_room }
+}
+
+// The most that she may find there, if the car rails' brackets have a limit.
+pub fn most_wire_to_wall(lift: Lift) -> Int? {
+  claim (result is none) == (lift.rail_limit is none)
+
+  lift.wire_standoff + lift.rail_height + (try lift.rail_limit)
+}
+
+// The harm: wherever a side wall really stands, her check never passes a rail whose bracket can't
+// reach it, and never fails one whose bracket can.
+pub proof fn wire_check_finds_a_rail_out_of_reach(layout: Layout, wall: Wall) {
+  spec r1 = Pair.car.wires(layout).0.point
+  spec r2 = Pair.car.wires(layout).1.point
+  claim if most_wire_to_wall(layout.lift) is some(most) and layout.lift.rail_limit is some(limit) {
+    match wall {
+      :left(_) => is_within(r1.x, r1.y, wall, most) == is_long_enough(:left_rail, layout, wall, limit)
+      :right(_, _) => is_within(r2.x, r2.y, wall, most) == is_long_enough(:right_rail, layout, wall, limit)
+      else => true
+    }
+  }
 }
 
 pub fn plumb_wires(layout: Layout) -> List<Wire> {
