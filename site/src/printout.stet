@@ -1,7 +1,8 @@
 // All that's printed for a job. Its fields can't be set elsewhere, so sheets can't be put together
-// with the verdict of some other position.
+// with the verdict or the schedule of some other position.
 import ./job { Job }
 import ./paper { Paper, sheet_letter }
+import ./schedule { Schedule }
 import ./strips { Strip }
 import ./verdict { Verdict, has_room, judge }
 import ./geometry { Tenths }
@@ -12,9 +13,11 @@ pub data Sheet { key letter: Text, strip: Strip, piece: Int, pieces: Int }
 pub type Printout {
   pub readonly job: Job,
   pub readonly verdict: Verdict,
+  pub readonly schedule: Schedule,
   pub readonly sheets: List<Sheet>,
 }
   claim @verdict == judge(@job.survey, @job.layout())
+  claim @schedule == Schedule(@job.survey, @job.layout())
   // Every sheet of every strip is there, once and in order.
   claim @sheets.map(piece_on)
     == strips.for_layout(@job.layout()).flat_map(strip => pieces_of(strip, @job.paper))
@@ -37,7 +40,12 @@ pub fn Printout.new(job: Job) -> Printout {
     has_room(landing, job.layout(), job.survey.span) or result.verdict.too_tight.has(landing.name)
   }
 
-  Printout { job, verdict: judge(job.survey, job.layout()), sheets: sheets_for(job) }
+  Printout {
+    job,
+    verdict: judge(job.survey, job.layout()),
+    schedule: Schedule(job.survey, job.layout()),
+    sheets: sheets_for(job),
+  }
 }
 
 fn sheets_for(job: Job) -> List<Sheet> {
