@@ -19,6 +19,8 @@
 .drawing .flush { text-anchor: end }
 .drawing .assembly { overflow: visible }
 .drawing .assembly :is(polygon, rect) { fill: white; stroke-width: inherit }
+.drawing .over { color: var(--alarm); font-weight: 700 }
+.drawing rect.over { stroke-width: .3 }
 .drawing .stamp { text-anchor: middle }
 .drawing .stamp rect { stroke-width: .5 }
 

@@ -89,7 +89,8 @@ const figuresIn = (marks) => read(marks, /^\d+\.\d$/);
 const nearest = (marks, away) => marks.toSorted((a, b) => away(a) - away(b))[0];
 
 // The key names each strip's first and last sheets, and each sheet has its letter in its corner.
-function pasteStrips([key, ...sheets]) {
+function pasteStrips([key, schedule, ...sheets]) {
+  only(read(schedule.marks, /^Bracket schedule$/), "schedule after the key");
   const letters = sheets.map((page) => read(page.marks, /^[A-Z]+$/)[0].text);
   const strips = read(key.marks, /^(.+?)(?: strip)?, ([A-Z]+)–([A-Z]+)$/).map(({ groups: [title, from, to] }) => [
     title,

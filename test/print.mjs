@@ -37,14 +37,14 @@ function checkRuler(page) {
 await withPage(process.env.SITE, async (send) => {
   for (const paper of papers) {
     const pages = await printOn(send, paper);
-    assert.equal(pages.length, paper.pieces.reduce((sum, count) => sum + count, 1));
+    assert.equal(pages.length, paper.pieces.reduce((sum, count) => sum + count, 2));
     for (const page of pages) {
       assert(isNear(page.width, paper.width, 0.5) && isNear(page.height, paper.height, 0.5));
       checkRuler(page);
     }
 
-    // The first page is the key.
-    const [sill, rail, weight, spine] = paper.pieces.map((count) => paste(pages.splice(1, count)));
+    // The first two pages are the key and the schedule.
+    const [sill, rail, weight, spine] = paper.pieces.map((count) => paste(pages.splice(2, count)));
     assert.deepEqual(pastedDistances(sill, wire), ["800.0"]);
     assert.deepEqual(pastedDistances(rail, wire), ["1420.0"]);
     assert.deepEqual(pastedDistances(rail, railCenter), ["1470.0"]);
@@ -57,7 +57,7 @@ await withPage(process.env.SITE, async (send) => {
   // The browser doesn't wait for the page, so an entry has to reach the sheets as printing begins.
   await printOn(send, papers[0]);
   await typeWithoutLeaving(send, "Gauge, tip to tip", "1480");
-  const rail = paste((await print(send)).slice(5, 12));
+  const rail = paste((await print(send)).slice(6, 13));
   assert.deepEqual(pastedDistances(rail, railCenter), ["1480.0"]);
 
   const expression = `{

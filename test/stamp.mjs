@@ -7,7 +7,7 @@ import { withPage } from "./support/chromium.mjs";
 import { boxAround, isWhole } from "./support/marks.mjs";
 import { enter, print, printOn, typeWithoutLeaving } from "./support/page.mjs";
 
-// The sample's sill strip takes this many sheets, which follow the key.
+// The sample's sill strip takes this many sheets, which follow the key and the schedule.
 const sillSheets = { a4: 4, letter: 5, a3: 3, tabloid: 3 };
 
 // The stamp is printed last, over everything else.
@@ -29,19 +29,19 @@ async function checkStamps(send, name, warning, leastSize) {
     assert(boxAround(lines.flatMap((it) => it.lines.flat())).width > 120, "the stamp lies across the sheet");
   }
 
-  const sill = paste(pages.slice(1, 1 + sillSheets[name]));
+  const sill = paste(pages.slice(2, 2 + sillSheets[name]));
   assert(wordsOf(stampLines(sill.marks)).startsWith(`${warning} Do not cut`), "the stamp can be trimmed off");
 }
 
 await withPage(process.env.SITE, async (send) => {
   await enter(send, { "Name of landing 3": "Mezzanine", "Car center, right of T1": 531 });
   const fitting = await printOn(send, { name: "a4" });
-  assert.deepEqual(fitting.map((page) => wordsOf(stampLines(page.marks))), Array(23).fill(""));
+  assert.deepEqual(fitting.map((page) => wordsOf(stampLines(page.marks))), Array(24).fill(""));
 
   // The browser doesn't wait for the page, so a refusal has to reach the sheets as printing begins.
   await typeWithoutLeaving(send, "T1 left at landing Mezzanine", "280.5");
   const refused = (await print(send)).map((page) => wordsOf(stampLines(page.marks)));
-  assert.deepEqual(refused, Array(23).fill("Readings missing at landing Mezzanine Do not cut"));
+  assert.deepEqual(refused, Array(24).fill("Readings missing at landing Mezzanine Do not cut"));
 
   await enter(send, { "T1 left at landing Mezzanine": 306, "Car center, right of T1": 530 });
   for (const name of Object.keys(sillSheets)) await checkStamps(send, name, "Fails at landing Mezzanine", 10);

@@ -55,7 +55,7 @@ test "nothing that's shown or printed goes by a T1 to T2 that she hasn't measure
   tab.click("Center the car")
   expect position(tab) == "541, -124"
 
-  expect printed_stamps(tab) == "T1 to T2 hasn't been measured Do not cut ".repeat(23)
+  expect printed_stamps(tab) == "T1 to T2 hasn't been measured Do not cut ".repeat(24)
   expect printed(tab, ".worst") == [
     "Left 50 needs 40 at landing 3",
     "Right not measured",

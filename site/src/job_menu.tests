@@ -51,7 +51,7 @@ test "a new shaft can fail on the left before its T1 to T2 is in" {
   measure_new_shaft(tab, "280")
   expect gaps(tab) == ["24"]
   expect printed_stamps(tab)
-    == "Fails at landing 1 T1 to T2 hasn't been measured Do not cut ".repeat(23)
+    == "Fails at landing 1 T1 to T2 hasn't been measured Do not cut ".repeat(24)
 }
 
 test "her own work isn't replaced unasked, and comes back from its file" {

@@ -2,7 +2,6 @@
 import ./verdict { Verdict }
 
 pub const width = 190.0
-const height = 56.0
 pub const line_spacing = 1.2
 pub const letter_width = 0.45
 
@@ -18,17 +17,17 @@ pub spec fn spaced_words(sentence: Str) -> [u8] {
   sentence.bytes.word_list().flat_map(word => word + " ".bytes)
 }
 
-pub fn for_verdict(verdict: Verdict) -> Lettering? {
+pub fn for_verdict(verdict: Verdict, height: F64) -> Lettering? {
   claim (result is none) == verdict.fits()
   claim if result is some(set) {
     run_together(set.lines) == words_of(verdict.warnings()) + spaced_words("Do not cut")
   }
 
   if verdict.fits() { return none }
-  set_to_fit(verdict.warnings() + ["Do not cut"])
+  set_to_fit(verdict.warnings() + ["Do not cut"], height)
 }
 
-fn set_to_fit(sentences: [Text]) -> Lettering {
+fn set_to_fit(sentences: [Text], height: F64) -> Lettering {
   claim run_together(result.lines) == words_of(sentences)
 
   var size = 18.0

@@ -80,7 +80,7 @@ test "a refused correction leaves the reading missing, until one Undo" {
 
   tab = open_tab("/")
   enter(tab, "T1 left at landing 3", text)
-  expect printed_stamps(tab) == "Readings missing at landing 3 Do not cut ".repeat(23)
+  expect printed_stamps(tab) == "Readings missing at landing 3 Do not cut ".repeat(24)
   expect tab.value("T1 left at landing 3") == ""
   expect tab.is_visible("T1 left at landing 3 is now empty. {reason}")
   expect gaps(tab)[0] == "58" and tightest_landings(tab)[0] == "landing 2"
@@ -93,12 +93,12 @@ test "a refused correction leaves the reading missing, until one Undo" {
 test "a refused correction that's still in its field stamps the sheets" {
   tab = open_tab("/")
   tab.type("T1 left at landing 3", "280.5")
-  expect printed_stamps(tab) == "Readings missing at landing 3 Do not cut ".repeat(23)
+  expect printed_stamps(tab) == "Readings missing at landing 3 Do not cut ".repeat(24)
   tab.reload()
   expect tab.value("T1 left at landing 3") == ""
   enter(tab, "T1 left at landing 3", "280")
   expect gaps(tab)[0] == "24" and tightest_landings(tab)[0] == "landing 3"
-  expect printed_stamps(tab) == "Fails at landing 3 Do not cut ".repeat(23)
+  expect printed_stamps(tab) == "Fails at landing 3 Do not cut ".repeat(24)
 }
 
 test "a refused correction leaves T1 to T2 missing" {
@@ -112,7 +112,7 @@ test "a refused correction leaves T1 to T2 missing" {
   expect readings(tab) == before
   enter(tab, "T1 to T2", "1050")
   expect gaps(tab)[1] == "14" and tightest_landings(tab)[1] == "landing 7"
-  expect printed_stamps(tab) == "Fails at landings 8, 7, 6, G Do not cut ".repeat(23)
+  expect printed_stamps(tab) == "Fails at landings 8, 7, 6, G Do not cut ".repeat(24)
 }
 
 test "a repeated or blank name is refused" {

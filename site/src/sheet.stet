@@ -3,7 +3,7 @@ import ./geometry { to_mm, whole_figure }
 import ./paper { bleed }
 import ./printout { Printout }
 import ./ruler { Ruler }
-import ./stamp { Stamp }
+import ./stamp { Place, Stamp }
 import ./strip_drawing { StripDrawing }
 import ./strips { board_width }
 
@@ -12,7 +12,14 @@ const layout_height = 210
 const strip_top = 50
 
 // What every sheet has: its heading, its ruler, and the stamp if the template fails.
-pub view Leaf(printout: Printout, letter: Str, title: Str, note: Str, children: view()) {
+pub view Leaf(
+  printout: Printout,
+  letter: Str,
+  title: Str,
+  note: Str,
+  children: view(),
+  stamp_at: Place = :on_strip,
+) {
   (size, position) = (printout.job.paper, printout.job.position)
   (left, right) = (to_mm(size.left_join()), to_mm(size.right_join()))
 
@@ -31,7 +38,7 @@ pub view Leaf(printout: Printout, letter: Str, title: Str, note: Str, children: 
     <text class="small flush job" x={right} y="185.5">
       "{printout.job.title} · car at {whole_figure(position.across)}, {whole_figure(position.back)}"
     </text>
-    <Stamp verdict={printout.verdict} x={(left + right) / 2.0} y={F64(strip_top + 54)}/>
+    <Stamp verdict={printout.verdict} x={(left + right) / 2.0} place={stamp_at}/>
   </svg>
 }
 

@@ -6,7 +6,7 @@ import ./survey { Landing, Survey }
 
 test "a failing landing is named on every sheet, until the layout fits" with test_tabs {
   tab = open_tab("/")
-  sheets = 23
+  sheets = 24
   enter(tab, "Name of landing 3", "Mezzanine")
   enter(tab, "Car center, right of T1", "530")
   expect printed_stamps(tab) == "Fails at landing Mezzanine Do not cut ".repeat(sheets)
@@ -44,7 +44,7 @@ test "sixty failing landings are all named within the strip" with test_tabs {
 test "a reading that's still being typed can fail the template" with test_tabs {
   tab = open_tab("/")
   tab.type("T1 left at landing 5", "290")
-  expect printed_stamps(tab) == "Fails at landing 5 Do not cut ".repeat(23)
+  expect printed_stamps(tab) == "Fails at landing 5 Do not cut ".repeat(24)
 }
 
 test "during a drag, the stamp is for the position that's printed" with test_tabs {
@@ -56,7 +56,7 @@ test "during a drag, the stamp is for the position that's printed" with test_tab
   expect verdict_lines(tab) == ["Fits all 9 landings"]
   tab.set_printing(true)
   expect tab.texts(css(".printed .job"))[0] == "Sample shaft · car at 530, −124"
-  expect printed_stamps(tab) == "Fails at landing 3 Do not cut ".repeat(23)
+  expect printed_stamps(tab) == "Fails at landing 3 Do not cut ".repeat(24)
 }
 
 test "a landing that's out of reach is named on every sheet" with test_tabs {
@@ -69,7 +69,7 @@ test "a landing that's out of reach is named on every sheet" with test_tabs {
 
   // This limit is still being typed as the page prints.
   tab.type("Car rail brackets", "119")
-  expect printed_stamps(tab) == "Out of reach at landings 3, 2 Do not cut ".repeat(23)
+  expect printed_stamps(tab) == "Out of reach at landings 3, 2 Do not cut ".repeat(24)
 }
 
 test "out of reach comes after too tight, and before the other warnings" with test_tabs {
@@ -86,5 +86,5 @@ test "out of reach comes after too tight, and before the other warnings" with te
     "Readings missing at landing 2",
   ]
   expect verdict_lines(tab) == warnings
-  expect printed_stamps(tab) == "{warnings.join(" ")} Do not cut ".repeat(23)
+  expect printed_stamps(tab) == "{warnings.join(" ")} Do not cut ".repeat(24)
 }

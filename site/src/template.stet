@@ -6,6 +6,7 @@ import ./key_sheet { KeySheet, key_letter }
 import ./paper { Paper }
 import ./placing { Status }
 import ./printout { Printout, Sheet }
+import ./schedule_sheet { ScheduleSheet }
 import ./sheet { StripSheet }
 import ./strip_drawing { StripDrawing }
 import ./strips { board_width }
@@ -52,7 +53,7 @@ view PrintControls() {
   </label>
   <div class="row">
     <button class="primary" on.click={Window.print()}>
-      "Print {@printout.sheets.size + 1} sheets"
+      "Print {1 + @printout.schedule.pages.size + @printout.sheets.size} sheets"
     </button>
     <button on.click={@chosen = key_letter}>"Show the key sheet"</button>
   </div>
@@ -90,6 +91,9 @@ view Assembled(sheets: [Sheet]) {
 pub view PrintedSheets() {
   <div class="printed">
     <KeySheet printout={@printout}/>
+    for index in 0..@printout.schedule.pages.size {
+      <ScheduleSheet printout={@printout} index={index}/>
+    }
     for index in 0..@printout.sheets.size { <StripSheet printout={@printout} index={index}/> }
   </div>
 }

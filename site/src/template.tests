@@ -40,11 +40,11 @@ test "pasted sheets keep the wires and the rails their true distance apart" {
 
 test "the sheets are all that's printed, and each has a ruler" {
   tab = open_tab("/")
-  expect tab.is_visible("Print 23 sheets")
+  expect tab.is_visible("Print 24 sheets")
   tab.set_printing(true)
-  expect not tab.is_visible("Print 23 sheets")
+  expect not tab.is_visible("Print 24 sheets")
   rulers = tab.bounding_boxes(css(".printed .sheet .ruler"))
-  expect rulers.size == 23 and rulers.all(box => (box.width * 25.4 / 96.0).to_fixed(1) == "200.0")
+  expect rulers.size == 24 and rulers.all(box => (box.width * 25.4 / 96.0).to_fixed(1) == "200.0")
 }
 
 test "a notch's check distances follow the car" {

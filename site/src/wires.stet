@@ -126,8 +126,10 @@ pub proof fn wire_check_finds_a_rail_out_of_reach(layout: Layout, wall: Wall) {
   spec r2 = Pair.car.wires(layout).1.point
   claim if most_wire_to_wall(layout.lift) is some(most) and layout.lift.rail_limit is some(limit) {
     match wall {
-      :left(_) => is_within(r1.x, r1.y, wall, most) == is_long_enough(:left_rail, layout, wall, limit)
-      :right(_, _) => is_within(r2.x, r2.y, wall, most) == is_long_enough(:right_rail, layout, wall, limit)
+      :left(_) =>
+        is_within(r1.x, r1.y, wall, most) == is_long_enough(:left_rail, layout, wall, limit)
+      :right(_, _) =>
+        is_within(r2.x, r2.y, wall, most) == is_long_enough(:right_rail, layout, wall, limit)
       else => true
     }
   }

@@ -1,0 +1,86 @@
+import test_tabs { css, open_tab }
+import ./helpers { earlier_sample, enter, limit_labels, printed, verdict_lines }
+
+with test_tabs
+
+test "the schedule follows the key, and has each landing's reaches, top down" {
+  tab = open_tab("/")
+  expect printed(tab, ".sheet-letter")[..3] == ["Key", "1", "A"]
+  expect printed(tab, ".heading") == [
+    "Left rail back of rail foot to left wall",
+    "Right rail back of rail foot to right wall",
+    "Sill D1 wire D1 to front wall",
+    "Sill D2 wire D2 to front wall",
+    "Counterweight W1 wire W1 to back wall",
+    "Counterweight W2 wire W2 to back wall",
+  ]
+
+  expect printed(tab, ".reaches") == [
+    "8 116 73 137 127 181 191",
+    "7 109 64 126 121 187 194",
+    "6 95 80 112 109 201 204",
+    "5 82 98 120 123 191 187",
+    "4 63 111 132 137 172 168",
+    "3 50 129 146 152 159 153",
+    "2 58 120 158 162 143 139",
+    "1 73 105 150 147 154 158",
+    "G 88 89 141 134 168 175",
+  ]
+
+  expect printed(tab, ".summary") == [
+    "Shortest 50 64 112 109 143 139",
+    "Longest 116 129 158 162 201 204",
+    "Limit 150 150 180 180 230 230",
+  ]
+}
+
+test "only the reaches that are over their limit are marked" {
+  tab = open_tab("/")
+  enter(tab, "Car rail brackets", "129")
+  expect printed(tab, ".over").is_empty()
+  enter(tab, "Car rail brackets", "119")
+  expect printed(tab, "text.over") == ["129", "120"] and printed(tab, "rect.over").size == 2
+}
+
+test "an unknown reach is a dash, and one that starts beyond its wall has a minus sign" {
+  tab = open_tab("/")
+  enter(tab, "T2 front at landing 2", "")
+  enter(tab, "T1 left at landing 1", "250")
+  expect printed(tab, ".reaches")[6..8] == ["2 58 120 – – 143 139", "1 −6 105 150 147 154 158"]
+  tab.click("Has a counterweight")
+  expect printed(tab, ".heading").size == 4
+  expect printed(tab, ".summary")
+    == ["Shortest −6 64 112 109", "Longest 116 129 150 152", "Limit 150 150 180 180"]
+}
+
+test "a file from before there were limits opens with none, and still has its schedule" {
+  set_time_limit(120s)
+  tab = open_tab("/")
+  tab.add_file("old.json", "application/json", earlier_sample(`"stet_version":2,"span":1100`).bytes)
+  tab.type("Open", "old.json")
+  expect limit_labels.all(label => tab.value(label) == "")
+  expect verdict_lines(tab) == ["Fits all 9 landings"]
+  expect printed(tab, ".step")[5].ends_with("at least 127 mm from the side walls.")
+  expect printed(tab, ".summary") == [
+    "Shortest 50 64 112 109 143 139",
+    "Longest 116 129 158 162 201 204",
+    "Limit" + " no limit".repeat(6),
+  ]
+
+  enter(tab, "Car rail brackets", "110")
+  enter(tab, "T1 to T2", "")
+  expect verdict_lines(tab) == ["Out of reach at landing 8", "T1 to T2 hasn't been measured"]
+  expect printed(tab, ".reaches")[0] == "8 116 – – – – –"
+  expect printed(tab, ".summary")[..2] == ["Shortest 50 – – – – –", "Longest 116 – – – – –"]
+}
+
+test "during a drag, the schedule is for the position that's printed" {
+  tab = open_tab("/")
+  enter(tab, "Car center, right of T1", "545")
+  tab.point_at(css("#plan"), 200.0, 200.0)
+  tab.pointer_down()
+  tab.point_at(css("#plan"), 210.0, 200.0)
+  expect tab.value("Car center, right of T1") != "545"
+  expect printed(tab, ".job")[1] == "Sample shaft · car at 545, −124"
+  expect printed(tab, ".reaches")[0] == "8 120 69 137 127 181 191"
+}
