@@ -84,3 +84,19 @@ test "during a drag, the schedule is for the position that's printed" {
   expect printed(tab, ".job")[1] == "Sample shaft · car at 545, −124"
   expect printed(tab, ".reaches")[0] == "8 120 69 137 127 181 191"
 }
+
+test "she can preview each sheet of the schedule, and the Print button counts them" {
+  set_time_limit(120s)
+  tab = open_tab("/")
+  tab.click("Show the schedule")
+  expect tab.count(css(".chosen .reaches")) == 9 and tab.is_visible("Print 24 sheets")
+  for _ in 0..4 { tab.click("Add a landing above") }
+  expect tab.is_visible("Print 25 sheets")
+  expect printed(tab, ".sheet-letter")[..4] == ["Key", "1", "2", "A"]
+  expect tab.count(css(".chosen .reaches")) == 12 and tab.count(css(".chosen .summary")) == 0
+  tab.click("Show sheet 2 of the schedule")
+  expect tab.texts(css(".chosen .reaches")) == ["G 88 89 141 134 168 175"]
+  expect tab.texts(css(".chosen .summary"))[1] == "Longest 116 129 158 162 201 204"
+  tab.click("Undo")
+  expect tab.texts(css(".chosen .sheet-letter")) == ["Key"]
+}

@@ -1,4 +1,5 @@
 .row { margin-bottom: .75rem }
+.numbers { gap: .25rem }
 .preview { display: grid; grid-template-columns: minmax(0, 1fr); gap: 1.5rem }
 .chosen { border: var(--hairline) }
 .chosen :global(.sheet) { width: 100%; height: auto }

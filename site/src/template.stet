@@ -6,7 +6,7 @@ import ./key_sheet { KeySheet, key_letter }
 import ./paper { Paper }
 import ./placing { Status }
 import ./printout { Printout, Sheet }
-import ./schedule_sheet { ScheduleSheet }
+import ./schedule_sheet { ScheduleSheet, schedule_number }
 import ./sheet { StripSheet }
 import ./strip_drawing { StripDrawing }
 import ./strips { board_width }
@@ -14,9 +14,10 @@ import ./strips { board_width }
 live printout = Printout(desk.job)
 live longest = @printout.sheets.map(it => it.pieces * @printout.job.paper.step).max() else 1
 
-// The letter of the sheet that's shown large.
+// The letter or number of the sheet that's shown large.
 var chosen = "E"
 live shown = @printout.sheets.find_where(it => it.letter == @chosen)
+live schedule_numbers = List.filled_by(@printout.schedule.pages.size, i => schedule_number(i))
 
 pub view Template() {
   <header>
@@ -37,6 +38,8 @@ pub view Template() {
     <Zoomable label="The chosen sheet" class="chosen" key={@chosen}>
       if @shown is some(index) {
         <StripSheet printout={@printout} index={index}/>
+      } else if @schedule_numbers.find(@chosen) is some(index) {
+        <ScheduleSheet printout={@printout} index={index}/>
       } else {
         <KeySheet printout={@printout}/>
       }
@@ -56,7 +59,22 @@ view PrintControls() {
       "Print {1 + @printout.schedule.pages.size + @printout.sheets.size} sheets"
     </button>
     <button on.click={@chosen = key_letter}>"Show the key sheet"</button>
+    <button on.click={@chosen = schedule_number(0)}>"Show the schedule"</button>
   </div>
+  if @schedule_numbers.size > 1 and @schedule_numbers.has(@chosen) {
+    <div class="row numbers">
+      for number in @schedule_numbers {
+        <button
+          class="ghost small"
+          aria-label="Show sheet {number} of the schedule"
+          aria-pressed={number == @chosen}
+          on.click={@chosen = number}
+        >
+          {number}
+        </button>
+      }
+    </div>
+  }
 }
 
 // A whole strip, with a button over each of its sheets.
