@@ -7,7 +7,7 @@ import ./sheet { Leaf }
 
 // The table is laid out for the narrowest paper.
 const width = 230
-const column_width = 29
+const column_width = 30
 const table_top = 49
 const row_height = 5
 
@@ -55,7 +55,7 @@ view Headings(columns: [Column]) {
   for i, column in columns key i {
     <g class="heading flush" transform="translate({x_of(i)} {table_top})">
       <text y="-10">{column.reach.label}</text>
-      <text class="small" y="-6.2">" {start_of(column.reach)}"</text>
+      <text class="small" y="-6.2">" from {start_of(column.reach)}"</text>
       <text class="small" y="-3">" to {column.reach.side.name} wall"</text>
     </g>
   }

@@ -7,12 +7,12 @@ test "the schedule follows the key, and has each landing's reaches, top down" {
   tab = open_tab("/")
   expect printed(tab, ".sheet-letter")[..3] == ["Key", "1", "A"]
   expect printed(tab, ".heading") == [
-    "Left rail back of rail foot to left wall",
-    "Right rail back of rail foot to right wall",
-    "Sill D1 wire D1 to front wall",
-    "Sill D2 wire D2 to front wall",
-    "Counterweight W1 wire W1 to back wall",
-    "Counterweight W2 wire W2 to back wall",
+    "Left rail from back of rail foot to left wall",
+    "Right rail from back of rail foot to right wall",
+    "Sill D1 from wire D1 to front wall",
+    "Sill D2 from wire D2 to front wall",
+    "Counterweight W1 from wire W1 to back wall",
+    "Counterweight W2 from wire W2 to back wall",
   ]
 
   expect printed(tab, ".reaches") == [
