@@ -35,10 +35,25 @@ export async function enter(send, entries) {
     return true;
   };
   for (const entry of Object.entries(entries)) {
-    const expression = `(${setField})(...${JSON.stringify(entry)})`;
-    for (let tries = 0; (await send("Runtime.evaluate", { expression })).result.value !== true; tries++) {
-      if (tries === 300) throw new Error(`no field is labeled "${entry[0]}"`);
-      await sleep(100);
-    }
+    await untilTrue(send, `(${setField})(...${JSON.stringify(entry)})`, `no field is labeled "${entry[0]}"`);
+  }
+}
+
+// Opens a job as a file, in place of the untouched sample.
+export async function openJob(send, job) {
+  const choose = (text) => {
+    const [field, chosen] = [document.querySelector("input[type=file]"), new DataTransfer()];
+    chosen.items.add(new File([text], "job.json"));
+    field.files = chosen.files;
+    return field.dispatchEvent(new Event("change", { bubbles: true }));
+  };
+  await untilTrue(send, `(${choose})(${JSON.stringify(JSON.stringify(job))})`, "there's no field for a file");
+  await untilTrue(send, `document.querySelector(".job").textContent.startsWith("${job.title}")`, "the job didn't open");
+}
+
+async function untilTrue(send, expression, complaint) {
+  for (let tries = 0; (await send("Runtime.evaluate", { expression })).result.value !== true; tries++) {
+    if (tries === 300) throw new Error(complaint);
+    await sleep(100);
   }
 }
