@@ -3,7 +3,7 @@
 import ./clearance { gap_on, is_block_clear, pinch }
 import ./geometry { Block }
 import ./lift { Layout, Lift, Position }
-import ./reach { Reach, is_long_enough, reach_on }
+import ./reach { Reach, reach_on }
 import ./survey { Landing, Side, Span, Survey, Wall }
 import ./verdict { has_room, is_in_reach }
 
@@ -167,30 +167,4 @@ proof fn moving_adds_to_a_reach(
   claim if moved_from(kind.side, layout.position, position) is some(mm) {
     is_more_by(kind.length_at(landing, moved, span), kind.length_at(landing, layout, span), mm)
   }
-
-  mm = moved_from(kind.side, layout.position, position) else return
-  wall = landing.wall(kind.side, span) else return
-  was = kind.length_at(landing, layout, span) else return
-  now = kind.length_at(landing, moved, span) else return
-  moving_a_bracket(kind, layout, position, wall, was, mm)
-  moving_a_bracket(kind, moved, layout.position, wall, now, -mm)
-}
-
-proof fn moving_a_bracket(
-  kind: Reach,
-  layout: Layout,
-  position: Position,
-  wall: Wall,
-  length: Int,
-  mm: Int,
-) {
-  require is_further_by(
-    wall,
-    position.across - layout.position.across,
-    position.back - layout.position.back,
-    mm,
-  )
-  require is_long_enough(kind, layout, wall, length)
-
-  claim is_long_enough(kind, Layout { ..layout, position }, wall, length + mm)
 }
