@@ -11,9 +11,9 @@ A web page that turns floor-by-floor shaft measurements into a full-size templat
 
 It opens on a sample shaft. For your own, choose **Job**, then **Start a new shaft**.
 
-1. **Measure.** Hang two trial lines, T1 and T2. Type in the distance between them, six readings to the walls at each landing, and the sizes of the car and rails.
-2. **Slide.** Drag the car within the stacked outlines, use the arrow keys, or press **Center the car**. Each side shows its worst clearance and names the landing. To pick out a landing's outline, point at its row in the chart, or Tab to it.
-3. **Print** at 100% on A4, Letter, A3 or Tabloid. You get a key sheet, and lettered sheets that overlap by 20 mm. They make a strip each for the sill, the car rails and the counterweight, and a spine that spaces those. Check each sheet's ruler before you paste it.
+1. **Measure.** Hang two trial lines, T1 and T2. Type in the distance between them, six readings to the walls at each landing, the sizes of the car and rails, and how far the brackets and sills can reach.
+2. **Slide.** Drag the car within the stacked outlines, use the arrow keys, or press **Center the car**. Each side shows its worst clearance and its longest reach, and names their landings. In the chart, a red figure is too tight, and a box marks a side that's out of reach. To pick out a landing's outline, point at its row in the chart, or Tab to it.
+3. **Print** at 100% on A4, Letter, A3 or Tabloid. You get a key sheet, a bracket schedule, and lettered sheets that overlap by 20 mm. They make a strip each for the sill, the car rails and the counterweight, and a spine that spaces those. Check each sheet's ruler before you paste it.
 
 ## Reaches
 
@@ -52,10 +52,27 @@ No proof covers what's drawn. So the scripts in `test/` print the page to PDF in
 - Only tested: that each field sets its own reading or size, and showing the figures. The large numerals are read back glyph by glyph, but only an eye can tell that a glyph looks like its digit.
 
 **A template that fails anywhere prints with that landing named across it.**
-- Proved (`verdict.stet`): the verdict lists as too tight just the landings that have less than the least clearance. A layout fits exactly when there's a landing, everything is measured, every landing has its room, and the sizes don't conflict. Otherwise the warnings name every landing that's too tight or short of a reading.
+- Proved (`verdict.stet`): the verdict lists as too tight just the landings that have less than the least clearance. A layout fits exactly when there's a landing, everything is measured, every landing has its room and is within reach, and the sizes don't conflict. Otherwise the warnings name every landing that's too tight, out of reach or short of a reading.
 - Proved (`lift.stet`, `verdict.stet`): in a layout that fits, the car, the counterweight and their rails don't overlap, though they may touch. Nor do the three boards, and the spine covers no wire. Nothing checks the boards against the walls or the trial lines.
 - Proved (`printout.stet`, `lettering.stet`): a printout's verdict is that of the job on its sheets. There's lettering for a stamp exactly when the verdict doesn't fit, and its lines have every word of the warnings, in order, and then "Do not cut".
 - Only tested: that the type shrinks to fit the strip, and (`test/stamp.mjs`) that those lines are printed across every sheet in ink that shows.
+
+**An unstamped template has every bracket and sill within its limit at every landing.**
+- Proved (`reach.stet`): each reach is the fewest whole millimeters that get from its rail's foot or its wire to its wall. It's unknown just when that wall is, or the counterweight is left out. A side's longest is the greatest at any landing, and the landings given with it are just those that have it.
+- Proved (`verdict.stet`): the verdict lists as out of reach just the landings that have a reach over its limit, top down. A layout that fits has none, and the rule above stamps any other.
+- Proved (`wires.stet`): R1 or R2 is at most the key sheet's greater distance from a side wall exactly when its rail is within the limit there.
+- Only tested: that each field sets its own limit, the order of the warnings, showing the figures, the chart's boxes, and (`test/red.mjs`) which figures are red.
+
+**The schedule lists every landing exactly once, for the position that's printed.**
+- Proved (`schedule.stet`, `printout.stet`): a printout's schedule is that of the job on its sheets. Its pages have one row for each landing, top down, with that landing's reaches. A reach is flagged exactly when it's over its limit, and each column has its own shortest, longest and limit.
+- Only tested: drawing those pages, their preview, and the Print button's count. `test/schedule.mjs` reads 60 landings back from the ink on all four papers, and checks that nothing touches a figure, even with a stamp that names them all twice.
+
+**Limits never alter a measurement or a clearance.**
+- Proved (`job.stet`, `verdict.stet`): setting a limit touches no measurement. Every landing's clearances, and the list of those that are too tight, are the same whatever the limits are.
+
+**Center the car finds a position that works, if there is one.**
+- Proved (`centering.stet`, `suiting.stet`): it finds a position just when each side is measured at some landing. If any position that she could enter keeps every least clearance and limit at the measured walls, so does that one.
+- Only tested: which of those positions it takes, against a model that tries them all. So are where it goes when none works, that the button puts the car there, and the notices.
 
 **Nothing goes by a measurement that she has typed over, or by another shaft's.**
 - Proved (`job.stet`): a new shaft starts the same, whatever was measured in the last. Setting or emptying a reading, or T1 to T2, replaces that measurement and alters no other.
@@ -69,7 +86,7 @@ No proof covers what's drawn. So the scripts in `test/` print the page to PDF in
 - Proved (`desk.stet`), on Stet's experimental model of a page: no control passes any other change to `desk.apply`. The compiler checks (`app.stet`) that only the controls for measurements, and for replacing the job, use `desk.amend`.
 - Only tested: that the desk saves the change that it's given, that each control moves the car as far as it should, Undo, and that an entry keeps what a second tab has just saved.
 
-Centering, the outlines, saving, files, and telling whether two names print alike are only tested. An entry's limits are checked at run time, as it's typed or read from a file.
+The outlines, saving, files, and telling whether two names print alike are only tested. An entry's limits are checked at run time, as it's typed or read from a file.
 
 ## What was decided where the brief is silent
 
@@ -89,19 +106,23 @@ Centering, the outlines, saving, files, and telling whether two names print alik
 - A frame that can't be put together is stamped too. That's when the counterweight's rails are less than 100 mm from the car's, so that their boards overlap, or a wire is within 80 mm of the center line, under the spine.
 - The frame needn't clear the walls or the trial lines, and isn't stamped for that. The spine reaches 70 mm in front of the sill and 110 mm behind the last rails, and a rail board 18 mm past its rails. The key sheet says to trim any board that meets a wall or a trial line, but not which will, or whether the cut would reach a notch.
 - A saved job that can't be read isn't offered as a file. The page shows the sample and says so. At the next change, the old text is set aside in the browser's storage as `job.unread`, which no control reaches.
-- A new shaft keeps the lift's sizes and position, but none of the last shaft's measurements.
+- A new shaft keeps the lift's sizes, limits and position, but none of the last shaft's measurements.
 - While T1 to T2 is missing, only the left has a clearance or can fail, since it's measured from T1 alone. No walls are drawn, T2 isn't drawn and has no distances, and **Center the car** leaves the car where it is. The template is stamped "T1 to T2 hasn't been measured".
 - A landing can't be given a name that differs from another's only in the spaces at its ends, in the width of a gap, in invisible characters, or in how an accent is typed. A saved job or a file is refused only if two names are the same but for plain spaces at their ends.
-- Jobs and files from earlier versions of the page still open. Those versions can't read what this one saves.
+- Jobs and files from earlier versions of the page still open. The last version reads what this one saves, but ignores its limits, and drops them if it saves. Those before it can't read it.
 - Sheet letters skip I and O.
+- The schedule has 12 landings to a sheet on every paper, and its sheets are numbered from 1. Its stamp lies level, in a band that's kept free under the table.
+- In the schedule, a landing's reach that's over its limit is red, bold and boxed. The row of longest reaches isn't marked again.
+- If no position keeps all the limits, centering ignores them all, even one that it could have kept.
+- Beside the plan, a long list of landings that tie is cut short. The chart has every clearance, and the schedule every reach.
 - Red is used only for what fails.
 
 ## The code
 
-It's in `site/src`. The rules have no vars or views: `survey`, `lift`, `geometry`, `clearance`, `verdict`, `centering`, `job`, `wires`, `strips`, `paper`, `printout` and `lettering`. `desk` holds the open job, and `app` puts the views together.
+It's in `site/src`. The rules have no vars or views: `survey`, `lift`, `geometry`, `clearance`, `reach`, `verdict`, `centering`, `job`, `wires`, `strips`, `paper`, `schedule`, `printout` and `lettering`. `suiting` is only for the proof of centering. `desk` holds the open job, and `app` puts the views together.
 
 It uses Stet's look, data table, zoomable, undo, menus, dialog, toasts, shortcuts and icons. It leaves these:
 - **The data table's grid.** It scrolls the page when it's first pressed, and in a test that sent a double click, and its reading, to the wrong landing. The cells are plain fields instead.
-- **The data table, for the clearance chart and the key sheet.** Their figures are parts of SVG drawings.
+- **The data table, for the clearance chart, the key sheet and the schedule.** Their figures are parts of SVG drawings.
 - **Zoomable, for the plan,** where a drag moves the car. It's used for the sheet's preview.
 - **Sortable,** since floors don't change order. A landing is added at the top or the bottom.
