@@ -74,8 +74,8 @@ polygon, polyline, path, circle { fill: none; vector-effect: non-scaling-stroke 
     display: flex;
     justify-content: center;
     gap: .75rem;
-    white-space: nowrap;
   }
+  :is(.front, .back) .reach p { white-space: nowrap }
   :is(.front, .back) .furthest { display: block; text-overflow: ellipsis }
 }
 

@@ -1,5 +1,8 @@
+import json
 import test_tabs { css, open_tab }
 import ./helpers { enter, gaps, longest_reaches, tightest_landings }
+import ./job { Job, sample_job }
+import ./survey { Landing, Survey }
 
 with test_tabs
 
@@ -70,4 +73,28 @@ test "during a drag, a reach is marked only once it's over its limit, and its cl
   tab.point_at(css("#plan"), 178.0, 200.0)
   expect tab.texts(css(".reach.failing")) == ["reach 151 landing 3 limit 150"]
   expect tab.texts(css(".readout.failing .numeral")) == ["28"]
+}
+
+test "a long tie for a reach stays within its readout, on a wide screen or a phone" {
+  set_time_limit(120s)
+  landings = List.filled_by(20, i => Landing {
+    ..sample_job.survey.landings[0],
+    id: u32(i),
+    name: "WWWWWWWWWWWWWW{i}",
+  })
+
+  tab = open_tab("/")
+  tab.store(:unsent, "job", json.encode(Job {
+    ..sample_job,
+    survey: Survey { span: 1100, landings },
+  }))
+
+  for width in [1400, 360] {
+    tab.resize(width, 800)
+    for side in Side.all {
+      outer = tab.bounding_box(css(".readout.{side.name}"))
+      inner = tab.bounding_box(css(".readout.{side.name} .reach"))
+      expect inner.height < outer.height and inner.width <= outer.width
+    }
+  }
 }
