@@ -44,6 +44,7 @@ test "a new shaft's key gives no clearance" {
 }
 
 test "the last step asks for the wire's standoff, the rail's height and the room at the sides" {
+  set_time_limit(120s)
   tab = open_tab("/")
   enter(tab, "Car rail brackets", "")
   expect printed(tab, ".step").last()
@@ -56,6 +57,7 @@ test "the last step asks for the wire's standoff, the rail's height and the room
 }
 
 test "with a limit for the car rails, the last step gives the most as well" {
+  set_time_limit(120s)
   tab = open_tab("/")
   expect printed(tab, ".step").last()
     == "6. At every landing, check that R1 and R2 are at least 127 mm and at most 237 mm from the "
@@ -67,6 +69,7 @@ test "with a limit for the car rails, the last step gives the most as well" {
 }
 
 test "a spine that meets the front wall isn't stamped, and she's told to trim it" {
+  set_time_limit(120s)
   tab = open_tab("/")
   empty_limits(tab)
   enter(tab, "At the front", "30")

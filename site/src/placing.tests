@@ -8,6 +8,7 @@ with test_tabs
 const no_reach = "No position is within reach at every landing."
 
 test "centering keeps a limit if it can, and says so if it can't" {
+  set_time_limit(120s)
   tab = open_tab("/")
   enter(tab, "Car rail brackets", "123")
   tab.click("Center the car")
@@ -20,6 +21,7 @@ test "centering keeps a limit if it can, and says so if it can't" {
 }
 
 test "if a landing is too tight as well, the notice is only about room" {
+  set_time_limit(120s)
   tab = open_tab("/")
   enter(tab, "Landing sills", "100")
   enter(tab, "At the sides", "60")

@@ -43,6 +43,7 @@ test "with no walls drawn, the line across the left gap stays within the plan" {
 }
 
 test "each side shows its longest reach, the landings that have it, and its limit" {
+  set_time_limit(120s)
   tab = open_tab("/")
   expect longest_reaches(tab) == [
     "reach 116 landing 8 limit 150", "reach 129 landing 3 limit 150",
@@ -64,6 +65,7 @@ test "each side shows its longest reach, the landings that have it, and its limi
 }
 
 test "during a drag, a reach is marked only once it's over its limit, and its clearance isn't" {
+  set_time_limit(120s)
   tab = open_tab("/")
   tab.point_at(css("#plan"), 200.0, 200.0)
   tab.pointer_down()

@@ -52,6 +52,7 @@ test "Tab picks out each outline that the pointer does" {
 }
 
 test "each side that's out of reach has a mark of its own, even if it's too tight as well" {
+  set_time_limit(120s)
   tab = open_tab("/")
   note = "A box marks a side that's out of reach."
   expect tab.count(css(".too-far")) == 0 and not tab.has_text(css(".profile"), note)

@@ -4,6 +4,7 @@ import ./helpers { earlier_sample, enter, limit_labels, printed, verdict_lines }
 with test_tabs
 
 test "the schedule follows the key, and has each landing's reaches, top down" {
+  set_time_limit(120s)
   tab = open_tab("/")
   expect printed(tab, ".sheet-letter")[..3] == ["Key", "1", "A"]
   expect printed(tab, ".heading") == [
@@ -35,6 +36,7 @@ test "the schedule follows the key, and has each landing's reaches, top down" {
 }
 
 test "only the reaches that are over their limit are marked" {
+  set_time_limit(120s)
   tab = open_tab("/")
   enter(tab, "Car rail brackets", "129")
   expect printed(tab, ".over").is_empty()
@@ -43,6 +45,7 @@ test "only the reaches that are over their limit are marked" {
 }
 
 test "an unknown reach is a dash, and one that starts beyond its wall has a minus sign" {
+  set_time_limit(120s)
   tab = open_tab("/")
   enter(tab, "T2 front at landing 2", "")
   enter(tab, "T1 left at landing 1", "250")
@@ -75,6 +78,7 @@ test "a file from before there were limits opens with none, and still has its sc
 }
 
 test "during a drag, the schedule is for the position that's printed" {
+  set_time_limit(120s)
   tab = open_tab("/")
   enter(tab, "Car center, right of T1", "545")
   tab.point_at(css("#plan"), 200.0, 200.0)

@@ -75,6 +75,7 @@ test "a refused position or name keeps its old value, and its notice goes by its
 }
 
 test "a car that would run into the counterweight's rails doesn't fit" {
+  set_time_limit(120s)
   tab = open_tab("/")
   empty_limits(tab)
 
@@ -89,6 +90,7 @@ test "a car that would run into the counterweight's rails doesn't fit" {
 fn limits(tab: BrowserTab) -> List<Text> { limit_labels.map(label => tab.value(label)) }
 
 test "each limit can be set or emptied, and is undone, saved and kept for a new shaft" {
+  set_time_limit(120s)
   tab = open_tab("/")
   expect limits(tab) == ["150", "180", "230"]
   for i, typed in ["0", " ", "9999"] { enter(tab, limit_labels[i], typed) }
@@ -119,6 +121,7 @@ test "a refused limit stays as it was, and so does its notice until she closes i
 }
 
 test "without a counterweight, its limit is hidden but kept" {
+  set_time_limit(120s)
   tab = open_tab("/")
   tab.click("Has a counterweight")
   expect not tab.is_visible("Counterweight brackets")

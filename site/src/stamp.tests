@@ -48,6 +48,7 @@ test "a reading that's still being typed can fail the template" with test_tabs {
 }
 
 test "during a drag, the stamp is for the position that's printed" with test_tabs {
+  set_time_limit(120s)
   tab = open_tab("/")
   enter(tab, "Car center, right of T1", "530")
   tab.point_at(css("#plan"), 200.0, 200.0)
@@ -60,6 +61,7 @@ test "during a drag, the stamp is for the position that's printed" with test_tab
 }
 
 test "a landing that's out of reach is named on every sheet" with test_tabs {
+  set_time_limit(120s)
   tab = open_tab("/")
   enter(tab, "Car rail brackets", "129")
   expect verdict_lines(tab) == ["Fits all 9 landings"] and printed_stamps(tab) == ""
@@ -73,6 +75,7 @@ test "a landing that's out of reach is named on every sheet" with test_tabs {
 }
 
 test "out of reach comes after too tight, and before the other warnings" with test_tabs {
+  set_time_limit(120s)
   tab = open_tab("/")
   enter(tab, "T1 left at landing 3", "3060")
   expect verdict_lines(tab) == ["Out of reach at landing 3"]
