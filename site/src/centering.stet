@@ -6,7 +6,7 @@ import ./suiting {
   is_measured, keeps_reach, keeps_room, moved_from, moving_adds_to_each_side, sides_make_the_whole,
   suits, suits_every_wall,
 }
-import ./survey { Side, Survey }
+import ./survey { Landing, Side, Survey }
 
 // The position that keeps every least clearance and limit, with as much to spare one way as the
 // other. If there's no such position, the limits are ignored. It's none until each side has been
@@ -46,8 +46,13 @@ fn working_position(survey: Survey, lift: Lift) -> Position? {
   sideways = try leeway(survey, lift, 0, :left, :right)
   middle = sideways.middle()
 
+  // The few landings that have ruled out one place usually rule out the next, so they go first.
+  var suspects = Survey { span: survey.span, landings: [] }
+
   // Where the front or back walls slant, the lift may fit only to one side of the middle.
   for distance in 0..=sideways.most - middle {
+    invariant suspects.span == survey.span
+      and every it in suspects.landings { survey.landings.has(it) }
     invariant every other: Position {
       if middle - distance < other.across < middle + distance {
         not suits_every_wall(survey, lift, other)
@@ -56,18 +61,51 @@ fn working_position(survey: Survey, lift: Lift) -> Position? {
 
     places = [middle + distance, middle - distance]
     for at, across in places {
+      invariant suspects.span == survey.span
+        and every it in suspects.landings { survey.landings.has(it) }
       invariant every other: Position {
         if places[..at].has(other.across) { not suits_every_wall(survey, lift, other) }
       }
 
-      if not sideways.has(across) { continue }
+      if not sideways.has(across) or rules_out(suspects, lift, across) { continue }
       depthways = try leeway(survey, lift, across, :front, :back)
       position = Position.nearest(across, depthways.middle())
       if depthways.has(position.back) { return position }
+      for landing in worst_landings(survey, Layout { lift, position }) {
+        if not suspects.landings.has(landing) { suspects.landings.push(landing) }
+      }
     }
   }
 
   none
+}
+
+fn rules_out(survey: Survey, lift: Lift, across: Int) -> Bool {
+  claim every position: Position {
+    if result and position.across == across { not suits_every_wall(survey, lift, position) }
+  }
+
+  prove every position: Position {
+    suits_every_wall(survey, lift, position)
+      == every side: Side { suits(survey, Layout { lift, position }, side, 0) }
+  } by {
+    sides_make_the_whole(survey, lift, position)
+  }
+
+  leeway(survey, lift, across, :front, :back) is some(found) and found.least > found.most
+}
+
+// A landing that's nearest, and one that's furthest, at the front and at the back.
+fn worst_landings(survey: Survey, layout: Layout) -> List<Landing> {
+  claim every landing in result { survey.landings.has(landing) }
+
+  var found = List<Landing>()
+  for side in [Side.front, Side.back] {
+    if tightest(survey, layout, side) is some(worst) { found.push(worst.landings[0]) }
+    if longest(survey, layout, side) is some(worst) { found.push(worst.landings[0]) }
+  }
+
+  found
 }
 
 // The places along one axis that suit two opposite walls. If none does, `least` exceeds `most`.

@@ -145,3 +145,10 @@ test "centering agrees with trying every position" (
   expect best_position(survey, lift)
     == if expected is none { best_position(survey, unlimited) } else { expected }
 }
+
+test "500 landings in the widest shaft are centered, though no place across is within reach" {
+  rows: List<[Reading; 6]> =
+    List.filled_by(500, i => [9999, 9999, 240 + i % 11, 240 + i % 11, 1550, 1550])
+  expect best_position(survey_of(rows), Lift { ..unlimited_lift, sill_limit: 99 })
+    == Position { across: 550, back: -100 }
+}
