@@ -11,9 +11,19 @@ A web page that turns floor-by-floor shaft measurements into a full-size templat
 
 It opens on a sample shaft. For your own, choose **Job**, then **Start a new shaft**.
 
-1. **Measure.** Hang two trial lines, T1 and T2. Type in the distance between them, six readings to the walls at each landing, the sizes of the car and rails, and how far the brackets and sills can reach.
+1. **Measure.** Hang two trial lines, T1 and T2. Type in the distance between them, six readings to the walls at each landing, the sizes of the car and rails, and how far the brackets and sills can reach. You can also paste a block of readings from a spreadsheet into the table.
 2. **Slide.** Drag the car within the stacked outlines, use the arrow keys, or press **Center the car**. Each side shows its worst clearance and its longest reach, and names their landings. In the chart, a red figure is too tight, and a box marks a side that's out of reach. To pick out a landing's outline, point at its row in the chart, or Tab to it.
 3. **Print** at 100% on A4, Letter, A3 or Tabloid. You get a key sheet, a bracket schedule, and lettered sheets that overlap by 20 mm. They make a strip each for the sill, the car rails and the counterweight, and a spine that spaces those. Check each sheet's ruler before you paste it.
+
+## Pasting readings
+
+Text that has a tab or a line break (LF or CR LF) is a block when it's pasted into a reading's field. Tabs separate its cells, and line breaks its rows. One final line break is ignored. Other text, and other fields, paste as usual.
+
+- The first cell goes in that field, in place of anything half typed. The rest go rightward and downward, even to rows that are out of sight. A short row fills only as far as it goes.
+- Spaces around a figure don't matter. A cell that isn't a whole number from 0 to 9999 is skipped, and the others still go in their own places. One notice counts both.
+- **A skipped cell leaves its reading missing, even if there was a figure there.** The ticket says only "skipped", but nothing may go by a measurement that she has typed over: 280.5 pasted over 306 would otherwise print a clean template that goes by 306. The notice then also says how many readings were emptied.
+- A block that would run past T2 back or below the bottom landing isn't pasted at all, and changes nothing. Pasting never adds a landing.
+- One press of Undo takes back a whole paste.
 
 ## Reaches
 
@@ -110,6 +120,7 @@ The outlines, saving, files, and telling whether two names print alike are only 
 - While T1 to T2 is missing, only the left has a clearance or can fail, since it's measured from T1 alone. No walls are drawn, T2 isn't drawn and has no distances, and **Center the car** leaves the car where it is. The template is stamped "T1 to T2 hasn't been measured".
 - A landing can't be given a name that differs from another's only in the spaces at its ends, in the width of a gap, in invisible characters, or in how an accent is typed. A saved job or a file is refused only if two names are the same but for plain spaces at their ends.
 - Jobs and files from earlier versions of the page still open. The last version reads what this one saves, but ignores its limits, and drops them if it saves. Those before it can't read it.
+- A warning of up to 40 characters keeps to one line of the stamp, in smaller type if need be. A longer one may be wrapped.
 - Sheet letters skip I and O.
 - The schedule has 12 landings to a sheet on every paper, and its sheets are numbered from 1. Its stamp lies level, in a band that's kept free under the table.
 - In the schedule, a landing's reach that's over its limit is red, bold and boxed. The row of longest reaches isn't marked again.
