@@ -13,7 +13,7 @@ const sillSheets = { a4: 4, letter: 5, a3: 3, tabloid: 3 };
 // The stamp is printed last, over everything else.
 function stampLines(marks) {
   const texts = marks.filter((it) => it.text);
-  const first = texts.findIndex((it) => /^(Fails|Readings|The car is|Do not cut)/.test(it.text));
+  const first = texts.findIndex((it) => /^(Fails|Out of reach at|Readings|The car is|Do not cut)/.test(it.text));
   return first < 0 ? [] : texts.slice(first);
 }
 
@@ -31,6 +31,7 @@ async function checkStamps(send, name, warning, leastSize) {
 
   const sill = paste(pages.slice(2, 2 + sillSheets[name]));
   assert(wordsOf(stampLines(sill.marks)).startsWith(`${warning} Do not cut`), "the stamp can be trimmed off");
+  return pages;
 }
 
 await withPage(process.env.SITE, async (send) => {
@@ -45,6 +46,18 @@ await withPage(process.env.SITE, async (send) => {
 
   await enter(send, { "T1 left at landing Mezzanine": 306, "Car center, right of T1": 530 });
   for (const name of Object.keys(sillSheets)) await checkStamps(send, name, "Fails at landing Mezzanine", 10);
+
+  // A short warning keeps to one line. A "2" that was left alone beside R1 would read as "R12".
+  await enter(send, { "Name of landing Mezzanine": 3, "Car center, right of T1": 541 });
+  for (const [limit, warning] of [[119, "Out of reach at landings 3, 2"], [128, "Out of reach at landing 3"]]) {
+    await enter(send, { "Car rail brackets": limit });
+    for (const name of Object.keys(sillSheets)) {
+      for (const page of await checkStamps(send, name, warning, 10)) {
+        assert.deepEqual(stampLines(page.marks).map((it) => it.text), [warning, "Do not cut"]);
+      }
+    }
+  }
+  await enter(send, { "Name of landing 3": "Mezzanine", "Car center, right of T1": 530, "Car rail brackets": 150 });
 
   // A dark screen mustn't turn the ink pale.
   await send("Emulation.setEmulatedMedia", { features: [{ name: "prefers-color-scheme", value: "dark" }] });

@@ -1,9 +1,13 @@
-// The words of the stamp, in lines. Their type shrinks until there's room to name every landing.
+// The words of the stamp, in lines. Their type shrinks until there's room to name every landing,
+// and no short warning is broken.
 import ./verdict { Verdict }
 
 pub const width = 190.0
 pub const line_spacing = 1.2
 pub const letter_width = 0.45
+
+// A landing's name that's left alone on a line can be read as part of the drawing beneath it.
+const longest_unbroken = 40
 
 pub data Lettering { size: F64, lines: List<Text> }
 
@@ -34,7 +38,11 @@ fn set_to_fit(sentences: [Text], height: F64) -> Lettering {
   loop {
     columns = (width / (size * letter_width)).to_int_clamped(1, 100_000)
     lines = sentences.flat_map(sentence => wrap(sentence, columns))
-    if F64(lines.size) * size * line_spacing <= height { return Lettering { size, lines } }
+    is_broken = sentences.any(it => columns < it.char_count() <= longest_unbroken)
+    if not is_broken and F64(lines.size) * size * line_spacing <= height {
+      return Lettering { size, lines }
+    }
+
     size *= 0.9
   }
 }
