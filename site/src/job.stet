@@ -3,6 +3,7 @@ import json { Json }
 import ./centering { best_position }
 import ./lift { Layout, Lift, Offset, Position, Setting }
 import ./paper { Paper }
+import ./pasting { Paste, is_pasted }
 import ./sample
 import ./survey { End, Landing, Name, Reading, Span, Survey, Tape, are_distinct }
 
@@ -66,6 +67,7 @@ pub type Change =
   | choose_paper(Paper)
   | set_span(Span?)
   | record(landing: Name, tape: Tape, reading: Reading?)
+  | paste(Paste)
   | rename(landing: Name, to: Name)
   | add_landing(End)
   | remove_landing(Name)
@@ -85,6 +87,7 @@ pub fn Job.apply(edit self, change: Change) {
   claim identical(@survey, old @survey)
     or change is :set_span(_)
       | :record(_, _, _)
+      | :paste(_)
       | :rename(_, _)
       | :add_landing(_)
       | :remove_landing(_)
@@ -106,6 +109,18 @@ pub fn Job.apply(edit self, change: Change) {
     }
   }
 
+  // A block goes in whole, with each cell in its own place, or not at all.
+  claim if change is :paste(paste) {
+    if paste.top_row(old @survey) is some(top) {
+      is_pasted(paste, top, old @survey.landings, @survey.landings)
+    } else {
+      identical(self, old self)
+    }
+  }
+
+  // The harm: a paste never moves the car, or alters a size.
+  claim if change is :paste(_) { identical(self, Job { ..old self, survey: @survey }) }
+
   claim @survey.span == old @survey.span or change is :set_span(_) | :new_shaft | :open(_)
 
   // The harm: a landing keeps all its readings through a change that isn't to them or to the whole
@@ -113,6 +128,7 @@ pub fn Job.apply(edit self, change: Change) {
   claim every was in old @survey.landings {
     match change {
       :new_shaft | :open(_) => true
+      :paste(_) => @survey.has_landing(was.name)
       :record(name, _, _) | :remove_landing(name) => was.name == name or @survey.landings.has(was)
       :rename(_, to) =>
         @survey.landings.has(was) or @survey.landings.has(Landing { ..was, name: to })
@@ -137,6 +153,7 @@ pub fn Job.apply(edit self, change: Change) {
     :choose_paper(paper) => @paper = paper
     :set_span(span) => @survey.span = span
     :record(landing, tape, reading) => @survey.record(landing, tape, reading)
+    :paste(paste) => paste.enter_in(edit @survey)
     :rename(landing, to) => @survey.rename(landing, to)
     :add_landing(end) => @survey.add_landing(end)
     :remove_landing(name) => @survey.landings.retain(landing => landing.name != name)

@@ -1,0 +1,73 @@
+// A block of readings that she pastes from a spreadsheet.
+import unicode
+import ./survey { Landing, Name, Reading, Survey, Tape }
+
+// The first cell goes to this landing and tape. A cell that's skipped is none, and leaves its
+// reading missing, since she wouldn't have pasted over a figure that was right.
+pub data Paste { landing: Name, tape: Tape, rows: List<List<Reading?>> }
+
+// It's none if the text isn't a block.
+pub fn Paste.read(landing: Name, tape: Tape, text: Str) -> Paste? {
+  if not text.has('\t') and not text.has('\n') { return none }
+  rows = text.lines().map(line => line.split('\t').list().map(cell => read_cell(cell)))
+  Paste { landing, tape, rows }
+}
+
+fn read_cell(cell: Str) -> Reading? { Reading.of(try unicode.trim(cell).to_int()) }
+
+spec fn fits_from(paste: Paste, landings: [Landing], top: Int) -> Bool {
+  0 <= top < landings.size
+    and landings[top].name == paste.landing
+    and top + paste.rows.size <= landings.size
+    and every cells in paste.rows { Int(paste.tape) + cells.size - 1 <= Int(Tape.back_2) }
+}
+
+// The table's row that the block starts in, or none if it doesn't fit the table from there.
+pub fn Paste.top_row(self, survey: Survey) -> Size? {
+  claim if result is some(top) { fits_from(self, survey.landings, top) }
+  claim result is not none
+    or every top in 0..survey.landings.size { not fits_from(self, survey.landings, top) }
+
+  top = try survey.landings.find_where(it => it.name == @landing)
+  if @rows.size > survey.landings.size - top { return none }
+  if @rows.any(cells => cells.size > Tape.all.size - Int(@tape)) { return none }
+  top
+}
+
+// Each cell is where its place in the block puts it, and all outside the block is as it was.
+pub spec fn is_pasted(paste: Paste, top: Int, was: [Landing], now: [Landing]) -> Bool {
+  now.size == was.size and every row in 0..was.size {
+    now[row].id == was[row].id and now[row].name == was[row].name and every tape: Tape {
+      (down, across) = (row - top, Int(tape) - Int(paste.tape))
+      now[row].reading(tape)
+        == if 0 <= down < paste.rows.size and 0 <= across < paste.rows[down].size {
+          paste.rows[down][across]
+        } else {
+          was[row].reading(tape)
+        }
+    }
+  }
+}
+
+pub fn Paste.enter_in(self, edit survey: Survey) {
+  claim survey.span == old survey.span
+  claim if @top_row(old survey) is some(top) {
+    is_pasted(self, top, old survey.landings, survey.landings)
+  } else {
+    identical(survey, old survey)
+  }
+
+  top = @top_row(survey) else return
+  for down, cells in @rows {
+    survey.landings[top + down] = with_cells(survey.landings[top + down], @tape, cells)
+  }
+}
+
+fn with_cells(landing: Landing, first: Tape, cells: [Reading?]) -> Landing {
+  var filled = landing
+  for across, cell in cells {
+    filled = filled.with_reading(Tape.all[Int(first) + across], cell)
+  }
+
+  filled
+}
