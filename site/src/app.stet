@@ -15,6 +15,7 @@ import ./template { PrintedSheets, Template }
 claim never uses desk.amend except [
   readings.rename,
   readings.record,
+  readings.paste,
   readings.add_landing,
   readings.remove,
   readings.set_span,

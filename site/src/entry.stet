@@ -10,11 +10,21 @@ import ./lift { Limit }
 task store_unfinished_entry {
   loop {
     await Window.wait_for(["beforeprint", "visibilitychange", "pagehide"])
-    if document.active_element?.as<HTMLInputElement>() is some(field) {
-      field.blur()
-      field.focus(prevent_scroll: true)
-    }
+    if document.active_element?.as<HTMLInputElement>() is some(field) { finish_entry(field) }
   }
+}
+
+fn finish_entry(field: HTMLInputElement) {
+  field.blur()
+  field.focus(prevent_scroll: true)
+}
+
+// The focused field would keep what's half typed, and enter it as she left. The entry is finished
+// too, or the browser would see no change if she then typed the old figure back.
+pub fn replace_typing(text: Str) {
+  field = document.active_element?.as<HTMLInputElement>() else return
+  field.value = text
+  finish_entry(field)
 }
 
 const briefly = 10s
@@ -106,4 +116,8 @@ pub fn refuse(label: Str, reason: Str, duration: Duration = briefly) {
 
 pub fn report_emptied(label: Str, reason: Str) {
   toasts.show("{label} is now empty. {reason}", kind: :error, duration: briefly)
+}
+
+pub fn refuse_block(reason: Str) {
+  toasts.show("Nothing was pasted. {reason}", kind: :error, duration: briefly)
 }

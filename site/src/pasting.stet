@@ -71,3 +71,23 @@ fn with_cells(landing: Landing, first: Tape, cells: [Reading?]) -> Landing {
 
   filled
 }
+
+// What she's told of a block that fits this survey, which doesn't yet have it.
+pub fn Paste.notice(self, survey: Survey, top: Size) -> Text {
+  var pasted = 0, skipped = 0, emptied = 0
+  for down, cells in @rows {
+    for across, cell in cells {
+      was = survey.landings[top + down].reading(Tape.all[Int(@tape) + across])
+      if cell is none { skipped += 1 } else { pasted += 1 }
+      if cell is none and was is not none { emptied += 1 }
+    }
+  }
+
+  var notice = "Pasted {pasted.with_noun("reading")}"
+  if skipped > 0 { notice.add(" and skipped {skipped.with_commas()}") }
+  if emptied > 0 {
+    notice.add(". Skipping emptied {emptied.with_noun("old reading")}")
+  }
+
+  "{notice}."
+}

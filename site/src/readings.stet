@@ -5,6 +5,7 @@ import widgets/toasts
 import ./desk
 import ./entry
 import ./job { Title }
+import ./pasting { Paste }
 import ./survey { End, Landing, Name, Reading, Span, Tape, as_printed }
 
 live columns = [data_table.column("name", "Landing", sortable: false, width: 48)]
@@ -42,6 +43,7 @@ fn rename(landing: Landing, typed: Str) {
 }
 
 fn label_of(name: Name, tape: Tape) -> Text { "{tape.label} at landing {name}" }
+fn figure_of(landing: Landing, tape: Tape) -> Text { landing.reading(tape).map(mm => "{mm}") else "" }
 
 fn record(landing: Landing, tape: Tape, typed: Str) {
   if renamed_elsewhere(landing, tape) is some(name) {
@@ -63,6 +65,16 @@ fn renamed_elsewhere(landing: Landing, tape: Tape) -> Name? {
   desk.job.survey.landings.first_where(
     it => it.id == landing.id and it.reading(tape) == figure
   )?.name
+}
+
+fn paste(landing: Landing, tape: Tape, event: TextEvent) {
+  block = Paste.read(landing.name, tape, event.text) else return
+  event.prevent_default()
+  top = block.top_row(desk.job.survey)
+    else return entry.refuse_block("The block doesn't fit the table from here.")
+  toasts.show(block.notice(desk.job.survey, top))
+  desk.amend(:paste(block))
+  entry.replace_typing(figure_of(desk.job.survey.landings[top], tape))
 }
 
 // In a tall shaft the new row is out of sight, and isn't drawn until the table has scrolled to it.
@@ -93,6 +105,9 @@ pub view Readings() {
     >
       view cell(landing, field) { <Cell landing={landing} field={field}/> }
     </Table>
+    <p class="hint">
+      "You can paste a block of readings from a spreadsheet, into the field where it starts."
+    </p>
     <div class="actions">
       <button on.click={add_landing(:top)}>"Add a landing above"</button>
       <button on.click={add_landing(:bottom)}>"Add a landing below"</button>
@@ -106,8 +121,9 @@ view Cell(landing: Landing, field: Str) {
       aria-label={label_of(landing.name, tape)}
       inputmode="numeric"
       placeholder="—"
-      value={landing.reading(tape).map(mm => "{mm}") else ""}
+      value={figure_of(landing, tape)}
       on.change={record(landing, tape, value)}
+      on.paste={paste(landing, tape, event)}
     />
   } else if field == "name" {
     <input
