@@ -103,3 +103,29 @@ test "a name that another tab has just given to a landing is refused" {
   tab.reload()
   expect tab.value("T1 left at landing M") == "306"
 }
+
+test "a paste keeps what another tab has just saved outside its block" {
+  tab = open_tab("/")
+  change_elsewhere(tab, `"front_1":268`, `"front_1":260`)
+  change_elsewhere(tab, `"name":"1"`, `"name":"M"`)
+  tab.paste("T1 left at landing 3", "290\t383\n300")
+  tab.reload()
+  expect tab.value("T1 left at landing 3") == "290" and tab.value("T1 left at landing 2") == "300"
+  expect tab.value("T1 front at landing 3") == "260" and tab.value("T1 left at landing M") == "329"
+}
+
+test "a block isn't pasted if another tab has just changed which landings it covers" {
+  set_time_limit(120s)
+  (from, to) = each<(Text, Text)>(
+    (`"name":"3"`, `"name":"M"`),
+    (`"name":"2"`, `"name":"M"`),
+    ("{json.encode(sample_job.survey.landings[6])},", ""),
+  )
+
+  tab = open_tab("/")
+  change_elsewhere(tab, from, to)
+  before = tab.stored(:unsent, "job")
+  tab.paste("T1 left at landing 3", "290\n300")
+  expect tab.is_visible("Nothing was pasted. Another tab has changed the landings.")
+  expect tab.stored(:unsent, "job") == before and tab.is_disabled("Undo")
+}

@@ -15,6 +15,12 @@ pub fn Paste.read(landing: Name, tape: Tape, text: Str) -> Paste? {
 
 fn read_cell(cell: Str) -> Reading? { Reading.of(try unicode.trim(cell).to_int()) }
 
+// The landings that its rows would go to, as far as there are any.
+pub fn Paste.landing_names(self, survey: Survey) -> List<Name> {
+  top = survey.landings.find_where(it => it.name == @landing) else return []
+  survey.landings[top..min(top + @rows.size, survey.landings.size)].map(it => it.name)
+}
+
 spec fn fits_from(paste: Paste, landings: [Landing], top: Int) -> Bool {
   0 <= top < landings.size
     and landings[top].name == paste.landing

@@ -70,6 +70,14 @@ fn renamed_elsewhere(landing: Landing, tape: Tape) -> Name? {
 fn paste(landing: Landing, tape: Tape, event: TextEvent) {
   block = Paste.read(landing.name, tape, event.text) else return
   event.prevent_default()
+
+  // Otherwise a row of the block could go to another landing than the one that she saw there.
+  seen = block.landing_names(desk.job.survey)
+  desk.catch_up()
+  if block.landing_names(desk.job.survey) != seen {
+    return entry.refuse_block("Another tab has changed the landings.")
+  }
+
   top = block.top_row(desk.job.survey)
     else return entry.refuse_block("The block doesn't fit the table from here.")
   toasts.show(block.notice(desk.job.survey, top))
