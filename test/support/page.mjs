@@ -25,6 +25,15 @@ export async function typeWithoutLeaving(send, label, text) {
   await send("Input.insertText", { text });
 }
 
+// Puts this text on the clipboard, and presses Ctrl+V in the field that has the focus.
+export async function pasteText(send, text) {
+  await send("Emulation.setFocusEmulationEnabled", { enabled: true });
+  const expression = `navigator.clipboard.writeText(${JSON.stringify(text)})`;
+  await send("Runtime.evaluate", { expression, awaitPromise: true, userGesture: true });
+  await send("Input.dispatchKeyEvent", { type: "keyDown", key: "v", modifiers: 2, commands: ["paste"] });
+  await send("Input.dispatchKeyEvent", { type: "keyUp", key: "v", modifiers: 2 });
+}
+
 // Sets each field that has one of these labels, in order. It waits for the page to draw them.
 export async function enter(send, entries) {
   const setField = (label, value) => {
@@ -51,7 +60,7 @@ export async function openJob(send, job) {
   await untilTrue(send, `document.querySelector(".job").textContent.startsWith("${job.title}")`, "the job didn't open");
 }
 
-async function untilTrue(send, expression, complaint) {
+export async function untilTrue(send, expression, complaint) {
   for (let tries = 0; (await send("Runtime.evaluate", { expression })).result.value !== true; tries++) {
     if (tries === 300) throw new Error(complaint);
     await sleep(100);
