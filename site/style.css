@@ -121,6 +121,7 @@ nav.tools a { color: inherit; text-decoration: underline 1px; text-underline-off
 }
 .readings input:hover { background: #f1f1f1 }
 .readings input.name { text-align: left }
+.readings .hint { margin-top: .75rem }
 .readings .actions { flex-wrap: wrap }
 input::placeholder { color: var(--alarm) }
 input.optional::placeholder { color: var(--faint) }

@@ -43,7 +43,10 @@ fn rename(landing: Landing, typed: Str) {
 }
 
 fn label_of(name: Name, tape: Tape) -> Text { "{tape.label} at landing {name}" }
-fn figure_of(landing: Landing, tape: Tape) -> Text { landing.reading(tape).map(mm => "{mm}") else "" }
+
+fn figure_of(landing: Landing, tape: Tape) -> Text {
+  landing.reading(tape).map(mm => "{mm}") else ""
+}
 
 fn record(landing: Landing, tape: Tape, typed: Str) {
   if renamed_elsewhere(landing, tape) is some(name) {
