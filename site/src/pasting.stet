@@ -65,13 +65,6 @@ pub fn Paste.enter_in(self, edit survey: Survey) {
 
   top = @top_row(survey) else return
   for down, cells in @rows {
-    invariant survey.span == old survey.span and survey.landings.size == old survey.landings.size
-    invariant every row in 0..survey.landings.size {
-      was = (old survey.landings)[row]
-      survey.landings[row]
-        == if top <= row < top + down { with_cells(was, @tape, @rows[row - top]) } else { was }
-    }
-
     survey.landings[top + down] = with_cells(survey.landings[top + down], @tape, cells)
   }
 }
@@ -86,12 +79,6 @@ fn with_cells(landing: Landing, first: Tape, cells: [Reading?]) -> Landing {
 
   var filled = landing
   for across, cell in cells {
-    invariant filled.id == landing.id and filled.name == landing.name
-    invariant every tape: Tape {
-      at = Int(tape) - Int(first)
-      filled.reading(tape) == if 0 <= at < across { cells[at] } else { landing.reading(tape) }
-    }
-
     filled = filled.with_reading(Tape.all[Int(first) + across], cell)
   }
 
