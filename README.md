@@ -23,7 +23,8 @@ Text that has a tab or a line break (LF or CR LF) is a block when it's pasted in
 - Spaces around a figure don't matter. A cell that isn't a whole number from 0 to 9999 is skipped, and the others still go in their own places. One notice counts both.
 - **A skipped cell leaves its reading missing, even if there was a figure there.** The ticket says only "skipped", but nothing may go by a measurement that she has typed over: 280.5 pasted over 306 would otherwise print a clean template that goes by 306. The notice then also says how many readings were emptied.
 - A block that would run past T2 back or below the bottom landing isn't pasted at all, and changes nothing. Pasting never adds a landing.
-- One press of Undo takes back a whole paste.
+- Nor is a block pasted if another tab has just changed which landings it would cover. Either way, what she was typing stays in its field.
+- One press of Undo takes back a whole paste. While she's still in the field, that takes the Undo button, as it does for any entry.
 
 ## Reaches
 
@@ -65,7 +66,7 @@ No proof covers what's drawn. So the scripts in `test/` print the page to PDF in
 - Proved (`verdict.stet`): the verdict lists as too tight just the landings that have less than the least clearance. A layout fits exactly when there's a landing, everything is measured, every landing has its room and is within reach, and the sizes don't conflict. Otherwise the warnings name every landing that's too tight, out of reach or short of a reading.
 - Proved (`lift.stet`, `verdict.stet`): in a layout that fits, the car, the counterweight and their rails don't overlap, though they may touch. Nor do the three boards, and the spine covers no wire. Nothing checks the boards against the walls or the trial lines.
 - Proved (`printout.stet`, `lettering.stet`): a printout's verdict is that of the job on its sheets. There's lettering for a stamp exactly when the verdict doesn't fit, and its lines have every word of the warnings, in order, and then "Do not cut".
-- Only tested: that the type shrinks to fit the strip, and (`test/stamp.mjs`) that those lines are printed across every sheet in ink that shows.
+- Only tested: that the type shrinks to fit the strip and to keep a short warning on one line, and (`test/stamp.mjs`) that those lines are printed across every sheet in ink that shows.
 
 **An unstamped template has every bracket and sill within its limit at every landing.**
 - Proved (`reach.stet`): each reach is the fewest whole millimeters that get from its rail's foot or its wire to its wall. It's unknown just when that wall is, or the counterweight is left out. A side's longest is the greatest at any landing, and the landings given with it are just those that have it.
@@ -83,6 +84,10 @@ No proof covers what's drawn. So the scripts in `test/` print the page to PDF in
 **Center the car finds a position that works, if there is one.**
 - Proved (`centering.stet`, `suiting.stet`): it finds a position just when each side is measured at some landing. If any position that she could enter keeps every least clearance and limit at the measured walls, so does that one.
 - Only tested: which of those positions it takes, against a model that tries them all. So are where it goes when none works, that the button puts the car there, and the notices.
+
+**Each pasted figure goes to its own place, a paste alters nothing outside its block, and one Undo takes it back.**
+- Proved (`pasting.stet`, `job.stet`): once the text has been read into cells, a block goes in just when its first landing is there and it fits the table. Each cell then replaces the reading at its place, and a skipped one empties it. No other reading changes, nor the landings' names and order, T1 to T2, or anything else in the job. A block that doesn't fit changes nothing.
+- Only tested: reading the text into cells, that the block starts at the field that she's in, the notices, Undo, saving, and a second tab. `test/paste.mjs` pastes over half-typed text from Chromium's own clipboard. No real spreadsheet has been tried.
 
 **Nothing goes by a measurement that she has typed over, or by another shaft's.**
 - Proved (`job.stet`): a new shaft starts the same, whatever was measured in the last. Setting or emptying a reading, or T1 to T2, replaces that measurement and alters no other.
@@ -130,10 +135,11 @@ The outlines, saving, files, and telling whether two names print alike are only 
 
 ## The code
 
-It's in `site/src`. The rules have no vars or views: `survey`, `lift`, `geometry`, `clearance`, `reach`, `verdict`, `centering`, `job`, `wires`, `strips`, `paper`, `schedule`, `printout` and `lettering`. `suiting` is only for the proof of centering. `desk` holds the open job, and `app` puts the views together.
+It's in `site/src`. The rules have no vars or views: `survey`, `lift`, `geometry`, `clearance`, `reach`, `verdict`, `centering`, `pasting`, `job`, `wires`, `strips`, `paper`, `schedule`, `printout` and `lettering`. `suiting` is only for the proof of centering. `desk` holds the open job, and `app` puts the views together.
 
 It uses Stet's look, data table, zoomable, undo, menus, dialog, toasts, shortcuts and icons. It leaves these:
 - **The data table's grid.** It scrolls the page when it's first pressed, and in a test that sent a double click, and its reading, to the wrong landing. The cells are plain fields instead.
+- **The data table's `clipboard_text` and `cells`, for pasting.** The first reads quotes, so two ditto marks would join their rows and move every figure below. The second lays texts over a grid's selection, and claims nothing of where they go.
 - **The data table, for the clearance chart, the key sheet and the schedule.** Their figures are parts of SVG drawings.
 - **Zoomable, for the plan,** where a drag moves the car. It's used for the sheet's preview.
 - **Sortable,** since floors don't change order. A landing is added at the top or the bottom.
