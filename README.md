@@ -45,7 +45,11 @@ Brackets and sills reach only so far. A landing has six reaches, measured square
 
 ## The rules, and how each is checked
 
-No proof covers what's drawn. So the scripts in `test/` print the page to PDF in Chromium, and measure only the ink that would show: not what's cropped, covered, transparent or pale. No physical printer has been tried.
+The proofs are about the arithmetic, and how the job changes. Several rules below also rely on these, which are only tested:
+- **What's shown or printed.** The scripts in `test/` print the page to PDF in Chromium, and measure only the ink that would show: not what's cropped, covered, transparent or pale. No physical printer has been tried.
+- **That each field sets its own reading, size or limit,** and no other size or limit.
+- **Which wall and limit go with each reach,** as the table under Reaches gives them. The proofs of reaches, the verdict, the schedule and centering take that pairing as given.
+- **Undo, saving, files, and a second tab.**
 
 **Printed distances are true across joins, and every sheet has a ruler.**
 - Proved (`wires.stet`): each wire hangs where the entered sizes and position put it, and rails that are set by the wires stand where their clearance was worked out.
@@ -58,21 +62,21 @@ No proof covers what's drawn. So the scripts in `test/` print the page to PDF in
 **The clearance reported is the worst floor's.**
 - Proved (`lift.stet`, `survey.stet`): the rectangles that have to clear the walls are the car, the counterweight and each pair of rails, at their entered sizes and places. Each wall stands at its own readings.
 - Proved (`clearance.stet`): each side's figure is the least gap from any point of those rectangles to that wall, over every landing where the wall is measured, rounded down to a millimeter. The landings given with it are just those that have that gap.
-- Proved (`wires.stet`): R1 or R2 is at least the key sheet's distance from a side wall exactly when its rail has the least clearance there.
+- Proved (`wires.stet`): the key sheet's "at least" distance, from R1 or R2 to a side wall, is met exactly when that rail has enough clearance.
 - Only tested (`test/steps.mjs`): that the key sheet prints that distance, and that its steps are whole and clear of other ink on all four papers.
-- Only tested: that each field sets its own reading or size, and showing the figures. The large numerals are read back glyph by glyph, but only an eye can tell that a glyph looks like its digit.
+- Only tested: showing the figures. The large numerals are read back glyph by glyph, but only an eye can tell that a glyph looks like its digit.
 
 **A template that fails anywhere prints with that landing named across it.**
 - Proved (`verdict.stet`): the verdict lists as too tight just the landings that have less than the least clearance. A layout fits exactly when there's a landing, everything is measured, every landing has its room and is within reach, and the sizes don't conflict. Otherwise the warnings name every landing that's too tight, out of reach or short of a reading.
 - Proved (`lift.stet`, `verdict.stet`): in a layout that fits, the car, the counterweight and their rails don't overlap, though they may touch. Nor do the three boards, and the spine covers no wire. Nothing checks the boards against the walls or the trial lines.
-- Proved (`printout.stet`, `lettering.stet`): a printout's verdict is that of the job on its sheets. There's lettering for a stamp exactly when the verdict doesn't fit, and its lines have every word of the warnings, in order, and then "Do not cut".
+- Proved (`printout.stet`, `lettering.stet`): a printout's verdict is that of the job on its sheets. The stamp has text exactly when the layout doesn't fit. That text is every word of the warnings, in order, and then "Do not cut".
 - Only tested: that the type shrinks to fit the strip and to keep a short warning on one line, and (`test/stamp.mjs`) that those lines are printed across every sheet in ink that shows.
 
 **An unstamped template has every bracket and sill within its limit at every landing.**
-- Proved (`reach.stet`): each reach is the fewest whole millimeters that get from its rail's foot or its wire to its wall. It's unknown just when that wall is, or the counterweight is left out. A side's longest is the greatest at any landing, and the landings given with it are just those that have it.
+- Proved (`reach.stet`): each reach is the distance from its rail's foot or its wire to the wall that it's paired with, rounded up to a millimeter. It's missing only if that wall isn't measured, or it's for a counterweight that's left out. A side's longest is the greatest at any landing, and the landings given with it are just those that have it.
 - Proved (`verdict.stet`): the verdict lists as out of reach just the landings that have a reach over its limit, top down. A layout that fits has none, and the rule above stamps any other.
-- Proved (`wires.stet`): R1 or R2 is at most the key sheet's greater distance from a side wall exactly when its rail is within the limit there.
-- Only tested: that each field sets its own limit, the order of the warnings, showing the figures, the chart's boxes, and (`test/red.mjs`) which figures are red.
+- Proved (`wires.stet`): the key sheet's "at most" distance, from R1 or R2 to a side wall, is met exactly when that rail is within its limit.
+- Only tested: the order of the warnings, showing the figures, the chart's boxes, and (`test/red.mjs`) which figures are red.
 
 **The schedule lists every landing exactly once, for the position that's printed.**
 - Proved (`schedule.stet`, `printout.stet`): a printout's schedule is that of the job on its sheets. Its pages have one row for each landing, top down, with that landing's reaches. A reach is flagged exactly when it's over its limit, and each column has its own shortest, longest and limit.
@@ -80,6 +84,7 @@ No proof covers what's drawn. So the scripts in `test/` print the page to PDF in
 
 **Limits never alter a measurement or a clearance.**
 - Proved (`job.stet`, `verdict.stet`): setting a limit touches no measurement. Every landing's clearances, and the list of those that are too tight, are the same whatever the limits are.
+- Only tested: that entering a limit changes no size, which would alter the clearances.
 
 **Center the car finds a position that works, if there is one.**
 - Proved (`centering.stet`, `suiting.stet`): it finds a position just when each side is measured at some landing. If any position that she could enter keeps every least clearance and limit at the measured walls, so does that one.
@@ -87,21 +92,23 @@ No proof covers what's drawn. So the scripts in `test/` print the page to PDF in
 
 **Each pasted figure goes to its own place, a paste alters nothing outside its block, and one Undo takes it back.**
 - Proved (`pasting.stet`, `job.stet`): once the text has been read into cells, a block goes in just when its first landing is there and it fits the table. Each cell then replaces the reading at its place, and a skipped one empties it. No other reading changes, nor the landings' names and order, T1 to T2, or anything else in the job. A block that doesn't fit changes nothing.
-- Only tested: reading the text into cells, that the block starts at the field that she's in, the notices, Undo, saving, and a second tab. `test/paste.mjs` pastes over half-typed text from Chromium's own clipboard. No real spreadsheet has been tried.
+- Only tested: reading the text into cells, that the block starts at the field that she's in, and the notices. `test/paste.mjs` pastes over half-typed text from Chromium's own clipboard. No real spreadsheet has been tried.
 
 **Nothing goes by a measurement that she has typed over, or by another shaft's.**
-- Proved (`job.stet`): a new shaft starts the same, whatever was measured in the last. Setting or emptying a reading, or T1 to T2, replaces that measurement and alters no other.
+- Known bug (REVIEWS.md): Ctrl+Z in a field can put back a figure that she typed over in another field, with no notice. Use the Undo button.
+- Proved (`job.stet`): setting or emptying a reading, or T1 to T2, replaces that measurement and alters no other.
+- Proved (`job.stet`): the blank job that's made for a new shaft doesn't depend on the last shaft's measurements. That **Start a new shaft** opens that job, and that it has no measurements, are only tested.
 - Proved (`survey.stet`, `clearance.stet`, `verdict.stet`): while T1 to T2 is missing, the right, front and back have no clearance and fail no landing, the left still counts, and a warning says what's missing.
 - Proved (`wires.stet`, `job.stet`): while it's missing, T2 has no place, and centering leaves the car where it is.
-- Only tested: which entries are refused, that a refused one empties its measurement however she leaves the field, the notices, Undo, that no walls or distances to T2 are drawn, and that a job from an earlier version opens without the last shaft's T1 to T2.
+- Only tested: which entries are refused, that a refused one empties its measurement however she leaves the field, the notices, that no walls or distances to T2 are drawn, and that a job from an earlier version opens without the last shaft's T1 to T2.
 
 **Moving the layout never alters the measurements.**
 - Proved (`job.stet`): moving, nudging or centering changes the position and nothing else. Nor does a change of sizes, paper or job name touch a measurement.
 - Proved (`job.stet`, `survey.stet`): entering a reading changes no other. Adding or renaming a landing, or entering T1 to T2, loses no reading, and removing a landing loses only its own. None of these can repeat a landing's name or id, for which the page would refuse the saved job.
-- Proved (`desk.stet`), on Stet's experimental model of a page: no control passes any other change to `desk.apply`. The compiler checks (`app.stet`) that only the controls for measurements, and for replacing the job, use `desk.amend`.
-- Only tested: that the desk saves the change that it's given, that each control moves the car as far as it should, Undo, and that an entry keeps what a second tab has just saved.
+- Proved (`desk.stet`), on Stet's experimental model of a page, and checked by the compiler (`app.stet`): apart from Undo and Redo, only the controls for measurements and for replacing the job can ask to change a measurement.
+- Only tested: that the page makes the change that a control asks for, and that each control moves the car as far as it should.
 
-The outlines, saving, files, and telling whether two names print alike are only tested. An entry's limits are checked at run time, as it's typed or read from a file.
+The outlines, and telling whether two names print alike, are only tested. Each entry is checked against its allowed range as it's typed, pasted or read from a file.
 
 ## What was decided where the brief is silent
 
