@@ -36,3 +36,29 @@ Each of these follows the ticket or README.md, but could hurt her.
 - **Printing:** the number of sheets on all four papers. On screen, warnings of 29 to 40 characters keep to one line.
 
 I didn't try a real spreadsheet, a printer, another browser or an earlier version of the page.
+
+## 2027-01-08, second review, at bc72610
+
+I drove the built page in Chromium, where the review above didn't go. **I found no new bug.** The Ctrl+Z bug above is still open, and still happens as it's described.
+
+### For the owner to decide
+
+- **Once dismissed, the warning that nothing is being saved doesn't come back.** With the browser's storage full, give the job a longer name, and dismiss "Your changes couldn't be saved on this device." Then enter 280 for T1 left at landing 3. Every sheet is stamped, and nothing says that this wasn't saved either. After a reload it's 306 again, with no notice and no stamp.
+- **An earlier version erases the limits.** Set Car rail brackets to 100, which stamps every sheet. Open the page as it was at 62a9cd8, and rename the job. Back in today's page that limit is empty, and no sheet is stamped. README.md says this of "the last version", but it's now the one before: 6baa127 keeps them.
+- **The key sheet's last step can pass while the counterweight's rail is too tight.** Set Its rail gauge to 1490. The sample fits, with that rail 40 mm from the left wall at landing 3. By my arithmetic, if that wall slants in by 0.9°, R1 has 128 mm and passes "at least 127", while that rail has 18 mm and needs 40. README.md names this gap, but the sheet doesn't.
+- **A spreadsheet's number format makes good readings be skipped.** Pasting `306\t367\t268\t277\t1,516\t1,507\r\n` into T1 left at landing 3 empties both back readings. `306.0` is skipped too. The notice counts them, but doesn't say why. Are those whole numbers?
+- **On a phone, a swipe that starts on the plan moves the car, and doesn't scroll.** On a screen 390 px wide, a swipe of 90 px moved it 493 mm, and that was saved. The sheets were stamped, and Undo takes it back.
+- **On a screen 320 px wide, every four-digit reading shows as "1…",** so she can't check the back readings. At 360 px they're whole.
+
+### What else I tried, and found right
+
+- **The sheets' drawings,** for 80 random lifts across the four papers, 16 of them with a notch on a join. About 4,000 check distances, and distances across joins between notches and along the spine, matched my own model. I measured the drawings as they're laid out for print, not a PDF.
+- **Undo and Redo,** among 250 random actions: entries, refusals, pastes, renames, removals and moves. Each went to the right job, and the table always showed what was saved. Each of the 17 sizes and limits sets only its own figure.
+- **Earlier versions:** jobs saved by four of them open with their figures. With an old page open in a second tab, no edit made in the new one was lost.
+- **Leaving:** Back, with and without the browser's cache, closing the tab, quitting, and killing the browser just after an entry. A half-typed reading was lost at 3 quits, but only while my script forced the page to count as in view. Without that, all 16 quits kept it.
+- **Half-typed entries,** followed by a drag, by scrolling a table of 60 landings, or by printing during an input method's composition. I also typed 45 rows upward with Shift+Tab on a slowed processor.
+- **Doing things twice:** a double click or double tap removes only one landing. A refused size's notice outlasts nine later notices.
+- **Odd text and sizes:** 13 odd or damaged files, 11 odd figures, Hebrew names, slashes in a job's name, a tiny lift, and a stamp that names 160 landings twice. With 160 landings, an arrow key takes about 50 ms.
+- **Browser settings:** a minimum font size doesn't change the sheets. In dark high contrast the figures can be read, though the chart's lines and the diagram for measuring vanish.
+
+I didn't try a real spreadsheet, a printer, a real phone or another browser.
