@@ -24,6 +24,9 @@ pub fn tightest_landings(tab: BrowserTab) -> List<Text> { tab.texts(css(".readou
 pub fn longest_reaches(tab: BrowserTab) -> List<Text> { tab.texts(css(".readout .reach")) }
 pub fn verdict_lines(tab: BrowserTab) -> List<Text> { tab.texts(css(".position .verdict p")) }
 
+// The page's own notices, and any that Stet shows for it.
+pub fn notices(tab: BrowserTab) -> List<Text> { tab.texts(css(":is(.toast, #notices) span")) }
+
 pub fn position(tab: BrowserTab) -> Text {
   "{tab.value("Car center, right of T1")}, {tab.value("Car sill, behind T1")}"
 }

@@ -1,6 +1,6 @@
 import json
 import test_tabs { BrowserTab, css, open_tab, wait }
-import ./helpers { gaps, longest_reaches, printed_stamps, tightest_landings, verdict_lines }
+import ./helpers { gaps, longest_reaches, notices, printed_stamps, tightest_landings, verdict_lines }
 import ./job { Job, sample_job }
 import ./sample
 
@@ -79,10 +79,6 @@ fn open_with(landings: List<Landing>) -> BrowserTab {
 }
 
 fn saved_job(tab: BrowserTab) -> Job? { Job.from_file(try tab.stored(:unsent, "job")) }
-
-fn notices(tab: BrowserTab) -> List<Text> {
-  tab.texts(css(".toast")).map(it => it.replace("×", "").trim())
-}
 
 fn row(tab: BrowserTab, name: Str) -> Text {
   Tape.all.map(tape => tab.value("{tape.label} at landing {name}")).join(",")

@@ -1,5 +1,7 @@
 import test_tabs { BrowserTab, css, open_tab }
-import ./helpers { enter, gaps, position, printed_stamps, tightest_landings, verdict_lines }
+import ./helpers {
+  enter, gaps, notices, position, printed_stamps, tightest_landings, verdict_lines,
+}
 
 with test_tabs
 
@@ -122,6 +124,32 @@ test "a repeated or blank name is refused" {
   enter(tab, "Name of landing 3", each("G", " "))
   tab.press("tab")
   expect readings(tab) == before and tab.is_disabled("Undo")
+}
+
+test "a landing's name that's too long or empty is refused, and she's told why" {
+  set_time_limit(120s)
+  refusal = "The name wasn't changed. Use 1 to 16 characters."
+  tab = open_tab("/")
+  for i, typed in ["Lower ground floor", ""] {
+    enter(tab, "Name of landing 8", typed)
+    expect tab.value("Name of landing 8") == "8"
+      and notices(tab) == List<Text>.filled(i + 1, refusal)
+  }
+
+  enter(tab, "Name of landing 8", "LOWER BASEMENT 2")
+  expect tab.value("T1 left at landing LOWER BASEMENT 2") == "372" and notices(tab).size == 2
+}
+
+test "a job's name that's too long is refused, and she's told why" {
+  set_time_limit(120s)
+  tab = open_tab("/")
+  enter(tab, "Job name", "St Mary's Hospital, East Wing, Bed Lift 2")
+  expect tab.value("Job name") == "Sample shaft"
+  expect notices(tab) == ["The job's name wasn't changed. Use at most 40 characters."]
+  enter(tab, "Job name", "St Marys Hospital, East Wing, Bed Lift 2")
+  expect notices(tab).size == 1
+  tab.reload()
+  expect tab.value("Job name") == "St Marys Hospital, East Wing, Bed Lift 2"
 }
 
 test "a name that would be stamped just like another is refused" {
