@@ -1,8 +1,8 @@
 import json
-import test_tabs { BrowserTab, css, open_tab }
-import ./helpers { change_elsewhere, enter, verdict_lines }
+import test_tabs { BrowserTab, open_tab }
+import ./helpers { change_elsewhere, enter, field_labels, verdict_lines }
 import ./lift { Lift }
-import ./survey { Landing, Survey, Tape }
+import ./survey { Landing, Survey }
 
 with test_tabs
 
@@ -46,11 +46,7 @@ fn changes_the_newest_job(tab: BrowserTab, steps: fn()) -> Bool {
 test "every field saves the same job, whether or not its tab has heard of another's save" {
   set_time_limit(120s)
   tab = open_tab("/")
-  labels = tab.texts(css("label:has(input:not([type]))"))
-    + Tape.all.map(tape => "{tape.label} at landing 3")
-    + ["Name of landing 3"]
-  expect labels.size >= 25
-  for label in labels {
+  for label in field_labels(tab) {
     figure = if label is "Rail height" | "Rail foot" | "Wire to rail tip" { "77" } else { "777" }
     expect changes_the_newest_job(tab, () => enter(tab, label, figure))
   }

@@ -1,5 +1,5 @@
-import test_tabs { BrowserTab, open_tab }
-import ./helpers { change_elsewhere, enter, verdict_lines }
+import test_tabs { BrowserTab, css, open_tab }
+import ./helpers { change_elsewhere, enter, field_labels, notices, verdict_lines }
 import ./job { Job, sample_job }
 
 with test_tabs
@@ -108,4 +108,25 @@ test "a refused measurement erases nothing else that another tab has just saved"
   change_elsewhere(tab, `"right":367`, `"right":360`)
   enter(tab, field.label, "777.5")
   expect tab.value(field.label) == "" and tab.value("T2 right at landing 3") == "360"
+}
+
+test "any field takes an entry, or gives one notice of what became of it and what would do" {
+  set_time_limit(240s)
+  typed = each("", "1".repeat(17), "é".repeat(41))
+  tab = open_tab("/")
+  for label in field_labels(tab) {
+    tab.store(:unsent, "job", json.encode(sample_job))
+    tab.type(label, "")
+    tab.paste(label, typed)
+    tab.press("enter")
+    if tab.value(css("input:focus")) == typed and saved_job(tab) != sample_job {
+      expect notices(tab).is_empty()
+      continue
+    }
+
+    expect notices(tab).size == 1
+    outcome = if saved_job(tab) == sample_job { "wasn't changed" } else { "is now empty" }
+    expect ["Enter", "Stay", "Use"].any(advice => notices(tab)[0].contains(" {outcome}. {advice} "))
+    tab.press_in("Dismiss", "enter")
+  }
 }

@@ -2,6 +2,7 @@ import json
 import test_tabs { BrowserTab, css }
 import ./job { Job, sample_job }
 import ./lift { Lift }
+import ./survey { Tape }
 
 pub const limit_labels: List<Text> = [
   "Car rail brackets",
@@ -45,6 +46,15 @@ pub fn printed_stamps(tab: BrowserTab) -> Text {
 pub fn enter(tab: BrowserTab, label: Str, text: Str) {
   tab.type(label, text)
   tab.press("enter")
+}
+
+// Every field that she types in, with landing 3's standing for the table's.
+pub fn field_labels(tab: BrowserTab) -> List<Text> {
+  labels = tab.texts(css("label:has(input:not([type]))"))
+    + Tape.all.map(tape => "{tape.label} at landing 3")
+    + ["Name of landing 3"]
+  expect labels.size >= 25
+  labels
 }
 
 pub fn empty_limits(tab: BrowserTab) {
