@@ -115,6 +115,7 @@ The outlines, and telling whether two names print alike, are only tested. Each e
 - Entries are whole millimeters. Nothing is rounded, and a notice says why an entry is refused.
 - A refused reading or T1 to T2 leaves that measurement missing, as emptying its field does, so the template is stamped. One Undo brings back the old figure, if there was one, but not after a reload. Inside a field, Ctrl+Z is the browser's and only undoes typing, so there it takes the Undo button.
 - A reading is also refused if another tab has just renamed or removed its landing. The old figure then goes if a landing with the same id still has it.
+- A landing's name has 1 to 16 characters, and the job's at most 40.
 - A refused size, position or name keeps its old value, and the template isn't stamped for that. The notice for a size stays until she closes it, or reloads the page.
 - What's in a field is entered when the page is printed, hidden or left, even if it's half typed. It's taken or refused like any other entry.
 - Undo during a drag only ends the drag.

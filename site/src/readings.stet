@@ -141,7 +141,7 @@ view Cell(landing: Landing, field: Str) {
       class="name"
       id="name-{landing.id}"
       aria-label="Name of landing {landing.name}"
-      value={landing.name}
+      value={landing.name[..]}
       on.change={rename(landing, value)}
     />
   } else {
@@ -187,7 +187,7 @@ pub view HowToMeasure() {
   </svg>
   <label class="entry">
     "Job name"
-    <input class="words" value={desk.job.title} on.change={retitle(value)}/>
+    <input class="words" value={desk.job.title[..]} on.change={retitle(value)}/>
   </label>
   <label class="entry">
     "T1 to T2"
