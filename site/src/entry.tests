@@ -130,3 +130,20 @@ test "any field takes an entry, or gives one notice of what became of it and wha
     tab.press_in("Dismiss", "enter")
   }
 }
+
+test "in any field, Ctrl+Z takes back her typing, and then does what Undo does" {
+  set_time_limit(240s)
+  tab = open_tab("/")
+  enter(tab, "T2 back at landing G", "777")
+  corrected = sample_with(Measurement.back_2, "777")
+  for label in field_labels(tab) {
+    was = tab.value(label)
+    tab.type(label, "12")
+    tab.press("ctrl+z")
+    expect tab.value(label) == was and saved_job(tab) == corrected
+    tab.press("ctrl+z")
+    expect tab.value("T2 back at landing G") == "1533" and saved_job(tab) == sample_job
+    tab.press("ctrl+shift+z")
+    expect tab.value("T2 back at landing G") == "777" and saved_job(tab) == corrected
+  }
+}

@@ -1,6 +1,8 @@
 import json
 import test_tabs { BrowserTab, css, open_tab, wait }
-import ./helpers { gaps, longest_reaches, notices, printed_stamps, tightest_landings, verdict_lines }
+import ./helpers {
+  gaps, longest_reaches, notices, printed_stamps, tightest_landings, verdict_lines,
+}
 import ./job { Job, sample_job }
 import ./sample
 

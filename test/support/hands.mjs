@@ -7,8 +7,9 @@ import { pasteText, print, untilTrue } from "./page.mjs";
 const modifierBits = { Ctrl: 2, Shift: 8 };
 const keyCodes = { Backspace: 8, Tab: 9, Enter: 13 };
 
+// A control goes by its label, or by its id if that label changes.
 const control = (label) => `[...document.querySelectorAll("input, button")]
-  .find((it) => (it.ariaLabel ?? it.labels[0]?.textContent ?? it.textContent) === ${JSON.stringify(label)})`;
+  .find((it) => [it.id, it.ariaLabel ?? it.labels[0]?.textContent ?? it.textContent].includes(${JSON.stringify(label)}))`;
 
 export async function takeHold(send) {
   const run = async (expression) => {
@@ -63,7 +64,8 @@ export async function takeHold(send) {
     // Gives a command such as "undo", as the browser's Edit menu does. The page hears no shortcut.
     command: (name) => send("Input.dispatchKeyEvent", { type: "rawKeyDown", commands: [name] }),
     value: (label) => run(`${control(label)}.value`),
-    focused: () => run("document.activeElement.ariaLabel ?? document.activeElement.labels?.[0]?.textContent"),
+    focus: (label) => run(`${control(label)}.focus()`),
+    isFocused: (label) => run(`${control(label)} === document.activeElement`),
     status: () => texts(".position .verdict p"),
     clearance: async (side) => (await texts(`.readout.${side} :is(.numeral, .where)`)).join(" at "),
     printedTexts: async () => (await print(send)).map((page) => page.marks.flatMap((it) => it.text ?? []).join(" ")),
