@@ -24,7 +24,13 @@ Text that has a tab or a line break (LF or CR LF) is a block when it's pasted in
 - **A skipped cell leaves its reading missing, even if there was a figure there.** The ticket says only "skipped", but nothing may go by a measurement that she has typed over: 280.5 pasted over 306 would otherwise print a clean template that goes by 306. The notice then also says how many readings were emptied.
 - A block that would run past T2 back or below the bottom landing isn't pasted at all, and changes nothing. Pasting never adds a landing.
 - Nor is a block pasted if another tab has just changed which landings it would cover. Either way, what she was typing stays in its field.
-- One press of Undo takes back a whole paste. While she's still in the field, that takes the Undo button, as it does for any entry.
+- One press of Undo takes back a whole paste.
+
+## Undo
+
+- In a field with typing that she hasn't yet entered, Ctrl+Z takes back all of that typing and nothing else, and Ctrl+Shift+Z does nothing. Enter, or leaving the field, enters it.
+- Anywhere else on the page, Ctrl+Z does what the Undo button does, and Ctrl+Shift+Z what Redo does. ⌘ works as Ctrl does.
+- The browser's own Undo, as in its Edit menu, takes back only such typing. Its Redo does nothing.
 
 ## Reaches
 
@@ -94,8 +100,10 @@ The proofs are about the arithmetic, and how the job changes. Several rules belo
 - Proved (`pasting.stet`, `job.stet`): once the text has been read into cells, a block goes in just when its first landing is there and it fits the table. Each cell then replaces the reading at its place, and a skipped one empties it. No other reading changes, nor the landings' names and order, T1 to T2, or anything else in the job. A block that doesn't fit changes nothing.
 - Only tested: reading the text into cells, that the block starts at the field that she's in, and the notices. `test/paste.mjs` pastes over half-typed text from Chromium's own clipboard. No real spreadsheet has been tried.
 
+**A finished entry is taken back only as the Undo button would do it, and the status and the sheets follow at once.**
+- Only tested: the keys in every field, and (`test/undo.mjs`, `test/undo_model.mjs`) real keys and Chromium's own commands. The second script takes 400 random steps in eight kinds of field, and checks each against a model.
+
 **Nothing goes by a measurement that she has typed over, or by another shaft's.**
-- Known bug (REVIEWS.md): Ctrl+Z in a field can put back a figure that she typed over in another field, with no notice. Use the Undo button.
 - Proved (`job.stet`): setting or emptying a reading, or T1 to T2, replaces that measurement and alters no other.
 - Proved (`job.stet`): the blank job that's made for a new shaft doesn't depend on the last shaft's measurements. That **Start a new shaft** opens that job, and that it has no measurements, are only tested.
 - Proved (`survey.stet`, `clearance.stet`, `verdict.stet`): while T1 to T2 is missing, the right, front and back have no clearance and fail no landing, the left still counts, and a warning says what's missing.
@@ -113,7 +121,7 @@ The outlines, and telling whether two names print alike, are only tested. Each e
 ## What was decided where the brief is silent
 
 - Entries are whole millimeters. Nothing is rounded, and a notice says why an entry is refused.
-- A refused reading or T1 to T2 leaves that measurement missing, as emptying its field does, so the template is stamped. One Undo brings back the old figure, if there was one, but not after a reload. Inside a field, Ctrl+Z is the browser's and only undoes typing, so there it takes the Undo button.
+- A refused reading or T1 to T2 leaves that measurement missing, as emptying its field does, so the template is stamped. One Undo brings back the old figure, if there was one, but not after a reload.
 - A reading is also refused if another tab has just renamed or removed its landing. The old figure then goes if a landing with the same id still has it.
 - A landing's name has 1 to 16 characters, and the job's at most 40.
 - A refused size, position or name keeps its old value, and the template isn't stamped for that. The notice for a size stays until she closes it, or reloads the page.
@@ -143,7 +151,7 @@ The outlines, and telling whether two names print alike, are only tested. Each e
 
 ## The code
 
-It's in `site/src`. The rules have no vars or views: `survey`, `lift`, `geometry`, `clearance`, `reach`, `verdict`, `centering`, `pasting`, `job`, `wires`, `strips`, `paper`, `schedule`, `printout` and `lettering`. `suiting` is only for the proof of centering. `desk` holds the open job, and `app` puts the views together.
+It's in `site/src`. The rules have no vars or views: `survey`, `lift`, `geometry`, `clearance`, `reach`, `verdict`, `centering`, `pasting`, `job`, `wires`, `strips`, `paper`, `schedule`, `printout` and `lettering`. `suiting` is only for the proof of centering. `desk` holds the open job, every field that she types in is an `entry.Field`, and `app` puts the views together.
 
 It uses Stet's look, data table, zoomable, undo, menus, dialog, toasts, shortcuts and icons. It leaves these:
 - **The data table's grid.** It scrolls the page when it's first pressed, and in a test that sent a double click, and its reading, to the wrong landing. The cells are plain fields instead.

@@ -61,3 +61,16 @@ await fromSample(async (page) => {
   assert.equal(await page.value(left), "280");
   assert.deepEqual([await page.value(back), await page.clearance("back")], ["1470", "57 at landing 6"]);
 });
+
+// A figure counts if she types it again after undoing it, though the browser sees no change.
+await fromSample(async (page) => {
+  for (const key of ["Enter", "Tab"]) {
+    await page.typeOver(left, "280");
+    await page.press("Enter");
+    await page.typeOver(left, "12");
+    for (const each of ["Ctrl+Z", "Ctrl+Z", "Ctrl+A", ..."280", key]) await page.press(each);
+    await shows(page.status, ["Fails at landing 3"]);
+    await page.press("Ctrl+Z");
+    await shows(page.status, ["Fits all 9 landings"]);
+  }
+});

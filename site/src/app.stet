@@ -1,5 +1,4 @@
 import widgets/dialog
-import widgets/shortcuts { Command }
 import widgets/toasts
 import ./desk
 import ./job_menu
@@ -10,6 +9,7 @@ import ./profile { Profile }
 import ./readings { HowToMeasure, Readings }
 import ./sizes { Sizes }
 import ./template { PrintedSheets, Template }
+import ./undo_keys
 
 // No control asks to change a measurement, but for those that are there to enter one or open a job.
 claim never uses desk.amend except [
@@ -22,17 +22,8 @@ claim never uses desk.amend except [
   job_menu.replace_with,
 ]
 
-type Shortcut = undo | redo
-
-const commands = [
-  Command { id: Shortcut.undo, label: "Undo", keys: "mod+z" },
-  Command { id: Shortcut.redo, label: "Redo", keys: "mod+shift+z" },
-]
-
-var listener = shortcuts.Listener()
-
 fn press(event: KeyEvent) {
-  match @listener.press(event, commands) else return {
+  match undo_keys.press(event) else return {
     :undo => desk.step_back()
     :redo => desk.step_forward()
   }

@@ -3,7 +3,7 @@ import icons { Icon }
 import extra/data_table { Table }
 import widgets/toasts
 import ./desk
-import ./entry
+import ./entry { Field }
 import ./job { Title }
 import ./pasting { Paste }
 import ./survey { End, Landing, Name, Reading, Span, Tape, as_printed }
@@ -128,21 +128,21 @@ pub view Readings() {
 
 view Cell(landing: Landing, field: Str) {
   if Tape.from_name(field) is some(tape) {
-    <input
+    <Field
       aria-label={label_of(landing.name, tape)}
       inputmode="numeric"
       placeholder="—"
-      value={figure_of(landing, tape)}
-      on.change={record(landing, tape, value)}
+      text={figure_of(landing, tape)}
+      on.enter={record(landing, tape, value)}
       on.paste={paste(landing, tape, event)}
     />
   } else if field == "name" {
-    <input
+    <Field
       class="name"
       id="name-{landing.id}"
       aria-label="Name of landing {landing.name}"
-      value={landing.name[..]}
-      on.change={rename(landing, value)}
+      text={landing.name}
+      on.enter={rename(landing, value)}
     />
   } else {
     <button
@@ -187,15 +187,15 @@ pub view HowToMeasure() {
   </svg>
   <label class="entry">
     "Job name"
-    <input class="words" value={desk.job.title[..]} on.change={retitle(value)}/>
+    <Field class="words" text={desk.job.title} on.enter={retitle(value)}/>
   </label>
   <label class="entry">
     "T1 to T2"
-    <input
+    <Field
       inputmode="numeric"
       placeholder="—"
-      value={desk.job.survey.span.map(mm => "{mm}") else ""}
-      on.change={set_span(value)}
+      text={desk.job.survey.span.map(mm => "{mm}") else ""}
+      on.enter={set_span(value)}
     />
   </label>
 }
