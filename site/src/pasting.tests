@@ -205,6 +205,30 @@ test "a block that doesn't fit leaves the readings, and what she was typing" wit
   expect row(tab, "G") == "340,327,266,256,1521,1533"
 }
 
+const has_quote = "Nothing was pasted. Take any quotes and line breaks out of the cells."
+
+test "a block with a quote isn't pasted, and goes in once the quote is out" with test_tabs {
+  set_time_limit(120s)
+  (tab, field) = (open_with(sample.shaft.landings), "T1 left at landing 4")
+  for text in [
+    "\"n/a\nredo\"\n280\n314\n",
+    "319\t349\t255\t262\t1529\t\"n/a\nredo\"\r\n280\t367\t268\t277\t1516\t1507\r\n",
+    "319\n\"\n314\n",
+    // This one wouldn't fit either.
+    "1\t2\t3\t4\t5\t6\t7\"",
+  ] {
+    tab.paste(field, text)
+    expect notices(tab) == [has_quote] and tab.value(field) == "319"
+    expect saved_job(tab) == sample_job and tab.is_disabled("Undo")
+    wait(20s)
+  }
+
+  tab.paste(field, "n/a\n280\n314\n")
+  expect ["4", "3", "2", "1"].map(it => tab.value("T1 left at landing {it}"))
+    == ["", "280", "314", "329"]
+  expect verdict_lines(tab) == ["Fails at landing 3", "Readings missing at landing 4"]
+}
+
 test "a block reaches rows that are out of sight" with test_tabs {
   set_time_limit(120s)
   tab = open_with(List.filled_by(60, i => Landing { id: u32(i), name: "{60 - i}" }))
