@@ -59,6 +59,51 @@ test "pasting a block is like typing each of its cells" (top: Row, first: Tape, 
   expect survey == typed_by_hand(top, first, rows)
 }
 
+table Piece | text: Str {
+  word      | "redo"
+  figure    | "280"
+  quote     | "\""
+  tab       | "\t"
+  lf        | "\n"
+  cr_lf     | "\r\n"
+}
+
+// A spreadsheet that's small enough to fit the table, so that a stray figure would show.
+type SheetCell = List<Piece> where it.size <= 3
+type SheetRow = List<SheetCell> where 1 <= it.size <= 3
+type Spreadsheet = List<SheetRow> where 1 <= it.size <= 4
+
+fn text_of(cell: SheetCell) -> Text { cell.map(piece => piece.text).join("") }
+
+// Every spreadsheet quotes a cell that has a tab or a line break, and some one that has a quote.
+fn as_copied(cell: SheetCell, quotes_quotes: Bool) -> Text {
+  is_quoted = cell.any(it => it is :tab | :lf | :cr_lf or (it == :quote and quotes_quotes))
+  if is_quoted { "\"" + text_of(cell).replace("\"", "\"\"") + "\"" } else { text_of(cell) }
+}
+
+// It's none if the block is refused.
+fn pasted_at_top(text: Str) -> Survey? {
+  paste = Paste.read("8", :left, text) else panic("it has a line break")
+  var survey = sample.shaft
+  paste.enter_in(edit survey)
+  survey
+}
+
+test "a spreadsheet's figures go to their own rows' landings, or nowhere" (sheet: Spreadsheet) {
+  (quotes_quotes, line_break) = (each(false, true), each("\n", "\r\n"))
+  lines = sheet.map(cells => cells.map(cell => as_copied(cell, quotes_quotes)).join("\t"))
+  if pasted_at_top(lines.join(line_break) + line_break) is some(survey) {
+    var rows = List<Cells>()
+    for cells in sheet {
+      rows.push(cells.map(cell => Reading.of(try text_of(cell).trim().to_int())))
+    }
+
+    expect survey == typed_by_hand(0, :left, rows)
+  } else {
+    expect sheet.any(cells => cells.any(cell => cell.any(it => it is not :word | :figure)))
+  }
+}
+
 test "a block may reach the table's edges, but no cell may pass them, even a blank" {
   (landing, tape, text, top) = each<(Name, Tape, Text, Size?)>(
     ("1", Tape.back_1, "1\t2\n3\t4\n", 7),
