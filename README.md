@@ -21,9 +21,11 @@ Text that has a tab or a line break (LF or CR LF) is a block when it's pasted in
 
 - The first cell goes in that field, in place of anything half typed. The rest go rightward and downward, even to rows that are out of sight. A short row fills only as far as it goes.
 - Spaces around a figure don't matter. A cell that isn't a whole number from 0 to 9999 is skipped, and the others still go in their own places. One notice counts both.
-- **A skipped cell leaves its reading missing, even if there was a figure there.** The ticket says only "skipped", but nothing may go by a measurement that she has typed over: 280.5 pasted over 306 would otherwise print a clean template that goes by 306. The notice then also says how many readings were emptied.
+- **`1,516` and `306.0` are skipped,** so copy figures with no thousands separator or decimals.
+- **A skipped cell empties the reading that it covers,** even if the cell is blank. The notice then also says how many readings were emptied.
+- **A block with a straight double quote (") anywhere in it isn't pasted at all.** A spreadsheet puts quotes round a cell that has a line break, and the page doesn't guess what one means. The notice asks her to take any quotes and line breaks out of the cells, even if the block also wouldn't fit.
 - A block that would run past T2 back or below the bottom landing isn't pasted at all, and changes nothing. Pasting never adds a landing.
-- Nor is a block pasted if another tab has just changed which landings it would cover. Either way, what she was typing stays in its field.
+- Nor is a block pasted if another tab has just changed which landings it would cover. Whenever a block is refused, what she was typing stays in its field.
 - One press of Undo takes back a whole paste.
 
 ## Undo
@@ -98,7 +100,8 @@ The proofs are about the arithmetic, and how the job changes. Several rules belo
 
 **Each pasted figure goes to its own place, a paste alters nothing outside its block, and one Undo takes it back.**
 - Proved (`pasting.stet`, `job.stet`): once the text has been read into cells, a block goes in just when its first landing is there and it fits the table. Each cell then replaces the reading at its place, and a skipped one empties it. No other reading changes, nor the landings' names and order, T1 to T2, or anything else in the job. A block that doesn't fit changes nothing.
-- Only tested: reading the text into cells, that the block starts at the field that she's in, and the notices. `test/paste.mjs` pastes over half-typed text from Chromium's own clipboard. No real spreadsheet has been tried.
+- Only tested: reading the text into cells, and refusing quotes. Generated spreadsheets, with quotes, tabs and line breaks in their cells, have to be refused or put each figure in its own row's landing. That takes it that rows end in LF or CR LF, and that a cell's own line break is quoted.
+- Only tested: that the block starts at the field that she's in, and the notices. `test/paste.mjs` pastes over half-typed text from Chromium's own clipboard. No real spreadsheet has been tried.
 
 **A finished entry is taken back only as the Undo button would do it, and the status and the sheets follow at once.**
 - Only tested: the keys in every field, and (`test/undo.mjs`, `test/undo_model.mjs`) real keys and Chromium's own commands. The second script takes 400 random steps in eight kinds of field, and checks each against a model.
@@ -155,7 +158,7 @@ It's in `site/src`. The rules have no vars or views: `survey`, `lift`, `geometry
 
 It uses Stet's look, data table, zoomable, undo, menus, dialog, toasts, shortcuts and icons. It leaves these:
 - **The data table's grid.** It scrolls the page when it's first pressed, and in a test that sent a double click, and its reading, to the wrong landing. The cells are plain fields instead.
-- **The data table's `clipboard_text` and `cells`, for pasting.** The first reads quotes, so two ditto marks would join their rows and move every figure below. The second lays texts over a grid's selection, and claims nothing of where they go.
+- **The data table's `clipboard_text` and `cells`, for pasting.** The first reads quotes, so it would take two ditto marks for one cell, and move every figure below. The second lays texts over a grid's selection, and claims nothing of where they go.
 - **The data table, for the clearance chart, the key sheet and the schedule.** Their figures are parts of SVG drawings.
 - **Zoomable, for the plan,** where a drag moves the car. It's used for the sheet's preview.
 - **Sortable,** since floors don't change order. A landing is added at the top or the bottom.

@@ -6,9 +6,13 @@ import ./survey { Landing, Name, Reading, Survey, Tape }
 // reading missing, since she wouldn't have pasted over a figure that was right.
 pub data Paste { landing: Name, tape: Tape, rows: List<List<Reading?>> }
 
-// It's none if the text isn't a block.
+pub type HasQuote {}
+
+// It's none if the text isn't a block. A quote may be a ditto mark, or may hold a cell's own line
+// breaks and tabs, so there's no telling which row a figure after it is in.
 pub fn Paste.read(landing: Name, tape: Tape, text: Str) -> Paste? {
   if not text.has('\t') and not text.has('\n') { return none }
+  if text.has('"') { fail HasQuote {} }
   rows = text.lines().map(line => line.split('\t').list().map(cell => read_cell(cell)))
   Paste { landing, tape, rows }
 }

@@ -26,8 +26,9 @@ test "a cell is a whole number from 0 to 9999, or it's skipped" {
   expect rows_of("1\t{bad}\t3") == [[1, none, 3]]
 }
 
-test "a ditto mark quotes nothing, so the rows after it keep their places" {
-  expect rows_of("\"\t1\n\"\t2\n3") == [[none, 1], [none, 2], [3]]
+test "a straight double quote refuses a block, and no other kind does" {
+  expect rows_of(each("\"\t1\n\"\t2\n3", "1\t12\"")) fails HasQuote {}
+  expect rows_of("“\t1\n”\t2\n'\t3") == [[none, 1], [none, 2], [none, 3]]
 }
 
 type Row = Int where 0 <= it <= 8
@@ -83,7 +84,7 @@ fn as_copied(cell: SheetCell, quotes_quotes: Bool) -> Text {
 
 // It's none if the block is refused.
 fn pasted_at_top(text: Str) -> Survey? {
-  paste = Paste.read("8", :left, text) else panic("it has a line break")
+  paste = (Paste.read("8", :left, text) catch _ { return none }) else panic("it has a line break")
   var survey = sample.shaft
   paste.enter_in(edit survey)
   survey
@@ -242,10 +243,11 @@ test "a block that doesn't fit isn't pasted, and a short row stops short" with t
   expect row(tab, "1") == "300,310,250,,," and row(tab, "G") == "320,,,,,"
 }
 
-test "a block that doesn't fit leaves the readings, and what she was typing" with test_tabs {
+test "a block that's refused leaves the readings, and what she was typing" with test_tabs {
+  set_time_limit(120s)
   (tab, field) = (open_tab("/"), "T1 left at landing G")
   tab.type(field, "340")
-  tab.paste(field, "n/a\t5\n310")
+  tab.paste(field, each("n/a\t5\n310", "5\t\""))
   tab.press("tab")
   expect row(tab, "G") == "340,327,266,256,1521,1533"
 }
@@ -289,6 +291,7 @@ test "other text, and other fields, paste as text" with test_tabs {
   set_time_limit(120s)
   (field, text) = each(
     ("T1 left at landing 3", "90"),
+    ("T1 left at landing 3", "90\""),
     ("T1 to T2", "90\t"),
     ("Car width", "90\t"),
     ("Job name", "90\t7"),

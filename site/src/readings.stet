@@ -71,7 +71,12 @@ fn renamed_elsewhere(landing: Landing, tape: Tape) -> Name? {
 }
 
 fn paste(landing: Landing, tape: Tape, event: TextEvent) {
-  block = Paste.read(landing.name, tape, event.text) else return
+  read = Paste.read(landing.name, tape, event.text) catch _ {
+    event.prevent_default()
+    return entry.refuse_block("Take any quotes and line breaks out of the cells.")
+  }
+
+  block = read else return
   event.prevent_default()
 
   // Otherwise a row of the block could go to another landing than the one that she saw there.
