@@ -31,6 +31,11 @@ test "a straight double quote refuses a block, and no other kind does" {
   expect rows_of("“\t1\n”\t2\n'\t3") == [[none, 1], [none, 2], [none, 3]]
 }
 
+test "a block whose rows end in a lone CR is refused, unless it has only one" {
+  expect rows_of(each("290\t383\r300\t372", "\t\r3\r")) fails _
+  expect rows_of("290\t383\r") == [[290, 383]]
+}
+
 type Row = Int where 0 <= it <= 8
 type Cells = List<Reading?> where 1 <= it.size <= 7
 type Rows = List<Cells> where 1 <= it.size <= 10
@@ -82,16 +87,16 @@ fn as_copied(cell: SheetCell, quotes_quotes: Bool) -> Text {
   if is_quoted { "\"" + text_of(cell).replace("\"", "\"\"") + "\"" } else { text_of(cell) }
 }
 
-// It's none if the block is refused.
+// It's none if the text isn't a block, or is refused.
 fn pasted_at_top(text: Str) -> Survey? {
-  paste = (Paste.read("8", :left, text) catch _ { return none }) else panic("it has a line break")
+  paste = try (Paste.read("8", :left, text) catch _ { none })
   var survey = sample.shaft
   paste.enter_in(edit survey)
   survey
 }
 
 test "a spreadsheet's figures go to their own rows' landings, or nowhere" (sheet: Spreadsheet) {
-  (quotes_quotes, line_break) = (each(false, true), each("\n", "\r\n"))
+  (quotes_quotes, line_break) = (each(false, true), each("\n", "\r\n", "\r"))
   lines = sheet.map(cells => cells.map(cell => as_copied(cell, quotes_quotes)).join("\t"))
   if pasted_at_top(lines.join(line_break) + line_break) is some(survey) {
     var rows = List<Cells>()
@@ -101,7 +106,8 @@ test "a spreadsheet's figures go to their own rows' landings, or nowhere" (sheet
 
     expect survey == typed_by_hand(0, :left, rows)
   } else {
-    expect sheet.any(cells => cells.any(cell => cell.any(it => it is not :word | :figure)))
+    expect line_break == "\r"
+      or sheet.any(cells => cells.any(cell => cell.any(it => it is not :word | :figure)))
   }
 }
 
