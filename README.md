@@ -24,6 +24,7 @@ Text that has a tab or a line break (LF or CR LF) is a block when it's pasted in
 - **`1,516` and `306.0` are skipped,** so copy figures with no thousands separator or decimals.
 - **A skipped cell empties the reading that it covers,** even if the cell is blank. The notice then also says how many readings were emptied.
 - **A block with a straight double quote (") anywhere in it isn't pasted at all.** A spreadsheet puts quotes round a cell that has a line break, and the page doesn't guess what one means. The notice asks her to take any quotes and line breaks out of the cells, even if the block also wouldn't fit.
+- A block whose rows are parted only by lone CRs is refused in the same way, since it would read as one long row.
 - A block that would run past T2 back or below the bottom landing isn't pasted at all, and changes nothing. Pasting never adds a landing.
 - Nor is a block pasted if another tab has just changed which landings it would cover. Whenever a block is refused, what she was typing stays in its field.
 - One press of Undo takes back a whole paste.
@@ -100,7 +101,7 @@ The proofs are about the arithmetic, and how the job changes. Several rules belo
 
 **Each pasted figure goes to its own place, a paste alters nothing outside its block, and one Undo takes it back.**
 - Proved (`pasting.stet`, `job.stet`): once the text has been read into cells, a block goes in just when its first landing is there and it fits the table. Each cell then replaces the reading at its place, and a skipped one empties it. No other reading changes, nor the landings' names and order, T1 to T2, or anything else in the job. A block that doesn't fit changes nothing.
-- Only tested: reading the text into cells, and refusing quotes. Generated spreadsheets, with quotes, tabs and line breaks in their cells, have to be refused or put each figure in its own row's landing. That takes it that rows end in LF or CR LF, and that a cell's own line break is quoted.
+- Only tested: reading the text into cells, and refusing quotes. Generated spreadsheets, with quotes, tabs and line breaks in their cells, have to be refused or put each figure in its own row's landing. That assumes that a spreadsheet quotes a cell's own tabs and line breaks.
 - Only tested: that the block starts at the field that she's in, and the notices. `test/paste.mjs` pastes over half-typed text from Chromium's own clipboard. No real spreadsheet has been tried.
 
 **A finished entry is taken back only as the Undo button would do it, and the status and the sheets follow at once.**

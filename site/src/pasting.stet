@@ -6,13 +6,19 @@ import ./survey { Landing, Name, Reading, Survey, Tape }
 // reading missing, since she wouldn't have pasted over a figure that was right.
 pub data Paste { landing: Name, tape: Tape, rows: List<List<Reading?>> }
 
-pub type HasQuote {}
+// There's no telling which of the spreadsheet's rows a figure is in.
+pub type UnclearRows {}
 
-// It's none if the text isn't a block. A quote may be a ditto mark, or may hold a cell's own line
-// breaks and tabs, so there's no telling which row a figure after it is in.
+// It's none if the text isn't a block.
 pub fn Paste.read(landing: Name, tape: Tape, text: Str) -> Paste? {
   if not text.has('\t') and not text.has('\n') { return none }
-  if text.has('"') { fail HasQuote {} }
+
+  // A quote may be a ditto mark, or may hold a cell's own line breaks and tabs.
+  if text.has('"') { fail UnclearRows {} }
+
+  // With no LF, a CR may be how this spreadsheet ends a row.
+  if not text.has('\n') and (text.strip_suffix("\r") else text).has('\r') { fail UnclearRows {} }
+
   rows = text.lines().map(line => line.split('\t').list().map(cell => read_cell(cell)))
   Paste { landing, tape, rows }
 }

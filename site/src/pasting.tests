@@ -27,12 +27,12 @@ test "a cell is a whole number from 0 to 9999, or it's skipped" {
 }
 
 test "a straight double quote refuses a block, and no other kind does" {
-  expect rows_of(each("\"\t1\n\"\t2\n3", "1\t12\"")) fails HasQuote {}
+  expect rows_of(each("\"\t1\n\"\t2\n3", "1\t12\"")) fails UnclearRows {}
   expect rows_of("“\t1\n”\t2\n'\t3") == [[none, 1], [none, 2], [none, 3]]
 }
 
 test "a block whose rows end in a lone CR is refused, unless it has only one" {
-  expect rows_of(each("290\t383\r300\t372", "\t\r3\r")) fails _
+  expect rows_of(each("290\t383\r300\t372", "\t\r3\r")) fails UnclearRows {}
   expect rows_of("290\t383\r") == [[290, 383]]
 }
 
