@@ -1,5 +1,5 @@
 import json
-import test_tabs { BrowserTab, open_tab }
+import test_tabs { BrowserTab, css, open_tab }
 import ./helpers { change_elsewhere, enter, field_labels, verdict_lines }
 import ./lift { Lift }
 import ./survey { Landing, Survey }
@@ -124,4 +124,32 @@ test "a block isn't pasted if another tab has just changed which landings it cov
   tab.paste("T1 left at landing 3", "290\n300")
   expect tab.is_visible("Nothing was pasted. Another tab has changed the landings.")
   expect tab.stored(:unsent, "job") == before and tab.is_disabled("Undo")
+}
+
+const unsaved = "Your changes couldn't be saved on this device."
+
+fn dismiss_all(tab: BrowserTab) {
+  while tab.is_visible("Dismiss") { tab.press_in("Dismiss", "enter") }
+}
+
+test "she's warned of each change that isn't saved, until one is" {
+  set_time_limit(120s)
+  tab = open_tab("/")
+  for key in ["right", "left"] { tab.press_in(css("#plan"), key) }
+  tab.set_storage_full(true)
+  enter(tab, "Job name", "Sample shaft, second survey")
+  expect tab.is_visible(unsaved)
+  dismiss_all(tab)
+  enter(tab, "T1 left at landing 3", "280")
+  expect tab.is_visible(unsaved)
+  tab.set_printing(true)
+  expect not tab.is_visible(unsaved)
+  tab.set_printing(false)
+
+  tab.set_storage_full(false)
+  enter(tab, "T1 left at landing 2", "310")
+  expect not tab.is_visible(unsaved)
+  tab.reload()
+  expect tab.value("Job name") == "Sample shaft, second survey"
+  expect tab.value("T1 left at landing 3") == "280" and tab.value("T1 left at landing 2") == "310"
 }
