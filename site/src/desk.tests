@@ -153,3 +153,55 @@ test "she's warned of each change that isn't saved, until one is" {
   expect tab.value("Job name") == "Sample shaft, second survey"
   expect tab.value("T1 left at landing 3") == "280" and tab.value("T1 left at landing 2") == "310"
 }
+
+// One way to make each kind of change. In this order, each alters the job.
+type Edit =
+  | reading
+  | paste
+  | name
+  | size
+  | nudge
+  | center
+  | paper
+  | undo
+  | redo
+  | add
+  | remove
+  | new_shaft
+
+fn make(tab: BrowserTab, kind: Edit) {
+  match kind {
+    :reading => enter(tab, "T1 left at landing 3", "280")
+    :paste => tab.paste("T1 left at landing 2", "300\t372")
+    :name => enter(tab, "Name of landing G", "Ground")
+    :size => enter(tab, "Car depth", "1340")
+    :nudge => tab.press_in(css("#plan"), "right")
+    :center => tab.click("Center the car")
+    :paper => tab.type("Paper", "A3")
+    :undo => tab.click("Undo")
+    :redo => tab.click("Redo")
+    :add => tab.click("Add a landing above")
+    :remove => tab.click("Remove landing 4")
+    :new_shaft => for label in ["Job", "Start a new shaft", "Replace"] { tab.click(label) }
+  }
+}
+
+test "after any change, the warning shows just if that change wasn't saved" {
+  set_time_limit(240s)
+  (period, phase) = each((1, 0), (2, 0), (2, 1))
+  (tab, with_room) = (open_tab("/"), open_tab("/", browser: "another"))
+  tab.resize(390, 740)
+  for i, kind in Edit.all {
+    is_full = i % period == phase
+    tab.set_storage_full(is_full)
+    make(with_room, kind)
+    make(tab, kind)
+    expect (tab.stored(:unsent, "job") != with_room.stored(:unsent, "job")) == is_full
+    expect tab.is_visible(unsaved) == is_full
+    if is_full {
+      expect 0.0 <= tab.bounding_box(css("[role=alert]")).y < 700.0
+    }
+
+    dismiss_all(tab)
+  }
+}
