@@ -107,6 +107,9 @@ The proofs are about the arithmetic, and how the job changes. Several rules belo
 **A finished entry is taken back only as the Undo button would do it, and the status and the sheets follow at once.**
 - Only tested: the keys in every field, and (`test/undo.mjs`, `test/undo_model.mjs`) real keys and Chromium's own commands. The second script takes 400 random steps in eight kinds of field, and checks each against a model.
 
+**While the page is open, she's told of every change that isn't saved.**
+- Only tested: twelve kinds of change, each with the storage full and with room, against a second browser that saves them all.
+
 **Nothing goes by a measurement that she has typed over, or by another shaft's.**
 - Proved (`job.stet`): setting or emptying a reading, or T1 to T2, replaces that measurement and alters no other.
 - Proved (`job.stet`): the blank job that's made for a new shaft doesn't depend on the last shaft's measurements. That **Start a new shaft** opens that job, and that it has no measurements, are only tested.
@@ -140,6 +143,7 @@ The outlines, and telling whether two names print alike, are only tested. Each e
 - A missing reading also stamps the template, and the walls that are measured at that landing still count. So do sizes that conflict: a door wider than the car, a car wider than its gauge, rails behind the car, or parts that collide. A rail counts as the rectangle around it.
 - A frame that can't be put together is stamped too. That's when the counterweight's rails are less than 100 mm from the car's, so that their boards overlap, or a wire is within 80 mm of the center line, under the spine.
 - The frame needn't clear the walls or the trial lines, and isn't stamped for that. The spine reaches 70 mm in front of the sill and 110 mm behind the last rails, and a rail board 18 mm past its rails. The key sheet says to trim any board that meets a wall or a trial line, but not which will, or whether the cut would reach a notch.
+- If a change can't be saved, as when the browser's storage is full, a red band across the top of the window says so. It can't be dismissed, goes once a save succeeds, and never prints. The page keeps the changes until it's closed, so the next save has them all, and so does **Save to a file**. If the first save to fail is of typing that's entered as she closes or reloads the page, the band comes too late.
 - A saved job that can't be read isn't offered as a file. The page shows the sample and says so. At the next change, the old text is set aside in the browser's storage as `job.unread`, which no control reaches.
 - A new shaft keeps the lift's sizes, limits and position, but none of the last shaft's measurements.
 - While T1 to T2 is missing, only the left has a clearance or can fail, since it's measured from T1 alone. No walls are drawn, T2 isn't drawn and has no distances, and **Center the car** leaves the car where it is. The template is stamped "T1 to T2 hasn't been measured".

@@ -29,6 +29,16 @@ button { font-weight: 400; box-shadow: none }
 .page button:not([class], [role], .toast *):hover { background: #f1f1f1 }
 .toast { border: var(--hairline); background: white; box-shadow: none }
 .toast[data-kind="error"] { border-color: var(--alarm) }
+/* This stays in sight, and takes no room, so that nothing moves under a click as it comes and goes. */
+.unsaved {
+  position: fixed;
+  z-index: 100;
+  inset: 0 0 auto;
+  background: var(--alarm);
+  color: white;
+  line-height: 1.375rem;
+  text-align: center;
+}
 .actions { display: flex; align-items: center; gap: .5rem 1rem; margin-top: 1rem }
 .actions button { flex: none }
 

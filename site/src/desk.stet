@@ -10,6 +10,7 @@ live saved = storage.slot(
   sample_job,
   from_text: Job.from_file,
   area: :unsent,
+  shows_notice: false,
   on.outside_change: forget_history(),
 )
 
@@ -17,6 +18,7 @@ var history = History<Job>.new()
 
 pub live job = @saved.value
 pub live is_unreadable = @saved.is_unreadable
+pub live is_unsaved = @saved.has_failed
 
 // Where the car is while it's being dragged. The job changes only when she lets go.
 pub var held_at: Position? = none

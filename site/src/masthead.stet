@@ -30,4 +30,7 @@ pub view Masthead() {
       "The job saved in this browser couldn't be read, so this is the sample."
     </p>
   }
+  if desk.is_unsaved {
+    <p class="unsaved" role="alert">"Your changes couldn't be saved on this device."</p>
+  }
 }
