@@ -5,7 +5,7 @@ import ./helpers {
   verdict_lines,
 }
 import ./job { Job, sample_job }
-import ./survey { Landing, Survey }
+import ./survey { Landing, Survey, Tape }
 
 with test_tabs
 
@@ -15,6 +15,19 @@ test "the page fits a phone, with every reading in full" {
   expect not tab.overflows_horizontally(css("html"))
   expect tab.bounding_box(css("#plan")).width > 300.0
   expect not tab.overflows_horizontally("T1 back at landing 6")
+}
+
+test "on a small phone, each of the 54 readings shows whole" {
+  set_time_limit(120s)
+  tab = open_tab("/")
+  for tape in Tape.all { enter(tab, "{tape.label} at landing 3", "8888") }
+  tab.focus("Job name")
+  fields = css(".readings input:not(.name)")
+  for width in [320, 340, 360] {
+    tab.resize(width, 740)
+    expect tab.count(fields) == 54 and not tab.overflows_horizontally(fields)
+    expect not tab.overflows_horizontally(css("html"))
+  }
 }
 
 test "the worst of 120 landings counts, though its row is out of sight" {
