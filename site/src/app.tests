@@ -5,6 +5,7 @@ import ./helpers {
   verdict_lines,
 }
 import ./job { Job, sample_job }
+import ./lift { Position }
 import ./survey { Landing, Survey, Tape }
 
 with test_tabs
@@ -26,6 +27,30 @@ test "on a small phone, each of the 54 readings shows whole" {
   for width in [320, 340, 360] {
     tab.resize(width, 740)
     expect tab.count(fields) == 54 and not tab.overflows_horizontally(fields)
+    expect not tab.overflows_horizontally(css("html"))
+  }
+}
+
+// A tall shaft's table has a scroll bar, and the layout changes after 704 and 1088 px.
+test "at any width from 320 px, every field shows all of its longest figure" {
+  set_time_limit(120s)
+  landings = List.filled_by(each(1, 30), i => {
+    var landing = Landing { id: u32(i), name: "{i}".pad_start(16, fill: 'W') }
+    for tape in Tape.all { landing = landing.with_reading(tape, 8888) }
+    landing
+  })
+
+  tab = open_tab("/")
+  tab.store(:unsent, "job", json.encode(Job {
+    ..sample_job,
+    survey: Survey { span: 8888, landings },
+    position: Position { across: -20_000, back: -20_000 },
+  }))
+
+  figures = css("input[inputmode]")
+  for width in [320, 325, 330, 335, 345, 350, 355, 375, 390, 430, 600, 704, 705, 1088, 1089, 1920] {
+    tab.resize(width, 740)
+    expect tab.count(figures) >= 26 and not tab.overflows_horizontally(figures)
     expect not tab.overflows_horizontally(css("html"))
   }
 }
