@@ -155,6 +155,7 @@ The outlines, and telling whether two names print alike, are only tested. Each e
 - In the schedule, a landing's reach that's over its limit is red, bold and boxed. The row of longest reaches isn't marked again.
 - If no position keeps all the limits, centering ignores them all, even one that it could have kept.
 - Beside the plan, a long list of landings that tie is cut short. The chart has every clearance, and the schedule every reach.
+- From 320 px wide, every digit of a reading shows. The table scrolls sideways if it has to, and the page doesn't: a long clearance is drawn smaller, and a long name in the status is wrapped.
 - Red is used only for what fails.
 
 ## The code

@@ -36,7 +36,7 @@ button { font-weight: 400; box-shadow: none }
   inset: 0 0 auto;
   background: var(--alarm);
   color: white;
-  line-height: 1.375rem;
+  line-height: 1.25rem;
   text-align: center;
 }
 .actions { display: flex; align-items: center; gap: .5rem 1rem; margin-top: 1rem }
@@ -65,7 +65,7 @@ nav.tools a { color: inherit; text-decoration: underline 1px; text-underline-off
   align-items: start;
 }
 .position aside { display: grid; gap: 1.5rem; padding-top: 1rem }
-.verdict { font-size: 1.375rem; line-height: 1.25; letter-spacing: -.01em }
+.verdict { font-size: 1.375rem; line-height: 1.25; letter-spacing: -.01em; overflow-wrap: anywhere }
 .verdict .long { max-height: 6lh; overflow: auto; font-size: .875rem; line-height: 1.4 }
 
 /* A label on the left and its figure on the right, as on a data sheet. */
@@ -154,6 +154,8 @@ input.optional::placeholder { color: var(--faint) }
   .masthead { gap: 0 1rem }
   div.tools { margin-left: -.75rem }
   .readings :is(th, input) { padding-inline: .125rem }
+  /* The table scrolls sideways before a reading's column gets too narrow for four digits. */
+  .readings table { min-width: calc(3rem + 6 * (4ch + .375rem) + 1.75rem); font-size: 1rem }
   .readings th { font-size: .6875rem; vertical-align: bottom }
   .readings th:first-child { width: 3rem }
   .readings th:last-child { width: 1.75rem }

@@ -1,5 +1,5 @@
-.numeral { position: relative }
-svg { display: inline-block; height: 1em; overflow: visible; vertical-align: baseline }
+.numeral { position: relative; min-width: 0 }
+svg { display: inline-block; max-width: 100%; height: 1em; overflow: visible; vertical-align: baseline }
 
 path {
   fill: none;

@@ -42,7 +42,16 @@ polygon, polyline, path, circle { fill: none; vector-effect: non-scaling-stroke 
 .right { grid-area: right }
 .front { grid-area: front }
 .back { grid-area: back }
-.gap { font-size: 2.25rem; line-height: 1; white-space: nowrap }
+
+/* A long clearance shrinks to its column, or the page would scroll sideways. */
+.gap {
+  display: flex;
+  align-items: baseline;
+  max-width: 100%;
+  font-size: 2.25rem;
+  line-height: 1;
+  white-space: pre;
+}
 .gap small { font-size: .75rem; color: inherit }
 .need { color: var(--faint) }
 .failing .need { color: inherit }
