@@ -46,8 +46,9 @@ pub view Field(text: Str, on.enter: Text, ...input) {
   }
 
   // Unless she's typing, the keys for Undo and Redo go on to the page.
-  fn press(event: KeyEvent) {
+  fn press(event: KeyEvent, shown: Str) {
     if @typing is none { return }
+    if event.key == "Enter" { return finish(shown) }
     shortcut = undo_keys.press(event) else return
     event.stop_propagation()
     if shortcut == :undo { @typing = none }
@@ -73,11 +74,10 @@ pub view Field(text: Str, on.enter: Text, ...input) {
   // undone since. So Enter and leaving the field finish her typing too.
   <input
     value={@typing else text}
-    on.keydown={press(event)}
+    on.keydown={press(event, value)}
     on.beforeinput={before_edit(event)}
     on.input={if is_from_history(event) { put_back(event) } else { @typing = value }}
     on.change={finish(value)}
-    on.keyup={if event.key == "Enter" and @typing is not none { finish(value) }}
     on.blur={if @typing is not none { finish(value) }}
     ...
   />

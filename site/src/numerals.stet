@@ -23,7 +23,11 @@ pub view Numeral(number: Int) {
 
   <span class="numeral">
     <span class="sr-only">"{number}"</span>
-    <svg viewBox="-2 0 {glyphs.size * advance} 20" preserveAspectRatio="xMidYMax" aria-hidden="true">
+    <svg
+      viewBox="-2 0 {glyphs.size * advance} 20"
+      preserveAspectRatio="xMidYMax"
+      aria-hidden="true"
+    >
       for i, glyph in glyphs key i {
         <path d={strokes(glyph)} transform="translate({i * advance} 0)"/>
       }
