@@ -123,7 +123,7 @@ The proofs are about the arithmetic, and how the job changes. Several rules belo
 - Proved (`desk.stet`), on Stet's experimental model of a page, and checked by the compiler (`app.stet`): apart from Undo and Redo, only the controls for measurements and for replacing the job can ask to change a measurement.
 - Only tested: that the page makes the change that a control asks for, and that each control moves the car as far as it should.
 
-The outlines, and telling whether two names print alike, are only tested. Each entry is checked against its allowed range as it's typed, pasted or read from a file.
+The outlines, telling whether two names print alike, the notices for refused names, and fitting a phone's screen are only tested. Each entry is checked against its allowed range as it's typed, pasted or read from a file.
 
 ## What was decided where the brief is silent
 
@@ -148,7 +148,7 @@ The outlines, and telling whether two names print alike, are only tested. Each e
 - A new shaft keeps the lift's sizes, limits and position, but none of the last shaft's measurements.
 - While T1 to T2 is missing, only the left has a clearance or can fail, since it's measured from T1 alone. No walls are drawn, T2 isn't drawn and has no distances, and **Center the car** leaves the car where it is. The template is stamped "T1 to T2 hasn't been measured".
 - A landing can't be given a name that differs from another's only in the spaces at its ends, in the width of a gap, in invisible characters, or in how an accent is typed. A saved job or a file is refused only if two names are the same but for plain spaces at their ends.
-- Jobs and files from earlier versions of the page still open. The last version reads what this one saves, but ignores its limits, and drops them if it saves. Those before it can't read it.
+- Jobs and files from earlier versions of the page still open. The last version that had no limits reads what this one saves, but ignores its limits, and drops them if it saves. Those before it can't read it.
 - A warning of up to 40 characters keeps to one line of the stamp, in smaller type if need be. A longer one may be wrapped.
 - Sheet letters skip I and O.
 - The schedule has 12 landings to a sheet on every paper, and its sheets are numbered from 1. Its stamp lies level, in a band that's kept free under the table.

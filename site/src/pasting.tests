@@ -24,6 +24,7 @@ test "a cell is a whole number from 0 to 9999, or it's skipped" {
   expect rows_of("0\t 9999 \t\u{a0}12\u{202f}\t007") == [[0, 9999, 12, 7]]
   bad = each("", " ", "n/a", "10000", "-1", "−5", "280.5", "1,548", "1 548", "3 mm", "9".repeat(30))
   expect rows_of("1\t{bad}\t3") == [[1, none, 3]]
+  expect rows_of("1,516\t306.0") == [[none, none]]
 }
 
 test "a straight double quote refuses a block, and no other kind does" {
