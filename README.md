@@ -156,6 +156,8 @@ The outlines, telling whether two names print alike, the notices for refused nam
 - If no position keeps all the limits, centering ignores them all, even one that it could have kept.
 - Beside the plan, a long list of landings that tie is cut short. The chart has every clearance, and the schedule every reach.
 - From 320 px wide, every digit of a reading shows. The table scrolls sideways if it has to, and the page doesn't: a long clearance is drawn smaller, and a long name in the status is wrapped.
+- On a touch screen, a swipe that starts on the plan moves the car, and doesn't scroll the page. Undo takes the move back.
+- In dark high contrast, the figures can be read, but the chart's lines and the diagram for measuring are hidden.
 - Red is used only for what fails.
 
 ## The code
