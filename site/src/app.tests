@@ -1,12 +1,11 @@
-import json
 import test_tabs { becomes_true, css, open_tab }
 import ./helpers {
-  earlier_sample, enter, gaps, position, printed, printed_stamps, tightest_landings, unlimited_job,
-  verdict_lines,
+  earlier_sample, enter, gaps, on_every_sheet, open_with, position, printed, printed_stamps,
+  tall_shaft, tightest_landings, unlimited_job, verdict_lines, with_widest_names,
 }
-import ./job { Job, sample_job }
+import ./job { sample_job }
 import ./lift { Position }
-import ./survey { Landing, Survey, Tape }
+import ./survey { Landing, Tape }
 
 with test_tabs
 
@@ -34,18 +33,12 @@ test "on a small phone, each of the 54 readings shows whole" {
 // A tall shaft's table has a scroll bar, and the layout changes after 704 and 1088 px.
 test "at any width from 320 px, every field shows all of its longest figure" {
   set_time_limit(120s)
-  landings = List.filled_by(each(1, 30), i => {
-    var landing = Landing { id: u32(i), name: "{i}".pad_start(16, fill: 'W') }
-    for tape in Tape.all { landing = landing.with_reading(tape, 8888) }
-    landing
-  })
-
-  tab = open_tab("/")
-  tab.store(:unsent, "job", json.encode(Job {
-    ..sample_job,
-    survey: Survey { span: 8888, landings },
-    position: Position { across: -20_000, back: -20_000 },
-  }))
+  var widest = Landing { id: 0, name: "1" }
+  for tape in Tape.all { widest = widest.with_reading(tape, 8888) }
+  var job = sample_job
+  job.survey.span = 8888
+  job.position = Position { across: -20_000, back: -20_000 }
+  tab = open_with(with_widest_names(tall_shaft(each(1, 30), like: widest)), job: job)
 
   figures = css("input[inputmode]")
   for width in [320, 325, 330, 335, 345, 350, 355, 375, 390, 430, 600, 704, 705, 1088, 1089, 1920] {
@@ -57,19 +50,9 @@ test "at any width from 320 px, every field shows all of its longest figure" {
 
 test "the worst of 120 landings counts, though its row is out of sight" {
   set_time_limit(120s)
-  landings = List.filled_by(120, i => Landing {
-    ..sample_job.survey.landings[0],
-    id: u32(i),
-    name: "{120 - i}",
-    left: 414 - i,
-  })
-
-  tab = open_tab("/")
-  tab.store(:unsent, "job", json.encode(Job {
-    ..unlimited_job,
-    survey: Survey { span: 1100, landings },
-  }))
-
+  var landings = tall_shaft(120)
+  for i, edit landing in landings { landing.left = 414 - i }
+  tab = open_with(landings, job: unlimited_job)
   expect gaps(tab)[0] == "39" and verdict_lines(tab) == ["Fails at landing 1"]
   tab.click("Center the car")
   expect verdict_lines(tab) == ["Fits all 120 landings"]
@@ -93,7 +76,7 @@ test "nothing that's shown or printed goes by a T1 to T2 that she hasn't measure
   tab.click("Center the car")
   expect position(tab) == "541, -124"
 
-  expect printed_stamps(tab) == "T1 to T2 hasn't been measured Do not cut ".repeat(24)
+  expect printed_stamps(tab) == on_every_sheet("T1 to T2 hasn't been measured")
   expect printed(tab, ".worst") == [
     "Left 50 needs 40 at landing 3",
     "Right not measured",

@@ -1,7 +1,5 @@
-import ./lift { Lift, Position }
+import ./helpers { sample_layout }
 import ./sample
-
-const sample_layout = Layout { lift: sample.passenger_lift, position: sample.position }
 
 fn worst(survey: Survey, layout: Layout, side: Side) -> Text? {
   found = try tightest(survey, layout, side)

@@ -1,6 +1,6 @@
 import json
 import test_tabs { BrowserTab, css, open_tab }
-import ./helpers { change_elsewhere, enter, field_labels, verdict_lines }
+import ./helpers { change_elsewhere, enter, field_labels, store_job, verdict_lines }
 import ./lift { Lift }
 import ./survey { Landing, Survey }
 
@@ -31,7 +31,7 @@ const other_job = Job {
 
 // What's saved after these steps, in a tab that showed the sample when the other job was saved.
 fn saved_after(tab: BrowserTab, is_heard: Bool, steps: fn()) -> Text? {
-  tab.store(:unsent, "job", json.encode(sample_job))
+  store_job(tab, sample_job)
   tab.store(:unsent, "job", json.encode(other_job), is_heard: is_heard)
   steps()
   tab.stored(:unsent, "job")

@@ -1,5 +1,7 @@
 import test_tabs { BrowserTab, css, open_tab }
-import ./helpers { change_elsewhere, enter, field_labels, notices, verdict_lines }
+import ./helpers {
+  change_elsewhere, enter, field_labels, notices, saved_job, store_job, verdict_lines,
+}
 import ./job { Job, sample_job }
 
 with test_tabs
@@ -57,8 +59,6 @@ fn sample_with(field: Measurement, figure: Str) -> Job {
   Job.from_file(json.encode(sample_job).replace(from, to)) else panic("that figure is in range")
 }
 
-fn saved_job(tab: BrowserTab) -> Job? { Job.from_file(try tab.stored(:unsent, "job")) }
-
 test "a measurement that's typed over becomes what she typed, or goes, and no other changes" {
   set_time_limit(120s)
   field = each(Measurement.all)
@@ -96,7 +96,7 @@ test "a refused measurement goes, however she leaves the page" {
 test "a refused entry in an empty field gives Undo no step" {
   field = each(Measurement.span, Measurement.left)
   tab = open_tab("/")
-  tab.store(:unsent, "job", json.encode(sample_with(field, "null")))
+  store_job(tab, sample_with(field, "null"))
   enter(tab, field.label, "777.5")
   expect tab.is_visible("{field.label} is now empty. Enter a whole number of millimeters.")
   expect tab.value(field.label) == "" and tab.is_disabled("Undo")
@@ -115,7 +115,7 @@ test "any field takes an entry, or gives one notice of what became of it and wha
   typed = each("", "1".repeat(17), "é".repeat(41))
   tab = open_tab("/")
   for label in field_labels(tab) {
-    tab.store(:unsent, "job", json.encode(sample_job))
+    store_job(tab, sample_job)
     tab.type(label, "")
     tab.paste(label, typed)
     tab.press("enter")

@@ -1,8 +1,9 @@
+// Set-up and read-backs that several files' tests share.
 import json
-import test_tabs { BrowserTab, css }
+import test_tabs { BrowserTab, css, open_tab }
 import ./job { Job, sample_job }
-import ./lift { Lift }
-import ./survey { Tape }
+import ./lift { Layout, Lift }
+import ./survey { Landing, Survey, Tape }
 
 pub const limit_labels: List<Text> = [
   "Car rail brackets",
@@ -18,6 +19,32 @@ pub const unlimited_lift = Lift {
 }
 
 pub const unlimited_job = Job { ..sample_job, lift: unlimited_lift }
+
+pub const sample_layout = Layout { lift: sample_job.lift, position: sample_job.position }
+
+// On A4 the sample prints a key, one sheet of schedule, and strips of 4, 7, 4 and 7 sheets.
+pub const sample_sheet_count = 24
+
+// Landings that are numbered down to 1, and all have the same readings.
+pub fn tall_shaft(count: Size, like: Landing = sample_job.survey.landings[0]) -> List<Landing> {
+  List.filled_by(count, i => Landing { ..like, id: u32(i), name: "{count - i}" })
+}
+
+pub fn with_widest_names(landings: [Landing]) -> List<Landing> {
+  landings.map(it => Landing { ..it, name: it.name.pad_start(16, fill: 'W') })
+}
+
+// The tab hears of this as another tab's save, so it's left with nothing to undo.
+pub fn store_job(tab: BrowserTab, job: Job) { tab.store(:unsent, "job", json.encode(job)) }
+
+pub fn saved_job(tab: BrowserTab) -> Job? { Job.from_file(try tab.stored(:unsent, "job")) }
+
+// Opens the page on a job, with these landings in place of its own.
+pub fn open_with(landings: List<Landing>, job: Job = sample_job) -> BrowserTab {
+  tab = open_tab("/")
+  store_job(tab, Job { ..job, survey: Survey { ..job.survey, landings } })
+  tab
+}
 
 // The four clearances beside the plan: left, right, front and back.
 pub fn gaps(tab: BrowserTab) -> List<Text> { tab.texts(css(".readout .numeral")) }
@@ -43,9 +70,27 @@ pub fn printed_stamps(tab: BrowserTab) -> Text {
   printed(tab, ".stamp text").map(line => "{line} ").join("")
 }
 
+// What `printed_stamps` gives if each of the sample's sheets has these warnings.
+pub fn on_every_sheet(warnings: Str) -> Text { "{warnings} Do not cut ".repeat(sample_sheet_count) }
+
 pub fn enter(tab: BrowserTab, label: Str, text: Str) {
   tab.type(label, text)
   tab.press("enter")
+}
+
+pub const plan = css("#plan")
+
+// Presses on the plan and moves the pointer by these many of its millimeters, without letting go.
+pub fn pull(tab: BrowserTab, right: F64, back: F64) {
+  tab.point_at(plan, 200.0, 200.0)
+  tab.pointer_down()
+  pull_on(tab, right / 2.0, 0.0)
+  pull_on(tab, right, back)
+}
+
+// Carries on with a pull, until it's this far from where it began.
+pub fn pull_on(tab: BrowserTab, right: F64, back: F64) {
+  tab.point_at(plan, 200.0 + right, 200.0 - back)
 }
 
 // Every field that she types in, with landing 3's standing for the table's.

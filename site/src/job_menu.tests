@@ -1,5 +1,5 @@
 import test_tabs { BrowserTab, css, open_tab }
-import ./helpers { enter, gaps, position, printed, printed_stamps, verdict_lines }
+import ./helpers { enter, gaps, on_every_sheet, position, printed, printed_stamps, verdict_lines }
 import ./survey { Tape }
 
 with test_tabs
@@ -50,8 +50,7 @@ test "a new shaft can fail on the left before its T1 to T2 is in" {
   tab = open_tab("/")
   measure_new_shaft(tab, "280")
   expect gaps(tab) == ["24"]
-  expect printed_stamps(tab)
-    == "Fails at landing 1 T1 to T2 hasn't been measured Do not cut ".repeat(24)
+  expect printed_stamps(tab) == on_every_sheet("Fails at landing 1 T1 to T2 hasn't been measured")
 }
 
 test "her own work isn't replaced unasked, and comes back from its file" {

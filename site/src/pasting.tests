@@ -1,9 +1,9 @@
-import json
 import test_tabs { BrowserTab, css, open_tab, wait }
 import ./helpers {
-  gaps, longest_reaches, notices, printed_stamps, tightest_landings, verdict_lines,
+  gaps, longest_reaches, notices, on_every_sheet, open_with, printed_stamps, saved_job, tall_shaft,
+  tightest_landings, verdict_lines,
 }
-import ./job { Job, sample_job }
+import ./job { sample_job }
 import ./sample
 
 fn rows_of(text: Str) -> List<List<Reading?>>? { Paste.read("8", :left, text)?.rows }
@@ -126,15 +126,6 @@ test "a block may reach the table's edges, but no cell may pass them, even a bla
 const does_not_fit = "Nothing was pasted. The block doesn't fit the table from here."
 const emptied = sample.shaft.landings.map(it => Landing { id: it.id, name: it.name })
 
-fn open_with(landings: List<Landing>) -> BrowserTab {
-  tab = open_tab("/")
-  job = Job { ..sample_job, survey: Survey { span: 1100, landings } }
-  tab.store(:unsent, "job", json.encode(job))
-  tab
-}
-
-fn saved_job(tab: BrowserTab) -> Job? { Job.from_file(try tab.stored(:unsent, "job")) }
-
 fn row(tab: BrowserTab, name: Str) -> Text {
   Tape.all.map(tape => tab.value("{tape.label} at landing {name}")).join(",")
 }
@@ -176,7 +167,7 @@ test "a block in the middle of the table alters only its own readings" with test
   expect row(tab, "2") == "300,372,281,286,1499,1494"
   expect gaps(tab)[0] == "34" and tightest_landings(tab)[0] == "landing 3"
   expect longest_reaches(tab)[1] == "reach 145 landing 3 limit 150"
-  expect printed_stamps(tab) == "Fails at landing 3 Do not cut ".repeat(24)
+  expect printed_stamps(tab) == on_every_sheet("Fails at landing 3")
   tab.click("Undo")
   expect saved_job(tab) == sample_job and tab.is_disabled("Undo")
 }
@@ -230,7 +221,7 @@ test "nothing goes by a reading that a skipped cell was pasted over" with test_t
   tab.type(field, "12")
   tab.paste(field, "{each("280.5", "")}\t366")
   expect notices(tab) == ["Pasted 1 reading and skipped 1. Skipping emptied 1 old reading."]
-  expect printed_stamps(tab) == "Readings missing at landing 3 Do not cut ".repeat(24)
+  expect printed_stamps(tab) == on_every_sheet("Readings missing at landing 3")
   expect row(tab, "3") == ",366,268,277,1516,1507"
   tab.click("Undo")
   expect saved_job(tab) == sample_job and tab.is_disabled("Undo")
@@ -285,7 +276,7 @@ test "a block with a quote isn't pasted, and goes in once the quote is out" with
 
 test "a block reaches rows that are out of sight" with test_tabs {
   set_time_limit(120s)
-  tab = open_with(List.filled_by(60, i => Landing { id: u32(i), name: "{60 - i}" }))
+  tab = open_with(tall_shaft(60, like: emptied[0]))
   rest = "\t336\t243\t247\t1548\t1541"
   scroller = tab.bounding_box(css("#readings"))
   expect tab.bounding_box("T1 left at landing 1").y > scroller.y + scroller.height

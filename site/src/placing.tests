@@ -1,6 +1,5 @@
-import json
 import test_tabs { css, open_tab }
-import ./helpers { enter, longest_reaches, position, verdict_lines }
+import ./helpers { enter, longest_reaches, open_with, position, verdict_lines }
 import ./job { sample_job }
 
 with test_tabs
@@ -32,14 +31,13 @@ test "if a landing is too tight as well, the notice is only about room" {
 
 test "a deep shaft is centered within reach of its sills and its counterweight's brackets" {
   set_time_limit(120s)
-  var deep = sample_job
-  for edit landing in deep.survey.landings {
+  var deep = sample_job.survey.landings
+  for edit landing in deep {
     landing.back_1 = landing.back_1.map(mm => mm + 300)
     landing.back_2 = landing.back_2.map(mm => mm + 300)
   }
 
-  tab = open_tab("/")
-  tab.store(:unsent, "job", json.encode(deep))
+  tab = open_with(deep)
   enter(tab, "Counterweight brackets", "500")
   tab.click("Center the car")
   expect position(tab) == "548, -113" and verdict_lines(tab) == ["Fits all 9 landings"]

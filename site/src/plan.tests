@@ -1,8 +1,8 @@
-import json
 import test_tabs { css, open_tab }
-import ./helpers { enter, gaps, longest_reaches, tightest_landings }
-import ./job { Job, sample_job }
-import ./survey { Landing, Survey }
+import ./helpers {
+  enter, gaps, longest_reaches, open_with, pull, pull_on, tall_shaft, tightest_landings,
+  with_widest_names,
+}
 
 with test_tabs
 
@@ -67,30 +67,17 @@ test "each side shows its longest reach, the landings that have it, and its limi
 test "during a drag, a reach is marked only once it's over its limit, and its clearance isn't" {
   set_time_limit(120s)
   tab = open_tab("/")
-  tab.point_at(css("#plan"), 200.0, 200.0)
-  tab.pointer_down()
-  tab.point_at(css("#plan"), 179.0, 200.0)
+  pull(tab, -21.0, 0.0)
   expect longest_reaches(tab)[1] == "reach 150 landing 3 limit 150"
   expect tab.count(css(".reach.failing")) == 0
-  tab.point_at(css("#plan"), 178.0, 200.0)
+  pull_on(tab, -22.0, 0.0)
   expect tab.texts(css(".reach.failing")) == ["reach 151 landing 3 limit 150"]
   expect tab.texts(css(".readout.failing .numeral")) == ["28"]
 }
 
 test "a long tie for a reach stays within its readout, on a wide screen or a phone" {
   set_time_limit(120s)
-  landings = List.filled_by(20, i => Landing {
-    ..sample_job.survey.landings[0],
-    id: u32(i),
-    name: "WWWWWWWWWWWWWW{i}",
-  })
-
-  tab = open_tab("/")
-  tab.store(:unsent, "job", json.encode(Job {
-    ..sample_job,
-    survey: Survey { span: 1100, landings },
-  }))
-
+  tab = open_with(with_widest_names(tall_shaft(20)))
   for width in [1400, 360] {
     tab.resize(width, 800)
     for side in Side.all {

@@ -1,7 +1,6 @@
 import ./clearance { gap_on }
+import ./helpers { sample_layout }
 import ./sample { passenger_lift, position, shaft }
-
-const sample_layout = Layout { lift: passenger_lift, position }
 
 fn lengths(landing: Landing, lift: Lift = passenger_lift, span: Span? = 1100) -> Text {
   found = Reach.all.map(it => it.length_at(landing, Layout { lift, position }, span))

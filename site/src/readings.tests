@@ -1,6 +1,7 @@
 import test_tabs { BrowserTab, css, open_tab }
 import ./helpers {
-  enter, gaps, notices, position, printed_stamps, tightest_landings, verdict_lines,
+  enter, gaps, notices, on_every_sheet, position, printed_stamps, pull, tightest_landings,
+  verdict_lines,
 }
 
 with test_tabs
@@ -44,9 +45,7 @@ test "moving the car every way leaves the readings as they were" {
   enter(tab, "T1 left at landing 5", "333")
   before = readings(tab)
   expect before.size == 54 and before.has("333")
-  tab.point_at(css("#plan"), 200.0, 200.0)
-  tab.pointer_down()
-  tab.point_at(css("#plan"), 230.0, 180.0)
+  pull(tab, 30.0, 20.0)
   tab.pointer_up()
   expect position(tab) != "541, -124"
   tab.press_in(css("#plan"), "shift+up")
@@ -82,7 +81,7 @@ test "a refused correction leaves the reading missing, until one Undo" {
 
   tab = open_tab("/")
   enter(tab, "T1 left at landing 3", text)
-  expect printed_stamps(tab) == "Readings missing at landing 3 Do not cut ".repeat(24)
+  expect printed_stamps(tab) == on_every_sheet("Readings missing at landing 3")
   expect tab.value("T1 left at landing 3") == ""
   expect tab.is_visible("T1 left at landing 3 is now empty. {reason}")
   expect gaps(tab)[0] == "58" and tightest_landings(tab)[0] == "landing 2"
@@ -95,12 +94,12 @@ test "a refused correction leaves the reading missing, until one Undo" {
 test "a refused correction that's still in its field stamps the sheets" {
   tab = open_tab("/")
   tab.type("T1 left at landing 3", "280.5")
-  expect printed_stamps(tab) == "Readings missing at landing 3 Do not cut ".repeat(24)
+  expect printed_stamps(tab) == on_every_sheet("Readings missing at landing 3")
   tab.reload()
   expect tab.value("T1 left at landing 3") == ""
   enter(tab, "T1 left at landing 3", "280")
   expect gaps(tab)[0] == "24" and tightest_landings(tab)[0] == "landing 3"
-  expect printed_stamps(tab) == "Fails at landing 3 Do not cut ".repeat(24)
+  expect printed_stamps(tab) == on_every_sheet("Fails at landing 3")
 }
 
 test "a refused correction leaves T1 to T2 missing" {
@@ -114,7 +113,7 @@ test "a refused correction leaves T1 to T2 missing" {
   expect readings(tab) == before
   enter(tab, "T1 to T2", "1050")
   expect gaps(tab)[1] == "14" and tightest_landings(tab)[1] == "landing 7"
-  expect printed_stamps(tab) == "Fails at landings 8, 7, 6, G Do not cut ".repeat(24)
+  expect printed_stamps(tab) == on_every_sheet("Fails at landings 8, 7, 6, G")
 }
 
 test "a repeated or blank name is refused" {

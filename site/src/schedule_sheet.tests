@@ -1,5 +1,5 @@
 import test_tabs { css, open_tab }
-import ./helpers { earlier_sample, enter, limit_labels, printed, verdict_lines }
+import ./helpers { earlier_sample, enter, limit_labels, printed, pull, verdict_lines }
 
 with test_tabs
 
@@ -81,9 +81,7 @@ test "during a drag, the schedule is for the position that's printed" {
   set_time_limit(120s)
   tab = open_tab("/")
   enter(tab, "Car center, right of T1", "545")
-  tab.point_at(css("#plan"), 200.0, 200.0)
-  tab.pointer_down()
-  tab.point_at(css("#plan"), 210.0, 200.0)
+  pull(tab, 10.0, 0.0)
   expect tab.value("Car center, right of T1") != "545"
   expect printed(tab, ".job")[1] == "Sample shaft · car at 545, −124"
   expect printed(tab, ".reaches")[0] == "8 120 69 137 127 181 191"

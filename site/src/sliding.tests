@@ -1,17 +1,7 @@
 import test_tabs { BrowserTab, css, open_blank_tab, open_tab }
-import ./helpers { change_elsewhere, enter, gaps, position, verdict_lines }
+import ./helpers { change_elsewhere, enter, gaps, plan, position, pull, verdict_lines }
 
 with test_tabs
-
-const plan = css("#plan")
-
-// Presses on the plan and moves the pointer by these many of the plan's millimeters.
-fn pull(tab: BrowserTab, right: F64, back: F64) {
-  tab.point_at(plan, 200.0, 200.0)
-  tab.pointer_down()
-  tab.point_at(plan, 200.0 + right / 2.0, 200.0)
-  tab.point_at(plan, 200.0 + right, 200.0 - back)
-}
 
 test "the car follows the pointer, and the whole drag is one step to undo" {
   tab = open_tab("/")

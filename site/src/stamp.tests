@@ -1,35 +1,26 @@
-import json
 import test_tabs { css, open_tab }
-import ./helpers { enter, printed_stamps, verdict_lines }
-import ./job { Job, sample_job }
-import ./survey { Landing, Survey }
+import ./helpers {
+  enter, on_every_sheet, open_with, printed_stamps, pull, tall_shaft, verdict_lines,
+  with_widest_names,
+}
+import ./job { sample_job }
+import ./survey { Landing }
 
 test "a failing landing is named on every sheet, until the layout fits" with test_tabs {
   tab = open_tab("/")
-  sheets = 24
   enter(tab, "Name of landing 3", "Mezzanine")
   enter(tab, "Car center, right of T1", "530")
-  expect printed_stamps(tab) == "Fails at landing Mezzanine Do not cut ".repeat(sheets)
+  expect printed_stamps(tab) == on_every_sheet("Fails at landing Mezzanine")
   enter(tab, "Car center, right of T1", "531")
   expect printed_stamps(tab) == ""
   enter(tab, "T1 back at landing G", "")
-  expect printed_stamps(tab) == "Readings missing at landing G Do not cut ".repeat(sheets)
+  expect printed_stamps(tab) == on_every_sheet("Readings missing at landing G")
 }
 
 test "sixty failing landings are all named within the strip" with test_tabs {
-  landings = List.filled_by(60, i => Landing {
-    ..sample_job.survey.landings[0],
-    id: u32(i),
-    name: "WWWWWWWWWWWWWW{i}",
-    left: 200,
-  })
-
-  tab = open_tab("/")
-  tab.store(:unsent, "job", json.encode(Job {
-    ..sample_job,
-    survey: Survey { span: 1100, landings },
-  }))
-
+  too_tight = Landing { ..sample_job.survey.landings[0], left: 200 }
+  landings = with_widest_names(tall_shaft(60, like: too_tight))
+  tab = open_with(landings)
   expect printed_stamps(tab)
     .starts_with("Fails at landings {landings.map(it => it.name).join(", ")} Do")
 
@@ -44,20 +35,18 @@ test "sixty failing landings are all named within the strip" with test_tabs {
 test "a reading that's still being typed can fail the template" with test_tabs {
   tab = open_tab("/")
   tab.type("T1 left at landing 5", "290")
-  expect printed_stamps(tab) == "Fails at landing 5 Do not cut ".repeat(24)
+  expect printed_stamps(tab) == on_every_sheet("Fails at landing 5")
 }
 
 test "during a drag, the stamp is for the position that's printed" with test_tabs {
   set_time_limit(120s)
   tab = open_tab("/")
   enter(tab, "Car center, right of T1", "530")
-  tab.point_at(css("#plan"), 200.0, 200.0)
-  tab.pointer_down()
-  tab.point_at(css("#plan"), 210.0, 200.0)
+  pull(tab, 10.0, 0.0)
   expect verdict_lines(tab) == ["Fits all 9 landings"]
   tab.set_printing(true)
   expect tab.texts(css(".printed .job"))[0] == "Sample shaft · car at 530, −124"
-  expect printed_stamps(tab) == "Fails at landing 3 Do not cut ".repeat(24)
+  expect printed_stamps(tab) == on_every_sheet("Fails at landing 3")
 }
 
 test "a landing that's out of reach is named on every sheet" with test_tabs {
@@ -71,7 +60,7 @@ test "a landing that's out of reach is named on every sheet" with test_tabs {
 
   // This limit is still being typed as the page prints.
   tab.type("Car rail brackets", "119")
-  expect printed_stamps(tab) == "Out of reach at landings 3, 2 Do not cut ".repeat(24)
+  expect printed_stamps(tab) == on_every_sheet("Out of reach at landings 3, 2")
 }
 
 test "out of reach comes after too tight, and before the other warnings" with test_tabs {
@@ -89,5 +78,5 @@ test "out of reach comes after too tight, and before the other warnings" with te
     "Readings missing at landing 2",
   ]
   expect verdict_lines(tab) == warnings
-  expect printed_stamps(tab) == "{warnings.join(" ")} Do not cut ".repeat(24)
+  expect printed_stamps(tab) == on_every_sheet(warnings.join(" "))
 }

@@ -1,5 +1,5 @@
 import test_tabs { BrowserTab, css, open_tab }
-import ./helpers { enter }
+import ./helpers { enter, sample_sheet_count }
 
 with test_tabs
 
@@ -44,7 +44,8 @@ test "the sheets are all that's printed, and each has a ruler" {
   tab.set_printing(true)
   expect not tab.is_visible("Print 24 sheets")
   rulers = tab.bounding_boxes(css(".printed .sheet .ruler"))
-  expect rulers.size == 24 and rulers.all(box => (box.width * 25.4 / 96.0).to_fixed(1) == "200.0")
+  expect rulers.size == sample_sheet_count
+  expect rulers.all(box => (box.width * 25.4 / 96.0).to_fixed(1) == "200.0")
 }
 
 test "a notch's check distances follow the car" {
