@@ -1,7 +1,7 @@
 import test_tabs { becomes_true, css, open_tab }
 import ./helpers {
-  earlier_sample, enter, gaps, on_every_sheet, open_with, position, printed, printed_stamps,
-  tall_shaft, tightest_landings, unlimited_job, verdict_lines, with_widest_names,
+  earlier_sample, enter, gaps, notices, on_every_sheet, open_with, position, printed,
+  printed_stamps, tall_shaft, tightest_landings, unlimited_job, verdict_lines, with_widest_names,
 }
 import ./job { sample_job }
 import ./lift { Position }
@@ -101,4 +101,18 @@ test "the key is shown if the chosen sheet goes away" {
 test "random use breaks nothing" {
   set_time_limit(120s)
   open_tab("/").run_random_steps(80)
+}
+
+test "the keys for Undo and Redo work while no control has the focus" {
+  set_time_limit(120s)
+  tab = open_tab("/")
+  tab.click("Remove landing 3")
+  expect notices(tab) == ["Removed landing 3. Undo brings it back."]
+  expect verdict_lines(tab) == ["Fits all 8 landings"]
+  tab.click(css("h2", text: "Measurements"))
+  expect tab.count(css(":is(a, button, input, select, svg):focus")) == 0
+  for (keys, count) in [("ctrl+z", 9), ("ctrl+shift+z", 8), ("meta+z", 9)] {
+    tab.press(keys)
+    expect verdict_lines(tab) == ["Fits all {count} landings"]
+  }
 }

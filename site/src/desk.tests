@@ -205,3 +205,17 @@ test "after any change, the warning shows just if that change wasn't saved" {
     dismiss_all(tab)
   }
 }
+
+test "a saved job that can't be read is set aside at the next change, and its warning goes" {
+  set_time_limit(120s)
+  warning = "The job saved in this browser couldn't be read, so this is the sample."
+  tab = open_tab("/")
+  tab.store(:unsent, "job", "damaged")
+  tab.reload()
+  expect tab.is_visible(warning) and verdict_lines(tab) == ["Fits all 9 landings"]
+  expect tab.value("Job name") == "Sample shaft" and tab.value("T1 left at landing 3") == "306"
+  enter(tab, "T1 left at landing 3", "300")
+  expect not tab.is_visible(warning) and tab.stored(:unsent, "job.unread") == "damaged"
+  tab.reload()
+  expect tab.value("T1 left at landing 3") == "300" and not tab.is_visible(warning)
+}

@@ -147,3 +147,25 @@ test "in any field, Ctrl+Z takes back her typing, and then does what Undo does" 
     expect tab.value("T2 back at landing G") == "777" and saved_job(tab) == corrected
   }
 }
+
+test "an entry that's just out of range is refused with its own range, and gives Undo no step" {
+  set_time_limit(120s)
+  tab = open_tab("/")
+  for (label, typed, kept, reason) in [
+    ("Rail foot", "141", "89", "Enter 30 to 140 mm."),
+    ("Wire to rail tip", "4", "25", "Enter 5 to 100 mm."),
+    ("Its thickness", "49", "140", "Enter 50 to 999 mm."),
+    ("At the back", "1000", "50", "Enter 0 to 999 mm."),
+    ("Car center, right of T1", "20001", "541", "Stay within 20000 mm of T1."),
+  ] {
+    enter(tab, label, typed)
+    expect tab.value(label) == kept and notices(tab)[0] == "{label} wasn't changed. {reason}"
+  }
+
+  enter(tab, "T1 to T2", "199")
+  expect notices(tab).size == 6
+  expect notices(tab)[0] == "T1 to T2 is now empty. Enter 200 to 9999 mm."
+  expect verdict_lines(tab) == ["T1 to T2 hasn't been measured"]
+  tab.press_in("Undo", "enter")
+  expect verdict_lines(tab) == ["Fits all 9 landings"] and tab.is_disabled("Undo")
+}

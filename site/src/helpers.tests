@@ -52,7 +52,7 @@ pub fn tightest_landings(tab: BrowserTab) -> List<Text> { tab.texts(css(".readou
 pub fn longest_reaches(tab: BrowserTab) -> List<Text> { tab.texts(css(".readout .reach")) }
 pub fn verdict_lines(tab: BrowserTab) -> List<Text> { tab.texts(css(".position .verdict p")) }
 
-// The page's own notices, and any that Stet shows for it.
+// The page's own notices, newest first, and any that Stet shows for it.
 pub fn notices(tab: BrowserTab) -> List<Text> { tab.texts(css(":is(.toast, #notices) span")) }
 
 pub fn position(tab: BrowserTab) -> Text {

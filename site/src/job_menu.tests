@@ -92,3 +92,23 @@ test "a job from a file is still there after a landing is added to it" {
   tab.reload()
   expect tab.value("T1 left at landing 3") == "299"
 }
+
+test "a job with no name is saved as Shaft.json, which can be opened twice running" {
+  set_time_limit(120s)
+  (tab, reading) = (open_tab("/"), "T1 left at landing 3")
+  enter(tab, "Job name", "")
+  for label in ["Job", "Save to a file"] { tab.click(label) }
+  file = tab.downloads()[0]
+  expect file.name == "Shaft.json"
+  tab.add_file(file.name, "application/json", file.body)
+  for _ in 0..2 {
+    enter(tab, reading, "280")
+    tab.type("Open", file.name)
+    expect tab.is_visible("Replace the open job?")
+    tab.click("Replace")
+    expect tab.value(reading) == "306" and not tab.is_visible("Replace the open job?")
+  }
+
+  tab.click("Undo")
+  expect tab.value(reading) == "280"
+}

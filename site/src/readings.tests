@@ -1,7 +1,7 @@
 import test_tabs { BrowserTab, css, open_tab }
 import ./helpers {
-  enter, gaps, notices, on_every_sheet, position, printed_stamps, pull, tightest_landings,
-  verdict_lines,
+  enter, gaps, notices, on_every_sheet, position, printed_stamps, pull, saved_job,
+  tightest_landings, verdict_lines,
 }
 
 with test_tabs
@@ -196,4 +196,17 @@ test "a landing can be measured or removed straight after it's renamed" {
 test "the instructions say what's assumed of the side walls" {
   assumed = "Each side wall is taken to be square to the line from T1 to T2."
   expect open_tab("/").has_text(css("#measurements .hint"), assumed)
+}
+
+test "a landing's name loses its spare spaces and has to print, and the job's is only trimmed" {
+  set_time_limit(120s)
+  tab = open_tab("/")
+  enter(tab, "Name of landing 3", "  Level   3 ")
+  expect tab.value("Name of landing Level 3") == "Level 3"
+  expect gaps(tab)[0] == "50" and tightest_landings(tab)[0] == "landing Level 3"
+  enter(tab, "Name of landing 4", "\u{200e}")
+  expect tab.value("Name of landing 4") == "4"
+  expect notices(tab) == ["The name wasn't changed. None of it would print."]
+  enter(tab, "Job name", "  Mill  Street ")
+  expect tab.value("Job name") == "Mill  Street" and saved_job(tab)?.title == "Mill  Street"
 }

@@ -1,5 +1,8 @@
 import test_tabs { css, open_tab }
-import ./helpers { earlier_sample, enter, limit_labels, printed, pull, verdict_lines }
+import ./helpers {
+  earlier_sample, enter, gaps, limit_labels, on_every_sheet, printed, printed_stamps, pull,
+  tightest_landings, verdict_lines,
+}
 
 with test_tabs
 
@@ -101,4 +104,28 @@ test "she can preview each sheet of the schedule, and the Print button counts th
   expect tab.texts(css(".chosen .summary"))[1] == "Longest 116 129 158 162 201 204"
   tab.click("Undo")
   expect tab.texts(css(".chosen .sheet-letter")) == ["Key"]
+}
+
+test "a shaft with no landings still has its schedule and its stamps, and can be given landings" {
+  set_time_limit(120s)
+  tab = open_tab("/")
+  for label in ["Job", "Start a new shaft", "Remove landing 1"] { tab.click(label) }
+  expect tab.is_visible("Add a landing, and type in its six readings.")
+  expect printed_stamps(tab)
+    == on_every_sheet("No landing has been measured T1 to T2 hasn't been measured")
+  expect printed(tab, ".summary")
+    == ["Shortest – – – – – –", "Longest – – – – – –", "Limit 150 150 180 180 230 230"]
+  for label in ["Add a landing below", "Add a landing above"] { tab.click(label) }
+  expect tab.texts(css(".profile .name")) == ["0", "-1"]
+}
+
+test "with D1 and W1 to the left of T1, clearances still round down and reaches up" {
+  set_time_limit(120s)
+  tab = open_tab("/")
+  for label in ["Car center, right of T1", "Car sill, behind T1"] { enter(tab, label, "0") }
+
+  // The front's is 233.45, and the row's last four are 264.73, 271.27, 38.90 and 33.10.
+  expect gaps(tab) == ["-491", "605", "233", "-53"]
+  expect tightest_landings(tab) == ["landing 3", "landing 7", "landing 6", "landing 2"]
+  expect printed(tab, ".reaches")[5] == "3 −491 670 265 272 39 34"
 }

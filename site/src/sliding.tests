@@ -129,3 +129,11 @@ test "after any kind of move, one Undo leaves the whole job as it was" {
   tab.press("ctrl+z")
   expect tab.value("T1 left at landing 3") == "306"
 }
+
+test "an arrow with Ctrl, Alt or ⌘ doesn't move the car" {
+  tab = open_tab("/")
+  for held in ["ctrl", "alt", "meta"] {
+    tab.press_in(plan, "{held}+up")
+    expect position(tab) == "541, -124"
+  }
+}
