@@ -1,47 +1,10 @@
-import test_tabs { BrowserTab, css, open_tab }
+import test_tabs { css, open_tab }
 import ./helpers {
-  change_elsewhere, enter, field_labels, notices, saved_job, store_job, verdict_lines,
+  Exit, change_elsewhere, enter, field_labels, leave, notices, saved_job, store_job, verdict_lines,
 }
 import ./job { Job, sample_job }
 
 with test_tabs
-
-test "a reading that's still being typed outlasts a reload" {
-  tab = open_tab("/")
-  tab.type("T1 left at landing 3", "280")
-  tab.reload()
-  expect verdict_lines(tab) == ["Fails at landing 3"]
-}
-
-type Exit = reload | close | hide
-
-fn leave(tab: BrowserTab, exit: Exit) {
-  match exit {
-    :reload => tab.reload()
-    :close => tab.close()
-    :hide => tab.hide()
-  }
-}
-
-// A phone may end a hidden page with no further warning.
-test "what's in a field is saved, however she leaves the page" {
-  set_time_limit(120s)
-  label = each("T2 back at landing G", "Job name", "Gauge, tip to tip")
-  tab = open_tab("/")
-  tab.type(label, "1477")
-  leave(tab, each(Exit.all))
-  expect open_tab("/").value(label) == "1477"
-}
-
-test "she can look at her notes partway through a figure, and go on typing" {
-  tab = open_tab("/")
-  tab.type("T1 left at landing 3", "28")
-  tab.hide()
-  tab.show()
-  for key in ["0", "enter"] { tab.press(key) }
-  tab.reload()
-  expect tab.value("T1 left at landing 3") == "280"
-}
 
 // One field of each kind that holds a measurement, with its member in the sample's saved text.
 table Measurement | label: Str              | member: Str | mm: Int {
@@ -128,23 +91,6 @@ test "any field takes an entry, or gives one notice of what became of it and wha
     outcome = if saved_job(tab) == sample_job { "wasn't changed" } else { "is now empty" }
     expect ["Enter", "Stay", "Use"].any(advice => notices(tab)[0].contains(" {outcome}. {advice} "))
     tab.press_in("Dismiss", "enter")
-  }
-}
-
-test "in any field, Ctrl+Z takes back her typing, and then does what Undo does" {
-  set_time_limit(240s)
-  tab = open_tab("/")
-  enter(tab, "T2 back at landing G", "777")
-  corrected = sample_with(Measurement.back_2, "777")
-  for label in field_labels(tab) {
-    was = tab.value(label)
-    tab.type(label, "12")
-    tab.press("ctrl+z")
-    expect tab.value(label) == was and saved_job(tab) == corrected
-    tab.press("ctrl+z")
-    expect tab.value("T2 back at landing G") == "1533" and saved_job(tab) == sample_job
-    tab.press("ctrl+shift+z")
-    expect tab.value("T2 back at landing G") == "777" and saved_job(tab) == corrected
   }
 }
 

@@ -78,6 +78,17 @@ pub fn enter(tab: BrowserTab, label: Str, text: Str) {
   tab.press("enter")
 }
 
+// The ways in which she can leave the page.
+pub type Exit = reload | close | hide
+
+pub fn leave(tab: BrowserTab, exit: Exit) {
+  match exit {
+    :reload => tab.reload()
+    :close => tab.close()
+    :hide => tab.hide()
+  }
+}
+
 pub const plan = css("#plan")
 
 // Presses on the plan and moves the pointer by these many of its millimeters, without letting go.

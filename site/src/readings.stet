@@ -3,7 +3,8 @@ import icons { Icon }
 import extra/data_table { Table }
 import widgets/toasts
 import ./desk
-import ./entry { Field }
+import ./entry
+import ./field { Field, Pasted }
 import ./job { Title }
 import ./pasting { Paste }
 import ./survey { End, Landing, Name, Reading, Span, Tape, as_printed }
@@ -70,27 +71,30 @@ fn renamed_elsewhere(landing: Landing, tape: Tape) -> Name? {
   )?.name
 }
 
-fn paste(landing: Landing, tape: Tape, event: TextEvent) {
-  read = Paste.read(landing.name, tape, event.text) catch _ {
-    event.prevent_default()
-    return entry.refuse_block("Take any quotes and line breaks out of the cells.")
+fn paste(landing: Landing, tape: Tape, text: Str) -> Pasted {
+  read = Paste.read(landing.name, tape, text) catch _ {
+    return refuse_block("Take any quotes and line breaks out of the cells.")
   }
 
-  block = read else return
-  event.prevent_default()
+  block = read else return :typed_in
 
   // Otherwise a row of the block could go to another landing than the one that she saw there.
   seen = block.landing_names(desk.job.survey)
   desk.catch_up()
   if block.landing_names(desk.job.survey) != seen {
-    return entry.refuse_block("Another tab has changed the landings.")
+    return refuse_block("Another tab has changed the landings.")
   }
 
   top = block.top_row(desk.job.survey)
-    else return entry.refuse_block("The block doesn't fit the table from here.")
+    else return refuse_block("The block doesn't fit the table from here.")
   toasts.show(block.notice(desk.job.survey, top))
   desk.amend(:paste(block))
-  entry.replace_typing(figure_of(desk.job.survey.landings[top], tape))
+  :taken
+}
+
+fn refuse_block(reason: Str) -> Pasted {
+  entry.refuse_block(reason)
+  :refused
 }
 
 // In a tall shaft the new row is out of sight, and isn't drawn until the table has scrolled to it.
@@ -139,7 +143,7 @@ view Cell(landing: Landing, field: Str) {
       placeholder="—"
       text={figure_of(landing, tape)}
       on.enter={record(landing, tape, value)}
-      on.paste={paste(landing, tape, event)}
+      offer_paste={text => paste(landing, tape, text)}
     />
   } else if field == "name" {
     <Field
