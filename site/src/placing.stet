@@ -2,7 +2,7 @@
 import widgets/toasts
 import ./centering { best_position }
 import ./desk
-import ./entry { MmField }
+import ./labeled { MmField }
 
 pub view Status() {
   <div class="verdict" class.failing={not desk.verdict.fits()} role="status">
@@ -24,14 +24,14 @@ pub view Placing() {
   <div class="placing">
     <MmField
       label="Car center, right of T1"
+      kind={:position}
       mm={@position.across}
-      is_position={true}
       on.enter={desk.apply(:move_across(value))}
     />
     <MmField
       label="Car sill, behind T1"
+      kind={:position}
       mm={@position.back}
-      is_position={true}
       on.enter={desk.apply(:move_back(value))}
     />
     <div class="actions">

@@ -6,7 +6,9 @@ import ./desk
 import ./entry
 import ./field { Field, Pasted }
 import ./job { Title }
+import ./labeled { LabeledField, MmField }
 import ./pasting { Paste }
+import ./refusal { say_emptied, say_not_pasted, say_unchanged }
 import ./survey { End, Landing, Name, Reading, Span, Tape, as_printed }
 
 live columns = [data_table.column("name", "Landing", sortable: false, width: 48)]
@@ -16,28 +18,26 @@ live columns = [data_table.column("name", "Landing", sortable: false, width: 48)
   + [data_table.actions_column("Remove", width: 48)]
 
 fn retitle(typed: Str) {
-  desk.apply(:retitle(entry.read_text<Title>("The job's name", typed) else return))
+  desk.apply(:retitle(entry.read<Title>(:name, "The job's name", typed) else return))
 }
 
-fn set_span(typed: Str) {
-  desk.amend(:set_span(entry.read_measurement<Span>("T1 to T2", typed)))
-}
+fn set_span(span: Span?) { desk.amend(:set_span(span)) }
 
 // Tells her if another tab has just removed or renamed the landing that she's changing.
 fn is_still_there(landing: Landing) -> Bool {
   desk.catch_up()
   if desk.job.survey.has_landing(landing.name) { return true }
-  entry.refuse("Landing {landing.name}", "Another tab has removed or renamed it.")
+  say_unchanged("Landing {landing.name}", "Another tab has removed or renamed it.")
   false
 }
 
 fn rename(landing: Landing, typed: Str) {
   if not is_still_there(landing) { return }
 
-  name = entry.read_text<Name>("The name", typed.words().list().join(" ")) else return
-  if as_printed(name).is_empty() { return entry.refuse("The name", "None of it would print.") }
+  name = entry.read<Name>(:name, "The name", typed.words().list().join(" ")) else return
+  if as_printed(name).is_empty() { return say_unchanged("The name", "None of it would print.") }
   if not desk.job.survey.can_rename(landing.name, name) {
-    return entry.refuse("The name", "There's already a landing named {name}.")
+    return say_unchanged("The name", "There's already a landing named {name}.")
   }
 
   desk.amend(:rename(landing.name, name))
@@ -45,18 +45,14 @@ fn rename(landing: Landing, typed: Str) {
 
 fn label_of(name: Name, tape: Tape) -> Text { "{tape.label} at landing {name}" }
 
-fn figure_of(landing: Landing, tape: Tape) -> Text {
-  landing.reading(tape).map(mm => "{mm}") else ""
-}
-
 fn record(landing: Landing, tape: Tape, typed: Str) {
   if renamed_elsewhere(landing, tape) is some(name) {
-    entry.report_emptied(label_of(name, tape), "Another tab has renamed landing {landing.name}.")
+    say_emptied(label_of(name, tape), "Another tab has renamed landing {landing.name}.")
     return desk.amend(:record(name, tape, none))
   }
 
   if not is_still_there(landing) { return }
-  reading = entry.read_measurement<Reading>(label_of(landing.name, tape), typed)
+  reading = entry.read<Reading?>(:measurement, label_of(landing.name, tape), typed) else return
   desk.amend(:record(landing.name, tape, reading))
 }
 
@@ -93,7 +89,7 @@ fn paste(landing: Landing, tape: Tape, text: Str) -> Pasted {
 }
 
 fn refuse_block(reason: Str) -> Pasted {
-  entry.refuse_block(reason)
+  say_not_pasted(reason)
   :refused
 }
 
@@ -141,7 +137,7 @@ view Cell(landing: Landing, field: Str) {
       aria-label={label_of(landing.name, tape)}
       inputmode="numeric"
       placeholder="—"
-      text={figure_of(landing, tape)}
+      text={entry.text_of(landing.reading(tape))}
       on.enter={record(landing, tape, value)}
       offer_paste={text => paste(landing, tape, text)}
     />
@@ -194,17 +190,11 @@ pub view HowToMeasure() {
     <text x="100" y="16">"back"</text>
     <text x="100" y="133">"front"</text>
   </svg>
-  <label class="entry">
-    "Job name"
-    <Field class="words" text={desk.job.title} on.enter={retitle(value)}/>
-  </label>
-  <label class="entry">
-    "T1 to T2"
-    <Field
-      inputmode="numeric"
-      placeholder="—"
-      text={desk.job.survey.span.map(mm => "{mm}") else ""}
-      on.enter={set_span(value)}
-    />
-  </label>
+  <LabeledField label="Job name" class="words" text={desk.job.title} on.enter={retitle(value)}/>
+  <MmField
+    label="T1 to T2"
+    kind={:measurement}
+    mm={desk.job.survey.span}
+    on.enter={set_span(value)}
+  />
 }

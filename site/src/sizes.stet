@@ -1,6 +1,6 @@
 // The lift's sizes, which she copies from its maker's drawing.
 import ./desk
-import ./entry { LimitField, MmField }
+import ./labeled { MmField }
 import ./lift { Setting }
 
 live lift = desk.job.lift
@@ -78,15 +78,22 @@ view Room() {
 view Limits() {
   <fieldset>
     <legend class="caps">"Greatest reach"</legend>
-    <LimitField
+    <MmField
       label="Car rail brackets"
+      kind={:limit}
       mm={@lift.rail_limit}
       on.enter={resize(:rail_limit(value))}
     />
-    <LimitField label="Landing sills" mm={@lift.sill_limit} on.enter={resize(:sill_limit(value))}/>
+    <MmField
+      label="Landing sills"
+      kind={:limit}
+      mm={@lift.sill_limit}
+      on.enter={resize(:sill_limit(value))}
+    />
     if @lift.has_weight {
-      <LimitField
+      <MmField
         label="Counterweight brackets"
+        kind={:limit}
         mm={@lift.weight_limit}
         on.enter={resize(:weight_limit(value))}
       />
