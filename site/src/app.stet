@@ -1,12 +1,14 @@
 import widgets/dialog
 import widgets/toasts
 import ./desk
+import ./how_to_measure { HowToMeasure }
+import ./job_fields { JobFields }
 import ./job_menu
 import ./masthead { Masthead }
 import ./placing { Placing, Status }
 import ./plan { Plan }
 import ./profile { Profile }
-import ./readings { HowToMeasure, Readings }
+import ./readings { Readings }
 import ./sizes { Sizes }
 import ./template { PrintedSheets, Template }
 import ./undo_keys
@@ -18,7 +20,7 @@ claim never uses desk.amend except [
   readings.paste,
   readings.add_landing,
   readings.remove,
-  readings.set_span,
+  job_fields.set_span,
   job_menu.replace_with,
 ]
 
@@ -39,7 +41,7 @@ view Page() {
           <aside><Placing/><Status/><Profile/></aside>
         </section>
         <section class="part" id="measurements">
-          <header><h2>"Measurements"</h2><HowToMeasure/></header>
+          <header><h2>"Measurements"</h2><HowToMeasure/><JobFields/></header>
           <Readings/>
         </section>
         <section class="part" id="sizes">

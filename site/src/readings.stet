@@ -5,23 +5,15 @@ import widgets/toasts
 import ./desk
 import ./entry
 import ./field { Field, Pasted }
-import ./job { Title }
-import ./labeled { LabeledField, MmField }
 import ./pasting { Paste }
 import ./refusal { say_emptied, say_not_pasted, say_unchanged }
-import ./survey { End, Landing, Name, Reading, Span, Tape, as_printed }
+import ./survey { End, Landing, Name, Reading, Tape, as_printed }
 
 live columns = [data_table.column("name", "Landing", sortable: false, width: 48)]
   + Tape.all.map(
     tape => data_table.column(tape.name, tape.label, sortable: false, width: 48, numeric: true)
   )
   + [data_table.actions_column("Remove", width: 48)]
-
-fn retitle(typed: Str) {
-  desk.apply(:retitle(entry.read<Title>(:name, "The job's name", typed) else return))
-}
-
-fn set_span(span: Span?) { desk.amend(:set_span(span)) }
 
 // Tells her if another tab has just removed or renamed the landing that she's changing.
 fn is_still_there(landing: Landing) -> Bool {
@@ -93,6 +85,13 @@ fn refuse_block(reason: Str) -> Pasted {
   :refused
 }
 
+// Without its worst landing a shaft looks roomier than it is, so a removal is never silent.
+fn remove(landing: Landing) {
+  if not is_still_there(landing) { return }
+  desk.amend(:remove_landing(landing.name))
+  toasts.show("Removed landing {landing.name}. Undo brings it back.")
+}
+
 // In a tall shaft the new row is out of sight, and isn't drawn until the table has scrolled to it.
 action add_landing(end: End) {
   overlap if running
@@ -119,7 +118,7 @@ pub view Readings() {
       class="scroller"
       id="readings"
     >
-      view cell(landing, field) { <Cell landing={landing} field={field}/> }
+      view cell(landing, column) { <Cell landing={landing} column={column}/> }
     </Table>
     <p class="hint">
       "You can paste a block of readings from a spreadsheet, into the field where it starts."
@@ -131,70 +130,44 @@ pub view Readings() {
   </div>
 }
 
-view Cell(landing: Landing, field: Str) {
-  if Tape.from_name(field) is some(tape) {
-    <Field
-      aria-label={label_of(landing.name, tape)}
-      inputmode="numeric"
-      placeholder="—"
-      text={entry.text_of(landing.reading(tape))}
-      on.enter={record(landing, tape, value)}
-      offer_paste={text => paste(landing, tape, text)}
-    />
-  } else if field == "name" {
-    <Field
-      class="name"
-      id="name-{landing.id}"
-      aria-label="Name of landing {landing.name}"
-      text={landing.name}
-      on.enter={rename(landing, value)}
-    />
-  } else {
-    <button
-      class="ghost icon small"
-      aria-label="Remove landing {landing.name}"
-      on.click={remove(landing)}
-    >
-      <Icon name={icons.x}/>
-    </button>
+view Cell(landing: Landing, column: Str) {
+  match column {
+    "name" => <NameField landing={landing}/>
+    "actions" => <RemoveButton landing={landing}/>
+    else => {
+      tape = Tape.from_name(column) else panic("the table has no such column")
+      <ReadingField landing={landing} tape={tape}/>
+    }
   }
 }
 
-// Without its worst landing a shaft looks roomier than it is, so a removal is never silent.
-fn remove(landing: Landing) {
-  if not is_still_there(landing) { return }
-  desk.amend(:remove_landing(landing.name))
-  toasts.show("Removed landing {landing.name}. Undo brings it back.")
+view NameField(landing: Landing) {
+  <Field
+    class="name"
+    id="name-{landing.id}"
+    aria-label="Name of landing {landing.name}"
+    text={landing.name}
+    on.enter={rename(landing, value)}
+  />
 }
 
-pub view HowToMeasure() {
-  <p class="hint">
-    "Hang two trial lines near the doors, on a line parallel to the sills. At each landing, "
-    "measure square from them to the walls, in whole millimeters. Each side wall is taken to be "
-    "square to the line from T1 to T2."
-  </p>
-  <svg
-    class="legend"
-    viewBox="0 0 200 150"
-    role="img"
-    aria-label="T1 hangs on the left as you look in from the landing, and T2 on the right."
-  >
-    <path d="M75 130H1V1H199V130H125"/>
-    <path class="tape" d="M1 100H50M150 100H199M50 1V130M150 1V130"/>
-    <circle cx="50" cy="100" r="2.5"/>
-    <circle cx="150" cy="100" r="2.5"/>
-    <text x="64" y="103">"T1"</text>
-    <text x="136" y="103">"T2"</text>
-    <text x="25" y="94">"left"</text>
-    <text x="175" y="94">"right"</text>
-    <text x="100" y="16">"back"</text>
-    <text x="100" y="133">"front"</text>
-  </svg>
-  <LabeledField label="Job name" class="words" text={desk.job.title} on.enter={retitle(value)}/>
-  <MmField
-    label="T1 to T2"
-    kind={:measurement}
-    mm={desk.job.survey.span}
-    on.enter={set_span(value)}
+view ReadingField(landing: Landing, tape: Tape) {
+  <Field
+    aria-label={label_of(landing.name, tape)}
+    inputmode="numeric"
+    placeholder="—"
+    text={entry.text_of(landing.reading(tape))}
+    on.enter={record(landing, tape, value)}
+    offer_paste={text => paste(landing, tape, text)}
   />
+}
+
+view RemoveButton(landing: Landing) {
+  <button
+    class="ghost icon small"
+    aria-label="Remove landing {landing.name}"
+    on.click={remove(landing)}
+  >
+    <Icon name={icons.x}/>
+  </button>
 }
