@@ -5,8 +5,9 @@ import widgets/toasts
 import ./desk
 import ./entry
 import ./field { Field, Pasted }
+import ./other_tab { refuse_if_stale }
 import ./pasting { Paste }
-import ./refusal { say_emptied, say_not_pasted, say_unchanged }
+import ./refusal { say_not_pasted, say_unchanged }
 import ./survey { End, Landing, Name, Reading, Tape, as_printed }
 
 live columns = [data_table.column("name", "Landing", sortable: false, width: 48)]
@@ -15,16 +16,8 @@ live columns = [data_table.column("name", "Landing", sortable: false, width: 48)
   )
   + [data_table.actions_column("Remove", width: 48)]
 
-// Tells her if another tab has just removed or renamed the landing that she's changing.
-fn is_still_there(landing: Landing) -> Bool {
-  desk.catch_up()
-  if desk.job.survey.has_landing(landing.name) { return true }
-  say_unchanged("Landing {landing.name}", "Another tab has removed or renamed it.")
-  false
-}
-
 fn rename(landing: Landing, typed: Str) {
-  if not is_still_there(landing) { return }
+  if refuse_if_stale(:landing(landing)) { return }
 
   name = entry.read<Name>(:name, "The name", typed.words().list().join(" ")) else return
   if as_printed(name).is_empty() { return say_unchanged("The name", "None of it would print.") }
@@ -35,28 +28,10 @@ fn rename(landing: Landing, typed: Str) {
   desk.amend(:rename(landing.name, name))
 }
 
-fn label_of(name: Name, tape: Tape) -> Text { "{tape.label} at landing {name}" }
-
 fn record(landing: Landing, tape: Tape, typed: Str) {
-  if renamed_elsewhere(landing, tape) is some(name) {
-    say_emptied(label_of(name, tape), "Another tab has renamed landing {landing.name}.")
-    return desk.amend(:record(name, tape, none))
-  }
-
-  if not is_still_there(landing) { return }
-  reading = entry.read<Reading?>(:measurement, label_of(landing.name, tape), typed) else return
+  if refuse_if_stale(:reading(landing, tape)) { return }
+  reading = entry.read<Reading?>(:measurement, tape.label_at(landing.name), typed) else return
   desk.amend(:record(landing.name, tape, reading))
-}
-
-// The name under which another tab has just saved the figure that she's typing over. The id alone
-// wouldn't tell, since a removed landing's is used again.
-fn renamed_elsewhere(landing: Landing, tape: Tape) -> Name? {
-  desk.catch_up()
-  if desk.job.survey.has_landing(landing.name) { return none }
-  figure = try landing.reading(tape)
-  desk.job.survey.landings.first_where(
-    it => it.id == landing.id and it.reading(tape) == figure
-  )?.name
 }
 
 fn paste(landing: Landing, tape: Tape, text: Str) -> Pasted {
@@ -65,14 +40,7 @@ fn paste(landing: Landing, tape: Tape, text: Str) -> Pasted {
   }
 
   block = read else return :typed_in
-
-  // Otherwise a row of the block could go to another landing than the one that she saw there.
-  seen = block.landing_names(desk.job.survey)
-  desk.catch_up()
-  if block.landing_names(desk.job.survey) != seen {
-    return refuse_block("Another tab has changed the landings.")
-  }
-
+  if refuse_if_stale(:block(block, block.landing_names(desk.job.survey))) { return :refused }
   top = block.top_row(desk.job.survey)
     else return refuse_block("The block doesn't fit the table from here.")
   toasts.show(block.notice(desk.job.survey, top))
@@ -87,7 +55,7 @@ fn refuse_block(reason: Str) -> Pasted {
 
 // Without its worst landing a shaft looks roomier than it is, so a removal is never silent.
 fn remove(landing: Landing) {
-  if not is_still_there(landing) { return }
+  if refuse_if_stale(:landing(landing)) { return }
   desk.amend(:remove_landing(landing.name))
   toasts.show("Removed landing {landing.name}. Undo brings it back.")
 }
@@ -153,7 +121,7 @@ view NameField(landing: Landing) {
 
 view ReadingField(landing: Landing, tape: Tape) {
   <Field
-    aria-label={label_of(landing.name, tape)}
+    aria-label={tape.label_at(landing.name)}
     inputmode="numeric"
     placeholder="—"
     text={entry.text_of(landing.reading(tape))}

@@ -40,6 +40,8 @@ pub table Tape | label: Str {
   back_2       | "T2 back"
 }
 
+pub fn Tape.label_at(self, landing: Name) -> Text { "{@label} at landing {landing}" }
+
 pub fn Landing.reading(self, tape: Tape) -> Reading? {
   [@left, @right, @front_1, @front_2, @back_1, @back_2][Int(tape)]
 }
