@@ -14,7 +14,7 @@ import ./template { PrintedSheets, Template }
 import ./undo_keys
 
 // No control asks to change a measurement, but for those that are there to enter one or open a job.
-claim never uses desk.amend except [
+claim never uses desk.change_measurements except [
   readings.rename,
   readings.record,
   readings.paste,

@@ -31,8 +31,8 @@ pub live verdict = judge(@job.survey, @layout)
 pub live can_undo = @history.can_undo()
 pub live can_redo = @history.can_redo()
 
-// Makes a change that leaves the measurements alone.
-pub fn apply(change: Change) {
+// Changes the position, a size, the job's name or the paper. It never alters a measurement.
+pub fn change_setup(change: Change) {
   proved require change is :move(_)
     | :move_across(_)
     | :move_back(_)
@@ -45,8 +45,8 @@ pub fn apply(change: Change) {
   save(change)
 }
 
-// Makes any change. A claim in app.stet lists the controls that may call this.
-pub fn amend(change: Change) { save(change) }
+// Makes a change that may alter measurements. A claim in app.stet lists the controls that may ask.
+pub fn change_measurements(change: Change) { save(change) }
 
 fn save(change: Change) {
   @held_at = none

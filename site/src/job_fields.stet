@@ -16,7 +16,7 @@ pub view JobFields() {
 }
 
 fn retitle(typed: Str) {
-  desk.apply(:retitle(entry.read<Title>(:name, "The job's name", typed) else return))
+  desk.change_setup(:retitle(entry.read<Title>(:name, "The job's name", typed) else return))
 }
 
-fn set_span(span: Span?) { desk.amend(:set_span(span)) }
+fn set_span(span: Span?) { desk.change_measurements(:set_span(span)) }

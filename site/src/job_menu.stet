@@ -20,7 +20,7 @@ fn replace_with(take next: Change) {
     }
   }
 
-  desk.amend(next)
+  desk.change_measurements(next)
 }
 
 action start(next: Change) {

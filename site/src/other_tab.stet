@@ -17,7 +17,7 @@ pub fn refuse_if_stale(seen: Seen) -> Bool {
   match seen {
     :reading(landing, tape) if new_name(desk.job.survey, landing, tape) is some(name) => {
       say_emptied(tape.label_at(name), "Another tab has renamed landing {landing.name}.")
-      desk.amend(:record(name, tape, none))
+      desk.change_measurements(:record(name, tape, none))
     }
     :landing(landing) | :reading(landing, _) =>
       say_unchanged("Landing {landing.name}", "Another tab has removed or renamed it.")

@@ -26,13 +26,13 @@ pub view Placing() {
       label="Car center, right of T1"
       kind={:position}
       mm={@position.across}
-      on.enter={desk.apply(:move_across(value))}
+      on.enter={desk.change_setup(:move_across(value))}
     />
     <MmField
       label="Car sill, behind T1"
       kind={:position}
       mm={@position.back}
-      on.enter={desk.apply(:move_back(value))}
+      on.enter={desk.change_setup(:move_back(value))}
     />
     <div class="actions">
       <button on.click={center()}>"Center the car"</button>
@@ -48,7 +48,7 @@ fn center() {
     return toasts.show("Measure all four walls at a landing first.")
   }
 
-  desk.apply(:center)
+  desk.change_setup(:center)
   if not desk.verdict.too_tight.is_empty() {
     toasts.show("No position leaves enough room at every landing.")
   } else if not desk.verdict.out_of_reach.is_empty() {

@@ -25,13 +25,13 @@ fn rename(landing: Landing, typed: Str) {
     return say_unchanged("The name", "There's already a landing named {name}.")
   }
 
-  desk.amend(:rename(landing.name, name))
+  desk.change_measurements(:rename(landing.name, name))
 }
 
 fn record(landing: Landing, tape: Tape, typed: Str) {
   if refuse_if_stale(:reading(landing, tape)) { return }
   reading = entry.read<Reading?>(:measurement, tape.label_at(landing.name), typed) else return
-  desk.amend(:record(landing.name, tape, reading))
+  desk.change_measurements(:record(landing.name, tape, reading))
 }
 
 fn paste(landing: Landing, tape: Tape, text: Str) -> Pasted {
@@ -44,7 +44,7 @@ fn paste(landing: Landing, tape: Tape, text: Str) -> Pasted {
   top = block.top_row(desk.job.survey)
     else return refuse_block("The block doesn't fit the table from here.")
   toasts.show(block.notice(desk.job.survey, top))
-  desk.amend(:paste(block))
+  desk.change_measurements(:paste(block))
   :taken
 }
 
@@ -56,7 +56,7 @@ fn refuse_block(reason: Str) -> Pasted {
 // Without its worst landing a shaft looks roomier than it is, so a removal is never silent.
 fn remove(landing: Landing) {
   if refuse_if_stale(:landing(landing)) { return }
-  desk.amend(:remove_landing(landing.name))
+  desk.change_measurements(:remove_landing(landing.name))
   toasts.show("Removed landing {landing.name}. Undo brings it back.")
 }
 
@@ -64,7 +64,7 @@ fn remove(landing: Landing) {
 action add_landing(end: End) {
   overlap if running
 
-  desk.amend(:add_landing(end))
+  desk.change_measurements(:add_landing(end))
   row = if end == :top { 0 } else { desk.job.survey.landings.size - 1 }
   id = desk.job.survey.landings[row].id
   await next_draw()

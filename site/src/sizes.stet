@@ -5,7 +5,7 @@ import ./lift { Setting }
 
 live lift = desk.job.lift
 
-fn resize(setting: Setting) { desk.apply(:resize(setting)) }
+fn resize(setting: Setting) { desk.change_setup(:resize(setting)) }
 
 pub view Sizes() {
   <div class="sizes"><Car/><Rails/><Counterweight/><Room/><Limits/></div>

@@ -33,7 +33,9 @@ pub fn follow(event: PointerEvent, mm_per_pixel: F64) {
 }
 
 pub fn release(event: PointerEvent) {
-  if drag_of(event) is not none and desk.held_at is some(position) { desk.apply(:move(position)) }
+  if drag_of(event) is not none and desk.held_at is some(position) {
+    desk.change_setup(:move(position))
+  }
 }
 
 pub fn cancel() { desk.hold(none) }
@@ -48,10 +50,10 @@ pub fn press(event: KeyEvent) {
   if event.ctrl or event.alt or event.meta { return }
   step: i32 = if event.shift { 10 } else { 1 }
   match event.key {
-    "ArrowLeft" => desk.apply(:nudge(-step, 0))
-    "ArrowRight" => desk.apply(:nudge(step, 0))
-    "ArrowUp" => desk.apply(:nudge(0, step))
-    "ArrowDown" => desk.apply(:nudge(0, -step))
+    "ArrowLeft" => desk.change_setup(:nudge(-step, 0))
+    "ArrowRight" => desk.change_setup(:nudge(step, 0))
+    "ArrowUp" => desk.change_setup(:nudge(0, step))
+    "ArrowDown" => desk.change_setup(:nudge(0, -step))
     "Escape" => cancel()
     else => return
   }

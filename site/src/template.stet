@@ -50,7 +50,7 @@ pub view Template() {
 view PrintControls() {
   <label class="entry">
     "Paper"
-    <select value={desk.job.paper} on.change={desk.apply(:choose_paper(value))}>
+    <select value={desk.job.paper} on.change={desk.change_setup(:choose_paper(value))}>
       for size in Paper.all { <option value={size.name}>{size.label}</option> }
     </select>
   </label>
