@@ -1,7 +1,8 @@
 // How near the lift comes to the walls, and at which landing.
-import ./geometry { Block, Point, Tenths, tenths }
+import ./geometry { Block, Point }
 import ./lift { Layout }
-import ./survey { Landing, Reading, Side, Span, Survey, Wall }
+import ./survey { Landing, Side, Span, Survey, Wall }
+import ./wall_distance { distance_to_wall }
 
 // Whether a point is at least `room` millimeters inside a wall. This is what clearance means, and
 // it's multiplied out so that nothing is rounded.
@@ -20,25 +21,6 @@ pub spec fn is_block_clear(block: Block, wall: Wall, room: Int) -> Bool {
     and is_clear(block.right, block.front, wall, room)
     and is_clear(block.left, block.back, wall, room)
     and is_clear(block.right, block.back, wall, room)
-}
-
-// The whole millimeters between a point and a wall. It's rounded down, so it never flatters.
-pub fn gap_at(point: Point, wall: Wall) -> Int {
-  claim every room: Int { (room <= result) == is_clear(point.x, point.y, wall, room) }
-
-  gap: Tenths = match wall {
-    :left(at_1) => tenths(at_1) + point.x
-    :right(at_2, span) => tenths(span + at_2) - point.x
-    :front(at_1, at_2, span) => wall_at(point.x, at_1, at_2, span) + point.y
-    :back(at_1, at_2, span) => wall_at(point.x, at_1, at_2, span) - point.y
-  }
-
-  gap.floor_div(10)
-}
-
-// How far a front or back wall stands from the line through T1 and T2, rounded down.
-fn wall_at(x: Tenths, at_1: Reading, at_2: Reading, span: Span) -> Tenths {
-  tenths(at_1) + ((at_2 - at_1) * x).floor_div(span)
 }
 
 // The point of the lift that's nearest to a wall, and its gap in millimeters.
@@ -62,7 +44,7 @@ fn block_pinch(block: Block, wall: Wall) -> Pinch {
     }
   }
 
-  Pinch { point, gap: gap_at(point, wall) }
+  Pinch { point, gap: distance_to_wall(point, wall, :down) }
 }
 
 pub fn pinch(layout: Layout, wall: Wall) -> Pinch {

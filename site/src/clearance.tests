@@ -36,10 +36,6 @@ test "a steep back wall meets the car before the counterweight" {
   expect found == Pinch { point: Point { x: -1590, y: 12_260 }, gap: 15 }
 }
 
-test "an overlap of less than a millimeter isn't rounded to nothing" {
-  expect gap_at(Point { x: 1000, y: 1000 }, :back(100, 99, 1000)) == -1
-}
-
 test "a tie names every landing in it, and an unmeasured side has no answer" {
   survey = Survey {
     span: 1100,
@@ -58,7 +54,9 @@ test "a gap is the least at any corner of any block" (layout: Layout, wall: Wall
   var gaps = List<Int>()
   for block in layout.blocks() {
     for x in [block.left, block.right] {
-      for y in [block.front, block.back] { gaps.push(gap_at(Point { x, y }, wall)) }
+      for y in [block.front, block.back] {
+        gaps.push(distance_to_wall(Point { x, y }, wall, :down))
+      }
     }
   }
 

@@ -1,7 +1,8 @@
 // How far the brackets and sills have to reach to meet the walls, and at which landing.
-import ./geometry { Point, Tenths, half_of, tenths }
+import ./geometry { Point, half_of, tenths }
 import ./lift { Layout, Lift }
-import ./survey { Landing, Reading, Side, Span, Survey, Wall }
+import ./survey { Landing, Side, Span, Survey, Wall }
+import ./wall_distance { distance_to_wall }
 import ./wires { Pair, behind_sill, out_from_center }
 
 pub table Reach | label: Str         | side: Side {
@@ -28,27 +29,6 @@ pub spec fn is_within(x: Int, y: Int, wall: Wall, length: Int) -> Bool {
     :front(at_1, at_2, span) => (y - 10 * length) * span <= -(at_1 * (10 * span - x) + at_2 * x)
     :back(at_1, at_2, span) => (y + 10 * length) * span >= at_1 * (10 * span - x) + at_2 * x
   }
-}
-
-// The whole millimeters from a point out to a wall. It's rounded up, so it never falls short.
-fn length_to(point: Point, wall: Wall) -> Int {
-  claim every length: Int {
-    (result <= length) == is_within(point.x, point.y, wall, length)
-  }
-
-  apart: Tenths = match wall {
-    :left(at_1) => tenths(at_1) + point.x
-    :right(at_2, span) => tenths(span + at_2) - point.x
-    :front(at_1, at_2, span) => wall_at(point.x, at_1, at_2, span) + point.y
-    :back(at_1, at_2, span) => wall_at(point.x, at_1, at_2, span) - point.y
-  }
-
-  apart.ceil_div(10)
-}
-
-// How far a front or back wall stands from the line through T1 and T2, rounded up.
-fn wall_at(x: Tenths, at_1: Reading, at_2: Reading, span: Span) -> Tenths {
-  tenths(at_1) + ((at_2 - at_1) * x).ceil_div(span)
 }
 
 // Whether a bracket or a sill of this length meets a wall, from nothing but her figures.
@@ -90,7 +70,7 @@ pub fn Reach.length_at(self, landing: Landing, layout: Layout, span: Span?) -> I
   }
 
   if not @applies_to(layout.lift) { return none }
-  length_to(@start(layout), try landing.wall(@side, span))
+  distance_to_wall(@start(layout), try landing.wall(@side, span), :up)
 }
 
 // The longest of a landing's reaches on one side.

@@ -25,11 +25,6 @@ test "half a millimeter rounds a reach up, and a clearance down" {
   expect gap_on(landing, :left, Layout { lift, position }, 1100) == 49
 }
 
-test "a thousandth of a millimeter isn't rounded to nothing" {
-  expect length_to(Point { x: 10, y: 0 }, :back(100, 101, 1000)) == 101
-  expect length_to(Point { x: 10, y: 0 }, :front(100, 99, 1000)) == 100
-}
-
 test "a reach that starts beyond its wall is negative, and is still rounded up" {
   small = Landing {
     id: 0,
