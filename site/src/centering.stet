@@ -3,8 +3,8 @@ import ./clearance { tightest }
 import ./lift { Layout, Lift, Position }
 import ./reach { longest }
 import ./suiting {
-  is_measured, keeps_reach, keeps_room, moved_from, moving_adds_to_each_side, sides_make_the_whole,
-  suits, suits_every_wall,
+  is_side_measured, keeps_reach, keeps_room, moved_from, moving_adds_to_each_side,
+  sides_make_the_whole, suits, suits_every_wall,
 }
 import ./survey { Landing, Side, Survey }
 
@@ -13,7 +13,7 @@ import ./survey { Landing, Side, Survey }
 // measured at some landing.
 pub fn best_position(survey: Survey, lift: Lift) -> Position? {
   claim if survey.span is none { result is none }
-  claim (result is not none) == every side: Side { is_measured(survey, side) }
+  claim (result is not none) == every side: Side { is_side_measured(survey, side) }
 
   // The harm: she's never left with a position that fails, when another would have worked.
   claim every other: Position {
@@ -32,7 +32,7 @@ pub fn best_position(survey: Survey, lift: Lift) -> Position? {
 
 fn working_position(survey: Survey, lift: Lift) -> Position? {
   claim if result is some(found) { suits_every_wall(survey, lift, found) }
-  claim if result is none and every side: Side { is_measured(survey, side) } {
+  claim if result is none and every side: Side { is_side_measured(survey, side) } {
     every other: Position { not suits_every_wall(survey, lift, other) }
   }
 
@@ -118,7 +118,8 @@ fn Leeway.middle(self) -> Int { (@least + @most).floor_div(2) }
 fn leeway(survey: Survey, lift: Lift, across: Int, side: Side, opposite: Side) -> Leeway? {
   proved require (side == :left and opposite == :right and across == 0)
     or (side == :front and opposite == :back)
-  claim (result is not none) == (is_measured(survey, side) and is_measured(survey, opposite))
+  claim (result is not none)
+    == (is_side_measured(survey, side) and is_side_measured(survey, opposite))
   claim if result is some(found) and side == :left {
     -20_000 <= found.least and found.most <= 20_000
   }
@@ -150,7 +151,7 @@ fn leeway(survey: Survey, lift: Lift, across: Int, side: Side, opposite: Side) -
 
 // How far the lift can move before one wall is too near, or the one behind it is out of reach.
 fn travel(survey: Survey, layout: Layout, toward: Side, away_from: Side) -> Int? {
-  claim (result is not none) == is_measured(survey, toward)
+  claim (result is not none) == is_side_measured(survey, toward)
   claim every mm: Int {
     if result is some(most) {
       (mm <= most)

@@ -102,6 +102,10 @@ pub fn Lift.room_needed(self, side: Side) -> Gap {
   }
 }
 
+pub fn Lift.is_short_of_room(self, side: Side, gap: Int?) -> Bool {
+  gap is some(mm) and mm < @room_needed(side)
+}
+
 // The longest reach that's allowed on a side, if there's a limit.
 pub fn Lift.limit(self, side: Side) -> Limit? {
   claim if side == :left or side == :right { result == @rail_limit }

@@ -23,7 +23,7 @@ pub fn of_landing(landing: Landing, span: Span?) -> List<Spot> {
 
 // The space that's inside every measured wall. It's empty until some landing closes it in.
 pub fn shared_space(survey: Survey) -> List<Spot> {
-  if survey.span is none or not survey.landings.any(it => it.is_measured()) { return [] }
+  if survey.span is none or not survey.landings.any(it => it.has_all_readings()) { return [] }
   var space = corners(Block { left: -300_000, right: 300_000, front: -300_000, back: 300_000 })
   for landing in survey.landings {
     for side in Side.all {

@@ -44,7 +44,10 @@ pub view Placing() {
 fn center() {
   survey = desk.job.survey
   if best_position(survey, desk.job.lift) is none {
-    if survey.landings.any(it => it.is_measured()) { return toasts.show("Measure T1 to T2 first.") }
+    if survey.landings.any(it => it.has_all_readings()) {
+      return toasts.show("Measure T1 to T2 first.")
+    }
+
     return toasts.show("Measure all four walls at a landing first.")
   }
 

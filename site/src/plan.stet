@@ -76,7 +76,7 @@ view Pinch(side: Side) {
   from = spot_of(pinch(desk.layout, wall).point)
   to = onto_wall(from, wall)
 
-  <g class="pinch" class.failing={worst.gap < desk.layout.lift.room_needed(side)}>
+  <g class="pinch" class.failing={desk.layout.lift.is_short_of_room(side, worst.gap)}>
     <polyline points={svg_points([from, to])}/>
     <circle cx={from.x} cy={from.y} r={@frame.size / 320.0}/>
     <circle cx={to.x} cy={to.y} r={@frame.size / 320.0}/>
@@ -94,19 +94,16 @@ view TrialLine(name: Str, spot: Spot) {
 view Readout(side: Side) {
   live worst = tightest(desk.job.survey, desk.layout, side)
   live needed = desk.layout.lift.room_needed(side)
+  live is_short = desk.layout.lift.is_short_of_room(side, @worst?.gap)
 
-  <div class="readout {side.name}" class.failing={@worst is some(found) and found.gap < @needed}>
+  <div class="readout {side.name}" class.failing={@is_short}>
     <h3 class="caps">{side.label}</h3>
     if @worst is some(worst) {
       <p class="gap"><Numeral number={worst.gap}/><small>" mm"</small></p>
       <div>
         <p class="where">{name_landings(worst.landings.map(it => it.name))}</p>
         <p class="need">
-          if worst.gap < @needed {
-            "{@needed - worst.gap} short of {@needed}"
-          } else {
-            "needs {@needed}"
-          }
+          if @is_short { "{@needed - worst.gap} short of {@needed}" } else { "needs {@needed}" }
         </p>
       </div>
     } else {

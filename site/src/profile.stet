@@ -27,7 +27,7 @@ fn gaps_on(side: Side) -> List<Int?> {
   @landings.map(landing => gap_on(landing, side, desk.layout, desk.job.survey.span))
 }
 
-fn is_out_of_reach(landing: Landing, side: Side) -> Bool {
+fn is_side_out_of_reach(landing: Landing, side: Side) -> Bool {
   desk.layout.lift.is_over_limit(side, reach_on(landing, side, desk.layout, desk.job.survey.span))
 }
 
@@ -88,11 +88,11 @@ view WallProfile(side: Side) {
     <polyline points={svg_points(spots.filter_map(spot => spot))}/>
     for row, measured in gaps key row {
       if measured is some(gap) and spots[row] is some(spot) {
-        <g class.worst={gap == worst} class.failing={gap < needed(side)}>
+        <g class.worst={gap == worst} class.failing={desk.layout.lift.is_short_of_room(side, gap)}>
           <text class="gap" x="-5" y={spot.y}>{whole_figure(gap)}</text>
           <circle cx={spot.x} cy={spot.y} r={if gap == worst { 3.0 } else { 1.5 }}/>
         </g>
-        if is_out_of_reach(@landings[row], side) {
+        if is_side_out_of_reach(@landings[row], side) {
           <path
             class="too-far"
             d="M-2.5 {spot.y - 6.5}v13h{-5 - 7 * whole_figure(gap).char_count()}v-13z"

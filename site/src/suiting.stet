@@ -15,7 +15,7 @@ pub spec fn suits_every_wall(survey: Survey, lift: Lift, position: Position) -> 
   }
 }
 
-pub spec fn is_measured(survey: Survey, side: Side) -> Bool {
+pub spec fn is_side_measured(survey: Survey, side: Side) -> Bool {
   any landing in survey.landings { landing.wall(side, survey.span) is not none }
 }
 

@@ -97,7 +97,7 @@ pub fn Landing.wall(self, side: Side, span: Span?) -> Wall? {
   }
 }
 
-pub fn Landing.is_measured(self) -> Bool {
+pub fn Landing.has_all_readings(self) -> Bool {
   claim result == every tape: Tape { @reading(tape) is not none }
 
   [@left, @right, @front_1, @front_2, @back_1, @back_2].all(reading => reading is not none)

@@ -12,7 +12,7 @@ test "a wall is known only once all its readings are taken" {
   expect landing.wall(:left, 900) == Wall.left(410)
   expect landing.wall(:back, 900) == Wall.back(1500, 1512, 900)
   expect landing.wall(:right, 900) is none and landing.wall(:front, 900) is none
-  expect not landing.is_measured()
+  expect not landing.has_all_readings()
 }
 
 test "a new landing counts on from its neighbors, and has no readings" {

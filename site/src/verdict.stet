@@ -37,9 +37,7 @@ pub spec fn has_room(landing: Landing, layout: Layout, span: Span?) -> Bool {
 fn is_too_tight(landing: Landing, layout: Layout, span: Span?) -> Bool {
   claim result == not has_room(landing, layout, span)
 
-  Side.all.any(
-    side => gap_on(landing, side, layout, span) is some(gap) and gap < layout.lift.room_needed(side)
-  )
+  Side.all.any(side => layout.lift.is_short_of_room(side, gap_on(landing, side, layout, span)))
 }
 
 // Whether each bracket and sill that has a limit can meet its wall, if that has been measured.
@@ -65,9 +63,10 @@ pub fn judge(survey: Survey, layout: Layout) -> Verdict {
     == survey.landings.filter(it => not has_room(it, layout, survey.span)).map(it => it.name)
   claim result.out_of_reach
     == survey.landings.filter(it => not is_in_reach(it, layout, survey.span)).map(it => it.name)
-  claim result.unmeasured == survey.landings.filter(it => not it.is_measured()).map(it => it.name)
+  claim result.unmeasured
+    == survey.landings.filter(it => not it.has_all_readings()).map(it => it.name)
   claim every landing in survey.landings {
-    landing.is_measured() or result.unmeasured.has(landing.name)
+    landing.has_all_readings() or result.unmeasured.has(landing.name)
   }
 
   // The harm: a lift that's said to fit never runs into a wall, or past one that nobody measured.
@@ -102,7 +101,7 @@ pub fn judge(survey: Survey, layout: Layout) -> Verdict {
       and layout.lift.conflicts().is_empty()
       and strips.conflicts(layout).is_empty()
       and every landing in survey.landings {
-        landing.is_measured()
+        landing.has_all_readings()
           and has_room(landing, layout, survey.span)
           and is_in_reach(landing, layout, survey.span)
       })
@@ -114,7 +113,7 @@ pub fn judge(survey: Survey, layout: Layout) -> Verdict {
     out_of_reach: survey.landings
       .filter(it => is_out_of_reach(it, layout, survey.span))
       .map(it => it.name),
-    unmeasured: survey.landings.filter(it => not it.is_measured()).map(it => it.name),
+    unmeasured: survey.landings.filter(it => not it.has_all_readings()).map(it => it.name),
     conflicts: layout.lift.conflicts() + strips.conflicts(layout),
     has_landings: not survey.landings.is_empty(),
     has_span: survey.span is not none,
