@@ -12,7 +12,6 @@ import ./survey { Landing, Side, Survey }
 // other. If there's no such position, the limits are ignored. It's none until each side has been
 // measured at some landing.
 pub fn best_position(survey: Survey, lift: Lift) -> Position? {
-  claim if survey.span is none { result is none }
   claim (result is not none) == every side: Side { is_side_measured(survey, side) }
 
   // The harm: she's never left with a position that fails, when another would have worked.

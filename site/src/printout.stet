@@ -4,7 +4,7 @@ import ./job { Job }
 import ./paper { Paper, sheet_letter }
 import ./schedule { Schedule }
 import ./strips { Strip }
-import ./verdict { Verdict, has_room, judge }
+import ./verdict { Verdict, judge }
 import ./geometry { Tenths }
 
 // This is sheet number `piece`, from 0, of the `pieces` that make up its strip.
@@ -36,9 +36,6 @@ pub spec fn pieces_of(strip: Strip, size: Paper) -> [Piece] {
 
 pub fn Printout.new(job: Job) -> Printout {
   claim identical(result.job, job)
-  claim every landing in job.survey.landings {
-    has_room(landing, job.layout(), job.survey.span) or result.verdict.too_tight.has(landing.name)
-  }
 
   Printout {
     job,

@@ -27,14 +27,15 @@ pub type Strip {
   claim @length > 0
   claim every mark in @marks { 0 < mark.station < @length }
 
-// A board has its center line, a notch for each wire, the center of each rail, a check distance
-// across each pair of those, and nothing else.
+// A board has its center line at its exact middle, a notch for each wire, the center of each rail,
+// a check distance across each pair of those, and nothing else.
 pub spec fn is_board_for(strip: Strip, pair: Pair, layout: Layout) -> Bool {
   lift = layout.lift
   middle = strip.length / 2
   to_wire = out_from_center(pair, lift)
   to_rail = 5 * (if pair == :car { lift.gauge } else { lift.weight_gauge })
-  has_wires = has_mark(strip, middle, :center_line)
+  has_wires = strip.length == 2 * middle
+    and has_mark(strip, middle, :center_line)
     and has_mark(strip, middle - to_wire, :notch(pair.wires(layout).0))
     and has_mark(strip, middle + to_wire, :notch(pair.wires(layout).1))
     and has_dimension(strip, middle - to_wire, middle + to_wire)
@@ -122,21 +123,6 @@ pub fn for_layout(layout: Layout) -> List<Strip> {
 fn cross_strip(layout: Layout, pair: Pair) -> Strip {
   claim is_board_for(result, pair, layout)
 
-  // Each notch is as far from the middle of the strip as its wire is from the car's center line.
-  claim every mark in result.marks {
-    if mark.feature is :notch(wire) {
-      2 * mark.station - result.length == 2 * (wire.point.x - layout.center_line())
-    }
-  }
-
-  // Each rail center is half the gauge from the middle.
-  claim every mark in result.marks {
-    if mark.feature is :rail_center {
-      pair.gauge(layout.lift) is some(gauge)
-        and (2 * mark.station - result.length).abs() == 10 * gauge
-    }
-  }
-
   lift = layout.lift
   (left, right) = pair.wires(layout)
   middle = half_of(pair.gauge(lift) else lift.door_width) + tenths(lift.rail_height + 18)
@@ -173,15 +159,6 @@ fn cross_strip(layout: Layout, pair: Pair) -> Strip {
 
 fn spine(layout: Layout) -> Strip {
   claim is_spine_for(result, layout)
-
-  // The boards cross the spine as far apart as their wires hang.
-  claim every near in result.marks {
-    every far in result.marks {
-      if near.feature is :crossing(first) and far.feature is :crossing(second) {
-        far.station - near.station == second.line(layout) - first.line(layout)
-      }
-    }
-  }
 
   sill = tenths(70)
   start = layout.sill_line() - sill

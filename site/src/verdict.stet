@@ -65,9 +65,6 @@ pub fn judge(survey: Survey, layout: Layout) -> Verdict {
     == survey.landings.filter(it => not is_in_reach(it, layout, survey.span)).map(it => it.name)
   claim result.unmeasured
     == survey.landings.filter(it => not it.has_all_readings()).map(it => it.name)
-  claim every landing in survey.landings {
-    landing.has_all_readings() or result.unmeasured.has(landing.name)
-  }
 
   // The harm: a lift that's said to fit never runs into a wall, or past one that nobody measured.
   claim if result.fits() {
@@ -92,7 +89,6 @@ pub fn judge(survey: Survey, layout: Layout) -> Verdict {
   }
 
   claim result.has_span == (survey.span is not none)
-  claim if survey.landings.is_empty() or survey.span is none { not result.fits() }
 
   // It fits whenever nothing is wrong, so a verdict can't be safe by refusing everything.
   claim result.fits()
