@@ -3,9 +3,8 @@
 // sawn slot. Then it measures the wires against the sizes entered, and every printed distance.
 import assert from "node:assert/strict";
 import { isTrueLength, only, paste } from "./support/boards.mjs";
-import { withPage } from "./support/chromium.mjs";
 import { boxAround, distance, isNear, shapesLike } from "./support/marks.mjs";
-import { enter, printOn } from "./support/page.mjs";
+import { withPage } from "./support/page.mjs";
 
 // Each job's entries are made on top of the last one's. The rest is worked out by hand: each board's
 // wires are `apart`, and `behind` the car's sill.
@@ -89,15 +88,15 @@ const figuresIn = (marks) => read(marks, /^\d+\.\d$/);
 const nearest = (marks, away) => marks.toSorted((a, b) => away(a) - away(b))[0];
 
 // The key names each strip's first and last sheets, and each sheet has its letter in its corner.
-function pasteStrips([key, schedule, ...sheets]) {
+function pasteStrips([key, schedule, ...lettered]) {
   only(read(schedule.marks, /^Bracket schedule$/), "schedule after the key");
-  const letters = sheets.map((page) => read(page.marks, /^[A-Z]+$/)[0].text);
+  const letters = lettered.map((sheet) => read(sheet.marks, /^[A-Z]+$/)[0].text);
   const strips = read(key.marks, /^(.+?)(?: strip)?, ([A-Z]+)–([A-Z]+)$/).map(({ groups: [title, from, to] }) => [
     title,
-    sheets.slice(letters.indexOf(from), letters.indexOf(to) + 1),
+    lettered.slice(letters.indexOf(from), letters.indexOf(to) + 1),
   ]);
-  assert.equal(strips.flatMap(([, pages]) => pages).length, sheets.length, "the key accounts for every sheet");
-  return Object.fromEntries(strips.map(([title, pages]) => [title, paste(pages)]));
+  assert.equal(strips.flatMap(([, sheets]) => sheets).length, lettered.length, "the key accounts for every sheet");
+  return Object.fromEntries(strips.map(([title, sheets]) => [title, paste(sheets)]));
 }
 
 function chainAlong(board) {
@@ -168,13 +167,13 @@ function checkDimension(board, label, [from, to]) {
   for (const figure of figuresIn(over)) checkLength(to - from, Number(figure.text), label);
 }
 
-function checkFrame(job, pages) {
-  const { Spine: spine, ...boards } = pasteStrips(pages);
+function checkFrame(job, sheets) {
+  const { Spine: spine, ...boards } = pasteStrips(sheets);
   assert.equal(Object.keys(boards).length, job.boards.length);
   assert(only(read(spine.marks, /^Front end$/), "front end").x < 50);
   assert(isNear(only(read(spine.marks, /^Center line$/), "center line").y, chainAlong(spine).y, 5));
 
-  const [hung, printed] = [{}, keyDistances(pages[0])];
+  const [hung, printed] = [{}, keyDistances(sheets[0])];
   const count = 2 + 2 * job.boards.length;
   assert.equal(new Set(printed.map((it) => [it.from, it.to].sort().join())).size, (count * (count - 1)) / 2);
 
@@ -213,12 +212,12 @@ function checkFrame(job, pages) {
   }
 }
 
-await withPage(process.env.SITE, async (send) => {
+await withPage(async (page) => {
   for (const job of jobs) {
-    await enter(send, job.entries);
+    await page.enter(job.entries);
     for (const name of job.papers) {
       console.log(`Building ${job.name} from ${name}`);
-      checkFrame(job, await printOn(send, { name }));
+      checkFrame(job, await page.printOn(name));
     }
   }
 });

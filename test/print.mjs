@@ -3,9 +3,8 @@
 // measures the result. Only this shows how the browser really scales and breaks the pages.
 import assert from "node:assert/strict";
 import { checkFigures, checkTicks, only, paste } from "./support/boards.mjs";
-import { withPage } from "./support/chromium.mjs";
 import { isNear, isWhole, shapesLike } from "./support/marks.mjs";
-import { print, printOn, typeWithoutLeaving } from "./support/page.mjs";
+import { withPage } from "./support/page.mjs";
 
 // `pieces` counts the sheets of the sill, car rail, counterweight and spine strips.
 const papers = [
@@ -27,24 +26,24 @@ function pastedDistances(board, shape) {
   return others.map((it) => (it.x - first.x).toFixed(1));
 }
 
-function checkRuler(page) {
-  const line = only(shapesLike(page.marks, ruler), "ruler of 200 mm");
+function checkRuler(sheet) {
+  const line = only(shapesLike(sheet.marks, ruler), "ruler of 200 mm");
   assert(isWhole(line), "the ruler is cropped");
-  checkTicks(page.marks, line);
-  checkFigures(page.marks, line, Array.from({ length: 21 }, (_, i) => 10 * i));
+  checkTicks(sheet.marks, line);
+  checkFigures(sheet.marks, line, Array.from({ length: 21 }, (_, i) => 10 * i));
 }
 
-await withPage(process.env.SITE, async (send) => {
+await withPage(async (page) => {
   for (const paper of papers) {
-    const pages = await printOn(send, paper);
-    assert.equal(pages.length, paper.pieces.reduce((sum, count) => sum + count, 2));
-    for (const page of pages) {
-      assert(isNear(page.width, paper.width, 0.5) && isNear(page.height, paper.height, 0.5));
-      checkRuler(page);
+    const sheets = await page.printOn(paper.name);
+    assert.equal(sheets.length, paper.pieces.reduce((sum, count) => sum + count, 2));
+    for (const sheet of sheets) {
+      assert(isNear(sheet.width, paper.width, 0.5) && isNear(sheet.height, paper.height, 0.5));
+      checkRuler(sheet);
     }
 
     // The first two pages are the key and the schedule.
-    const [sill, rail, weight, spine] = paper.pieces.map((count) => paste(pages.splice(2, count)));
+    const [sill, rail, weight, spine] = paper.pieces.map((count) => paste(sheets.splice(2, count)));
     assert.deepEqual(pastedDistances(sill, wire), ["800.0"]);
     assert.deepEqual(pastedDistances(rail, wire), ["1420.0"]);
     assert.deepEqual(pastedDistances(rail, railCenter), ["1470.0"]);
@@ -55,17 +54,16 @@ await withPage(process.env.SITE, async (send) => {
   }
 
   // The browser doesn't wait for the page, so an entry has to reach the sheets as printing begins.
-  await printOn(send, papers[0]);
-  await typeWithoutLeaving(send, "Gauge, tip to tip", "1480");
-  const rail = paste((await print(send)).slice(6, 13));
+  await page.printOn(papers[0].name);
+  await page.typeOver("Gauge, tip to tip", "1480");
+  const rail = paste((await page.print()).slice(6, 13));
   assert.deepEqual(pastedDistances(rail, railCenter), ["1480.0"]);
 
-  const expression = `{
+  const calls = await page.run(`{
     let calls = 0;
     window.print = () => calls++;
     document.querySelector("#template .primary").click();
     new Promise((resolve) => setTimeout(() => resolve(calls), 500));
-  }`;
-  const { result } = await send("Runtime.evaluate", { expression, awaitPromise: true });
-  assert.equal(result.value, 1, "the Print button opens the print dialog");
+  }`);
+  assert.equal(calls, 1, "the Print button opens the print dialog");
 });

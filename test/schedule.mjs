@@ -2,9 +2,8 @@
 // Prints a shaft of 60 landings on each paper, and reads its bracket schedule from the ink.
 import assert from "node:assert/strict";
 import { only } from "./support/boards.mjs";
-import { withPage } from "./support/chromium.mjs";
 import { crop, isInside, isNear, isWhole, shapesLike } from "./support/marks.mjs";
-import { enter, openJob, printOn } from "./support/page.mjs";
+import { withPage } from "./support/page.mjs";
 
 const papers = { a4: 22, letter: 25, a3: 16, tabloid: 16 };  // The sheets that the strips take.
 const scheduleSheets = 5;
@@ -26,47 +25,47 @@ const job = {
   paper: "a4",
 };
 
-const textsOn = (page) => page.marks.filter((it) => it.text);
+const textsOn = (sheet) => sheet.marks.filter((it) => it.text);
 
 // The stamp is printed last, over everything else.
-function stampOn(page) {
-  const texts = textsOn(page).map((it) => it.text);
+function stampOn(sheet) {
+  const texts = textsOn(sheet).map((it) => it.text);
   return texts.slice(texts.findIndex((it) => /^(Fails|Out of reach) at/.test(it))).join(" ");
 }
 
 // Reads across from a row's first words. A figure that has a box around it is given in brackets.
-function readRow(page, first) {
-  const stamp = only(page.marks.filter((it) => !it.text && isNear(it.width, 200) && it.height > 10), "stamp's frame");
-  const boxes = shapesLike(page.marks, { width: 15, height: 4.2 });
-  return textsOn(page).filter((it) => isNear(it.bottom, first.bottom)).map((run) => {
-    assert(isWhole(run) && run.left > 12 && run.right < page.width - 12, `"${run.text}" is cropped`);
+function readRow(sheet, first) {
+  const stamp = only(sheet.marks.filter((it) => !it.text && isNear(it.width, 200) && it.height > 10), "stamp's frame");
+  const boxes = shapesLike(sheet.marks, { width: 15, height: 4.2 });
+  return textsOn(sheet).filter((it) => isNear(it.bottom, first.bottom)).map((run) => {
+    assert(isWhole(run) && run.left > 12 && run.right < sheet.width - 12, `"${run.text}" is cropped`);
     assert(run.bottom + 1 < stamp.top, `"${run.text}" is under the stamp`);
     const around = { left: run.left - 0.5, right: run.right + 0.5, top: run.top - 0.5, bottom: run.bottom + 0.5 };
-    assert.equal(crop(page.marks, around).length, 1, `other ink touches "${run.text}"`);
+    assert.equal(crop(sheet.marks, around).length, 1, `other ink touches "${run.text}"`);
     return boxes.some((box) => isInside(run, box)) ? `[${run.text}]` : run.text;
   }).join(" ");
 }
 
-const rowsOn = (page, pattern) => textsOn(page).filter((it) => pattern.test(it.text) && isNear(it.size, 3.2))
-  .map((first) => readRow(page, first));
+const rowsOn = (sheet, pattern) => textsOn(sheet).filter((it) => pattern.test(it.text) && isNear(it.size, 3.2))
+  .map((first) => readRow(sheet, first));
 
-async function checkSchedule(send, { warning, usualRow, bottomRow, limits }) {
+async function checkSchedule(page, { warning, usualRow, bottomRow, limits }) {
   for (const [name, stripSheets] of Object.entries(papers)) {
-    const pages = await printOn(send, { name });
-    assert.equal(pages.length, 1 + scheduleSheets + stripSheets);
-    for (const page of pages) assert.equal(stampOn(page), `${warning} Do not cut`);
+    const sheets = await page.printOn(name);
+    assert.equal(sheets.length, 1 + scheduleSheets + stripSheets);
+    for (const sheet of sheets) assert.equal(stampOn(sheet), `${warning} Do not cut`);
 
-    const schedule = pages.slice(1, 1 + scheduleSheets);
-    for (const [i, page] of schedule.entries()) {
+    const schedule = sheets.slice(1, 1 + scheduleSheets);
+    for (const [i, sheet] of schedule.entries()) {
       for (const words of ["Bracket schedule", `${i + 1} of ${scheduleSheets}.`, "Tower · car at 541, −124"]) {
-        const run = only(textsOn(page).filter((it) => it.text.startsWith(words)), `"${words}"`);
-        assert.equal(crop(page.marks, { ...run, top: run.top - 1 }).length, 1, `other ink touches "${words}"`);
+        const run = only(textsOn(sheet).filter((it) => it.text.startsWith(words)), `"${words}"`);
+        assert.equal(crop(sheet.marks, { ...run, top: run.top - 1 }).length, 1, `other ink touches "${words}"`);
       }
-      assert(isWhole(only(shapesLike(page.marks, { width: 200, height: 0 }), "ruler")));
-      assert.deepEqual(rowsOn(page, /^Landing$/), [headings.join(" ")]);
+      assert(isWhole(only(shapesLike(sheet.marks, { width: 200, height: 0 }), "ruler")));
+      assert.deepEqual(rowsOn(sheet, /^Landing$/), [headings.join(" ")]);
     }
 
-    assert.deepEqual(schedule.flatMap((page) => rowsOn(page, /^(W+\d+|Shortest|Longest|Limit)$/)), [
+    assert.deepEqual(schedule.flatMap((sheet) => rowsOn(sheet, /^(W+\d+|Shortest|Longest|Limit)$/)), [
       ...names.map((it) => `${it} ${it === bottom ? bottomRow : usualRow}`),
       "Shortest 82 98 120 123 191 187",
       "Longest 144 162 120 123 191 187",
@@ -75,9 +74,9 @@ async function checkSchedule(send, { warning, usualRow, bottomRow, limits }) {
   }
 }
 
-await withPage(process.env.SITE, async (send) => {
-  await openJob(send, job);
-  await checkSchedule(send, {
+await withPage(async (page) => {
+  await page.openJob(job);
+  await checkSchedule(page, {
     warning: `Out of reach at landing ${bottom}`,
     usualRow: "82 98 120 123 191 187",
     bottomRow: "144 [162] 120 123 191 187",
@@ -85,8 +84,8 @@ await withPage(process.env.SITE, async (send) => {
   });
 
   // This stamp names every landing twice.
-  await enter(send, { "At the back": 200, "Landing sills": 120 });
-  await checkSchedule(send, {
+  await page.enter({ "At the back": 200, "Landing sills": 120 });
+  await checkSchedule(page, {
     warning: `Fails at landings ${names.join(", ")} Out of reach at landings ${names.join(", ")}`,
     usualRow: "82 98 120 [123] 191 187",
     bottomRow: "144 [162] 120 [123] 191 187",

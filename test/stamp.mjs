@@ -3,9 +3,8 @@
 // would find a stamp even if the print styles had hidden it.
 import assert from "node:assert/strict";
 import { paste } from "./support/boards.mjs";
-import { withPage } from "./support/chromium.mjs";
 import { boxAround, isWhole } from "./support/marks.mjs";
-import { enter, print, printOn, typeWithoutLeaving } from "./support/page.mjs";
+import { withPage } from "./support/page.mjs";
 
 // The sample's sill strip takes this many sheets, which follow the key and the schedule.
 const sillSheets = { a4: 4, letter: 5, a3: 3, tabloid: 3 };
@@ -19,53 +18,53 @@ function stampLines(marks) {
 
 const wordsOf = (lines) => lines.map((it) => it.text).join(" ");
 
-async function checkStamps(send, name, warning, leastSize) {
-  const pages = await printOn(send, { name });
-  for (const page of pages) {
-    const lines = stampLines(page.marks);
+async function checkStamps(page, name, warning, leastSize) {
+  const sheets = await page.printOn(name);
+  for (const sheet of sheets) {
+    const lines = stampLines(sheet.marks);
     assert.equal(wordsOf(lines), `${warning} Do not cut`);
     assert(lines.every(isWhole), "the stamp is cropped");
     assert(lines.every((it) => it.size >= leastSize), `the stamp's type is only ${lines[0].size} mm`);
     assert(boxAround(lines.flatMap((it) => it.lines.flat())).width > 120, "the stamp lies across the sheet");
   }
 
-  const sill = paste(pages.slice(2, 2 + sillSheets[name]));
+  const sill = paste(sheets.slice(2, 2 + sillSheets[name]));
   assert(wordsOf(stampLines(sill.marks)).startsWith(`${warning} Do not cut`), "the stamp can be trimmed off");
-  return pages;
+  return sheets;
 }
 
-await withPage(process.env.SITE, async (send) => {
-  await enter(send, { "Name of landing 3": "Mezzanine", "Car center, right of T1": 531 });
-  const fitting = await printOn(send, { name: "a4" });
-  assert.deepEqual(fitting.map((page) => wordsOf(stampLines(page.marks))), Array(24).fill(""));
+await withPage(async (page) => {
+  await page.enter({ "Name of landing 3": "Mezzanine", "Car center, right of T1": 531 });
+  const fitting = await page.printOn("a4");
+  assert.deepEqual(fitting.map((sheet) => wordsOf(stampLines(sheet.marks))), Array(24).fill(""));
 
   // The browser doesn't wait for the page, so a refusal has to reach the sheets as printing begins.
-  await typeWithoutLeaving(send, "T1 left at landing Mezzanine", "280.5");
-  const refused = (await print(send)).map((page) => wordsOf(stampLines(page.marks)));
+  await page.typeOver("T1 left at landing Mezzanine", "280.5");
+  const refused = (await page.print()).map((sheet) => wordsOf(stampLines(sheet.marks)));
   assert.deepEqual(refused, Array(24).fill("Readings missing at landing Mezzanine Do not cut"));
 
-  await enter(send, { "T1 left at landing Mezzanine": 306, "Car center, right of T1": 530 });
-  for (const name of Object.keys(sillSheets)) await checkStamps(send, name, "Fails at landing Mezzanine", 10);
+  await page.enter({ "T1 left at landing Mezzanine": 306, "Car center, right of T1": 530 });
+  for (const name of Object.keys(sillSheets)) await checkStamps(page, name, "Fails at landing Mezzanine", 10);
 
   // A short warning keeps to one line. A "2" that was left alone beside R1 would read as "R12".
-  await enter(send, { "Name of landing Mezzanine": 3, "Car center, right of T1": 541 });
+  await page.enter({ "Name of landing Mezzanine": 3, "Car center, right of T1": 541 });
   for (const [limit, warning] of [[119, "Out of reach at landings 3, 2"], [128, "Out of reach at landing 3"]]) {
-    await enter(send, { "Car rail brackets": limit });
+    await page.enter({ "Car rail brackets": limit });
     for (const name of Object.keys(sillSheets)) {
-      for (const page of await checkStamps(send, name, warning, 10)) {
-        assert.deepEqual(stampLines(page.marks).map((it) => it.text), [warning, "Do not cut"]);
+      for (const sheet of await checkStamps(page, name, warning, 10)) {
+        assert.deepEqual(stampLines(sheet.marks).map((it) => it.text), [warning, "Do not cut"]);
       }
     }
   }
-  await enter(send, { "Name of landing 3": "Mezzanine", "Car center, right of T1": 530, "Car rail brackets": 150 });
+  await page.enter({ "Name of landing 3": "Mezzanine", "Car center, right of T1": 530, "Car rail brackets": 150 });
 
   // A dark screen mustn't turn the ink pale.
-  await send("Emulation.setEmulatedMedia", { features: [{ name: "prefers-color-scheme", value: "dark" }] });
-  await enter(send, { "Car width": 1800, "T1 back at landing G": "" });
+  await page.darken();
+  await page.enter({ "Car width": 1800, "T1 back at landing G": "" });
   const warnings = [
     "Fails at landings 8, 7, 6, 5, 4, Mezzanine, 2, 1, G",
     "Readings missing at landing G",
     "The car is wider than its rail gauge",
   ];
-  await checkStamps(send, "letter", warnings.join(" "), 7);
+  await checkStamps(page, "letter", warnings.join(" "), 7);
 });

@@ -1,9 +1,8 @@
 #!/usr/bin/env node
 // Prints the key sheet on each paper, and checks that its steps are whole and touch no other ink.
 import assert from "node:assert/strict";
-import { withPage } from "./support/chromium.mjs";
 import { crop, isWhole } from "./support/marks.mjs";
-import { enter, printOn } from "./support/page.mjs";
+import { withPage } from "./support/page.mjs";
 
 const stepsFor = (toWall) => [
   "1. Check the ruler on each sheet. Join the sheets in order, and check the joins with a tape.",
@@ -15,9 +14,9 @@ const stepsFor = (toWall) => [
   `6. At every landing, check that R1 and R2 are ${toWall} from the side walls.`,
 ];
 
-async function checkSteps(send, toWall) {
+async function checkSteps(page, toWall) {
   for (const name of ["a4", "letter", "a3", "tabloid"]) {
-    const [key] = await printOn(send, { name });
+    const [key] = await page.printOn(name);
     const steps = key.marks.filter((it) => /^\d\. /.test(it.text));
     assert.deepEqual(steps.map((it) => it.text), stepsFor(toWall));
     for (const step of steps) {
@@ -30,14 +29,14 @@ async function checkSteps(send, toWall) {
   }
 }
 
-await withPage(process.env.SITE, async (send) => {
-  await checkSteps(send, "at least 127 mm and at most 237 mm");
+await withPage(async (page) => {
+  await checkSteps(page, "at least 127 mm and at most 237 mm");
 
   // With no walls to draw, a small lift's boards are drawn large.
-  await enter(send, {
+  await page.enter({
     "T1 to T2": "", "Has a counterweight": false, "Car width": 600, "Car depth": 900, "Door opening": 500,
     "Gauge, tip to tip": 650, "Wire to rail tip": 30, "Rail height": 75, "At the sides": 35,
     "Car rail brackets": "",
   });
-  await checkSteps(send, "at least 140 mm");
+  await checkSteps(page, "at least 140 mm");
 });

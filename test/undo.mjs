@@ -2,12 +2,9 @@
 // Undoes with real keys, and by Chromium's own command. The browser keeps one list of everything
 // that was typed in any field, which the page's own tests don't reach.
 import assert from "node:assert/strict";
-import { withPage } from "./support/chromium.mjs";
-import { shows, takeHold } from "./support/hands.mjs";
+import { shows, withPage } from "./support/page.mjs";
 
 const [left, back, gauge] = ["T1 left at landing 3", "T1 back at landing 6", "Gauge, tip to tip"];
-
-const fromSample = (use) => withPage(process.env.SITE, async (send) => use(await takeHold(send)));
 
 async function correctAndPaste(page) {
   await page.typeOver(left, "280");
@@ -18,12 +15,13 @@ async function correctAndPaste(page) {
 }
 
 async function checkStamped(page) {
-  const stamped = (await page.printedTexts()).map((text) => text.endsWith("Fails at landing 3 Do not cut"));
+  const printed = (await page.print()).map((sheet) => sheet.marks.flatMap((it) => it.text ?? []).join(" "));
+  const stamped = printed.map((text) => text.endsWith("Fails at landing 3 Do not cut"));
   assert.deepEqual(stamped, Array(24).fill(true));
 }
 
 // Ctrl+Z takes back a paste, and not the correction before it.
-await fromSample(async (page) => {
+await withPage(async (page) => {
   await correctAndPaste(page);
   await page.press("Ctrl+Z");
   await shows(() => page.value(back), "1556");
@@ -38,7 +36,7 @@ await fromSample(async (page) => {
 });
 
 // Ctrl+Z takes back her typing first, and then the last entry.
-await fromSample(async (page) => {
+await withPage(async (page) => {
   await page.typeOver(gauge, "1500");
   await page.press("Tab");
   await shows(() => page.clearance("left"), "35 at landing 3");
@@ -54,7 +52,7 @@ await fromSample(async (page) => {
 });
 
 // The browser's own Undo leaves the correction alone.
-await fromSample(async (page) => {
+await withPage(async (page) => {
   await correctAndPaste(page);
   await page.command("undo");
   await checkStamped(page);
@@ -63,7 +61,7 @@ await fromSample(async (page) => {
 });
 
 // A figure counts if she types it again after undoing it, though the browser sees no change.
-await fromSample(async (page) => {
+await withPage(async (page) => {
   for (const key of ["Enter", "Tab"]) {
     await page.typeOver(left, "280");
     await page.press("Enter");

@@ -3,8 +3,7 @@
 // compares the page with a plain model after each step. SEED chooses another run.
 import assert from "node:assert/strict";
 import { isDeepStrictEqual } from "node:util";
-import { withPage } from "./support/chromium.mjs";
-import { shows, takeHold } from "./support/hands.mjs";
+import { shows, withPage } from "./support/page.mjs";
 
 // A field of each kind, and what she may type there. The first is the sample's, and "x" is refused.
 const choices = {
@@ -43,8 +42,7 @@ function redo() {
   if (future.length > 0) [past, job, future] = [[...past, job], future[0], future.slice(1)];
 }
 
-await withPage(process.env.SITE, async (send) => {
-  const page = await takeHold(send);
+await withPage(async (page) => {
   const steps = {
     async type() {
       typing = oneOf(choices[focus]);

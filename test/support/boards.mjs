@@ -45,10 +45,10 @@ function outlineIn(marks) {
 }
 
 // What's left to see of a page between its joins, measured from the top of the left one.
-function trim(page, isFirst, isLast) {
-  const joins = shapesLike(page.marks, joinLine);
+function trim(sheet, isFirst, isLast) {
+  const joins = shapesLike(sheet.marks, joinLine);
   assert.equal(joins.length, 2 - isFirst - isLast, "a sheet has a join line for each neighbor");
-  const outline = outlineIn(page.marks);
+  const outline = outlineIn(sheet.marks);
   const from = isFirst ? outline.left : joins[0].x;
   const to = isLast ? outline.right : joins.at(-1).x;
 
@@ -56,7 +56,7 @@ function trim(page, isFirst, isLast) {
   assert(isNear(from - showing.left, isFirst ? 0 : overlap / 2), "the strip begins before its left join");
   assert(isNear(showing.right - to, isLast ? 0 : overlap / 2), "the strip runs on past its right join");
 
-  const kept = crop(page.marks, { left: from - hair, right: to + hair, top: 0, bottom: page.height });
+  const kept = crop(sheet.marks, { left: from - hair, right: to + hair, top: 0, bottom: sheet.height });
   return { width: to - from, marks: kept.map((mark) => shift(mark, -from, -joins[0].top)) };
 }
 
@@ -77,11 +77,11 @@ function complete(begun, rest) {
 
 // Returns the board's box and its marks, measured from its top left corner. It fails unless the
 // parts of each mark meet across the joins, with none of it lost.
-export function paste(pages) {
+export function paste(sheets) {
   const pasted = [];
   let reached = 0;
-  for (const [i, page] of pages.entries()) {
-    const piece = trim(page, i === 0, i === pages.length - 1);
+  for (const [i, sheet] of sheets.entries()) {
+    const piece = trim(sheet, i === 0, i === sheets.length - 1);
     const earlier = [...pasted];
     for (const mark of piece.marks.map((it) => shift(it, reached, 0))) {
       const begun = earlier.find((it) => isSameMark(it, mark));

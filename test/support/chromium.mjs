@@ -37,7 +37,7 @@ function connect(browser) {
 }
 
 // Calls `use` with a function that sends a command to the page.
-export async function withPage(site, use) {
+export async function withChromium(site, use) {
   const server = await serve(site);
   const profile = await mkdtemp(join(tmpdir(), "plumb-"));
   const program = process.env.CHROME_PATH || "chromium";
