@@ -1,17 +1,18 @@
 #!/usr/bin/env node
-// Builds the frame from the printed pages alone, as the key sheet says, and hangs a wire in each
+// Builds the frame from the printed sheets alone, as the key sheet says, and hangs a wire in each
 // sawn slot. Then it measures the wires against the sizes entered, and every printed distance.
 import assert from "node:assert/strict";
-import { isTrueLength, only, paste } from "./support/boards.mjs";
+import { glue, isTrueLength, only } from "./support/boards.mjs";
 import { boxAround, distance, isNear, shapesLike } from "./support/marks.mjs";
 import { withPage } from "./support/page.mjs";
+import { dashWidth, paperNames, shapes } from "./support/sheets.mjs";
 
 // Each job's entries are made on top of the last one's. The rest is worked out by hand: each board's
 // wires are `apart`, and `behind` the car's sill.
 const jobs = [
   {
     name: "the sample",
-    papers: ["a4", "letter", "a3", "tabloid"],
+    papers: paperNames,
     entries: { "T1 to T2": 1100, "Car center, right of T1": 541, "Car sill, behind T1": -124 },
     boards: [
       { title: "Sill", letter: "D", apart: 800, behind: 0 },
@@ -65,15 +66,6 @@ const jobs = [
   },
 ];
 
-const wireCircle = { width: 5, height: 5 };
-const railCenter = { width: 4, height: 4 };
-const crosshairs = { width: 10, height: 38 };
-const railLine = { width: 0, height: 61 };
-const notch = { width: 10, height: 20.5 };
-const chainAcross = { width: 0.12, height: 100, filled: true };
-const dashWidth = 0.18;
-const dashedPair = { width: 100 + dashWidth, height: 99, filled: true };  // They end in a gap.
-
 function checkLength(measured, expected, what) {
   assert(isTrueLength(measured, expected), `${what} measures ${measured.toFixed(2)}, and should be ${expected}`);
 }
@@ -88,7 +80,7 @@ const figuresIn = (marks) => read(marks, /^\d+\.\d$/);
 const nearest = (marks, away) => marks.toSorted((a, b) => away(a) - away(b))[0];
 
 // The key names each strip's first and last sheets, and each sheet has its letter in its corner.
-function pasteStrips([key, schedule, ...lettered]) {
+function glueStrips([key, schedule, ...lettered]) {
   only(read(schedule.marks, /^Bracket schedule$/), "schedule after the key");
   const letters = lettered.map((sheet) => read(sheet.marks, /^[A-Z]+$/)[0].text);
   const strips = read(key.marks, /^(.+?)(?: strip)?, ([A-Z]+)–([A-Z]+)$/).map(({ groups: [title, from, to] }) => [
@@ -96,7 +88,7 @@ function pasteStrips([key, schedule, ...lettered]) {
     lettered.slice(letters.indexOf(from), letters.indexOf(to) + 1),
   ]);
   assert.equal(strips.flatMap(([, sheets]) => sheets).length, lettered.length, "the key accounts for every sheet");
-  return Object.fromEntries(strips.map(([title, sheets]) => [title, paste(sheets)]));
+  return Object.fromEntries(strips.map(([title, sheets]) => [title, glue(sheets)]));
 }
 
 function chainAlong(board) {
@@ -112,8 +104,8 @@ function wireIn(slot, board) {
   const neck = points.filter((it) => it.y < wire.y + 10);
   const fromMiddle = (it) => (it.y < wire.y ? distance(it, wire) : Math.abs(it.x - wire.x));
   assert(neck.every((it) => isNear(fromMiddle(it), 0.5)), "a slot is straight, and its end is round");
-  only(shapesLike(board.marks, wireCircle).filter((it) => distance(it, wire) < 0.05), "circle around a slot's end");
-  const crossing = shapesLike(board.marks, crosshairs).filter((it) => isNear(it.x, wire.x));
+  only(shapesLike(board.marks, shapes.wireCircle).filter((it) => distance(it, wire) < 0.05), "circle around a slot's end");
+  const crossing = shapesLike(board.marks, shapes.crosshairs).filter((it) => isNear(it.x, wire.x));
   const hairs = only(crossing, "pair of crosshairs").lines.flat();
   assert(hairs.every((it) => isNear(it.x, wire.x) || isNear(it.y, wire.y)), "the crosshairs meet at the wire");
   assert(isNear(chainAlong(board).y, wire.y), "the line along a board runs through its wires");
@@ -126,15 +118,15 @@ function wireIn(slot, board) {
 // Returns its wires, to the right of the spine's center line and behind its front end.
 function fix(board, title, spine) {
   const label = only(read(spine.marks, RegExp(`^${title} board goes between`)), `place for the ${title} board`);
-  const around = shapesLike(spine.marks, dashedPair).filter((it) => it.left < label.left && label.right < it.right);
+  const around = shapesLike(spine.marks, shapes.dashedPair).filter((it) => it.left < label.left && label.right < it.right);
   const seat = only(around, `pair of dashed lines around "${label.text}"`);
-  const center = only(shapesLike(board.marks, chainAcross), "center line");
+  const center = only(shapesLike(board.marks, shapes.chainAcross), "center line");
   assert(only(read(board.marks, /^Front edge$/), "front edge").y > board.bottom - 10);
 
-  return shapesLike(board.marks, notch).map((slot) => {
+  return shapesLike(board.marks, shapes.notch).map((slot) => {
     const wire = wireIn(slot, board);
     const y = seat.left + dashWidth / 2 + board.bottom - wire.y;
-    only(shapesLike(spine.marks, chainAcross).filter((it) => isNear(it.x, y)), `crossing in line with ${wire.name}`);
+    only(shapesLike(spine.marks, shapes.chainAcross).filter((it) => isNear(it.x, y)), `crossing in line with ${wire.name}`);
     return { name: wire.name, x: wire.x - center.x, y, station: wire.x };
   });
 }
@@ -168,7 +160,7 @@ function checkDimension(board, label, [from, to]) {
 }
 
 function checkFrame(job, sheets) {
-  const { Spine: spine, ...boards } = pasteStrips(sheets);
+  const { Spine: spine, ...boards } = glueStrips(sheets);
   assert.equal(Object.keys(boards).length, job.boards.length);
   assert(only(read(spine.marks, /^Front end$/), "front end").x < 50);
   assert(isNear(only(read(spine.marks, /^Center line$/), "center line").y, chainAlong(spine).y, 5));
@@ -188,12 +180,12 @@ function checkFrame(job, sheets) {
     }
     checkDimension(board, `${letter}1 to ${letter}2`, wires.map((it) => it.station));
 
-    const rails = shapesLike(board.marks, railCenter);
+    const rails = shapesLike(board.marks, shapes.railCenter);
     assert.equal(rails.length, gauge ? 2 : 0);
     for (const [i, rail] of rails.entries()) {
       checkLength(wires[i].x + rail.x - wires[i].station, (i - 0.5) * gauge, "the center line to a rail");
       checkLength(rail.y, chainAlong(board).y, "the back edge to a rail center");
-      checkLength(shapesLike(board.marks, railLine)[i].x, rail.x, "the board's end to the line through a rail center");
+      checkLength(shapesLike(board.marks, shapes.railLine)[i].x, rail.x, "the board's end to the line through a rail center");
     }
     if (gauge) checkDimension(board, "rail gauge", rails.map((it) => it.x));
     if (behind) checkDimension(spine, `D1–D2 to ${letter}1–${letter}2`, [hung.D1.y, wires[0].y]);

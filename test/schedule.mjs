@@ -4,8 +4,8 @@ import assert from "node:assert/strict";
 import { only } from "./support/boards.mjs";
 import { crop, isInside, isNear, isWhole, shapesLike } from "./support/marks.mjs";
 import { withPage } from "./support/page.mjs";
+import { paperNames, shapes, sheetCount, stampOn } from "./support/sheets.mjs";
 
-const papers = { a4: 22, letter: 25, a3: 16, tabloid: 16 };  // The sheets that the strips take.
 const scheduleSheets = 5;
 const headings = ["Landing", "Left rail", "Right rail", "Sill D1", "Sill D2", "Counterweight W1", "Counterweight W2"];
 
@@ -27,16 +27,10 @@ const job = {
 
 const textsOn = (sheet) => sheet.marks.filter((it) => it.text);
 
-// The stamp is printed last, over everything else.
-function stampOn(sheet) {
-  const texts = textsOn(sheet).map((it) => it.text);
-  return texts.slice(texts.findIndex((it) => /^(Fails|Out of reach) at/.test(it))).join(" ");
-}
-
 // Reads across from a row's first words. A figure that has a box around it is given in brackets.
 function readRow(sheet, first) {
   const stamp = only(sheet.marks.filter((it) => !it.text && isNear(it.width, 200) && it.height > 10), "stamp's frame");
-  const boxes = shapesLike(sheet.marks, { width: 15, height: 4.2 });
+  const boxes = shapesLike(sheet.marks, shapes.overLimitBox);
   return textsOn(sheet).filter((it) => isNear(it.bottom, first.bottom)).map((run) => {
     assert(isWhole(run) && run.left > 12 && run.right < sheet.width - 12, `"${run.text}" is cropped`);
     assert(run.bottom + 1 < stamp.top, `"${run.text}" is under the stamp`);
@@ -50,9 +44,9 @@ const rowsOn = (sheet, pattern) => textsOn(sheet).filter((it) => pattern.test(it
   .map((first) => readRow(sheet, first));
 
 async function checkSchedule(page, { warning, usualRow, bottomRow, limits }) {
-  for (const [name, stripSheets] of Object.entries(papers)) {
-    const sheets = await page.printOn(name);
-    assert.equal(sheets.length, 1 + scheduleSheets + stripSheets);
+  for (const paper of paperNames) {
+    const sheets = await page.printOn(paper);
+    assert.equal(sheets.length, sheetCount(paper, scheduleSheets));
     for (const sheet of sheets) assert.equal(stampOn(sheet), `${warning} Do not cut`);
 
     const schedule = sheets.slice(1, 1 + scheduleSheets);
@@ -61,7 +55,7 @@ async function checkSchedule(page, { warning, usualRow, bottomRow, limits }) {
         const run = only(textsOn(sheet).filter((it) => it.text.startsWith(words)), `"${words}"`);
         assert.equal(crop(sheet.marks, { ...run, top: run.top - 1 }).length, 1, `other ink touches "${words}"`);
       }
-      assert(isWhole(only(shapesLike(sheet.marks, { width: 200, height: 0 }), "ruler")));
+      assert(isWhole(only(shapesLike(sheet.marks, shapes.ruler), "ruler")));
       assert.deepEqual(rowsOn(sheet, /^Landing$/), [headings.join(" ")]);
     }
 

@@ -3,6 +3,7 @@
 import assert from "node:assert/strict";
 import { crop, isWhole } from "./support/marks.mjs";
 import { withPage } from "./support/page.mjs";
+import { paperNames } from "./support/sheets.mjs";
 
 const stepsFor = (toWall) => [
   "1. Check the ruler on each sheet. Join the sheets in order, and check the joins with a tape.",
@@ -15,16 +16,16 @@ const stepsFor = (toWall) => [
 ];
 
 async function checkSteps(page, toWall) {
-  for (const name of ["a4", "letter", "a3", "tabloid"]) {
-    const [key] = await page.printOn(name);
+  for (const paper of paperNames) {
+    const [key] = await page.printOn(paper);
     const steps = key.marks.filter((it) => /^\d\. /.test(it.text));
     assert.deepEqual(steps.map((it) => it.text), stepsFor(toWall));
     for (const step of steps) {
-      assert(isWhole(step) && step.left > 12 && step.right < key.width - 12, `${name} crops "${step.text}"`);
+      assert(isWhole(step) && step.left > 12 && step.right < key.width - 12, `${paper} crops "${step.text}"`);
 
       // A run's box ends at its baseline, so this leaves more room below it.
       const around = { left: step.left - 1, right: step.right + 1, top: step.top - 1, bottom: step.bottom + 2 };
-      assert.equal(crop(key.marks, around).length, 1, `on ${name}, other ink touches "${step.text}"`);
+      assert.equal(crop(key.marks, around).length, 1, `on ${paper}, other ink touches "${step.text}"`);
     }
   }
 }

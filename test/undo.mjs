@@ -3,6 +3,7 @@
 // that was typed in any field, which the page's own tests don't reach.
 import assert from "node:assert/strict";
 import { shows, withPage } from "./support/page.mjs";
+import { sheetCount, stampOn } from "./support/sheets.mjs";
 
 const [left, back, gauge] = ["T1 left at landing 3", "T1 back at landing 6", "Gauge, tip to tip"];
 
@@ -15,9 +16,8 @@ async function correctAndPaste(page) {
 }
 
 async function checkStamped(page) {
-  const printed = (await page.print()).map((sheet) => sheet.marks.flatMap((it) => it.text ?? []).join(" "));
-  const stamped = printed.map((text) => text.endsWith("Fails at landing 3 Do not cut"));
-  assert.deepEqual(stamped, Array(24).fill(true));
+  const stamps = (await page.print()).map(stampOn);
+  assert.deepEqual(stamps, Array(sheetCount("a4")).fill("Fails at landing 3 Do not cut"));
 }
 
 // Ctrl+Z takes back a paste, and not the correction before it.

@@ -9,8 +9,8 @@ fn centers(tab: BrowserTab, letter: Str, selector: Str) -> List<F64> {
   boxes.map(box => (box.x + box.width / 2.0) * 25.4 / 96.0)
 }
 
-// Pastes these sheets together by their drawn join lines, and measures between a pair of marks.
-fn pasted_distance(tab: BrowserTab, letters: Str, selector: Str) -> Text {
+// Glues these sheets together by their drawn join lines, and measures between a pair of marks.
+fn glued_distance(tab: BrowserTab, letters: Str, selector: Str) -> Text {
   sheets = letters.words().list()
   (first, last) = (sheets[0], sheets[sheets.size - 1])
   var distance = centers(tab, first, ".join")[0] - centers(tab, first, selector)[0]
@@ -23,7 +23,7 @@ fn pasted_distance(tab: BrowserTab, letters: Str, selector: Str) -> Text {
   distance.to_fixed(1)
 }
 
-test "pasted sheets keep the wires and the rails their true distance apart" {
+test "glued sheets keep the wires and the rails their true distance apart" {
   (size, letters) = each(
     ("A4", "E F G H J K L"),
     ("Letter", "F G H J K L M"),
@@ -34,8 +34,8 @@ test "pasted sheets keep the wires and the rails their true distance apart" {
   enter(tab, "Gauge, tip to tip", "1475")
   tab.type("Paper", size)
   tab.set_printing(true)
-  expect pasted_distance(tab, letters, ".wire") == "1425.0"
-  expect pasted_distance(tab, letters, ".rail-center") == "1475.0"
+  expect glued_distance(tab, letters, ".wire") == "1425.0"
+  expect glued_distance(tab, letters, ".rail-center") == "1475.0"
 }
 
 test "the sheets are all that's printed, and each has a ruler" {
@@ -75,7 +75,7 @@ test "a figure that's still being typed is printed" {
   tab = open_tab("/")
   tab.type("Gauge, tip to tip", "1480")
   tab.set_printing(true)
-  expect pasted_distance(tab, "E F G H J K L", ".rail-center") == "1480.0"
+  expect glued_distance(tab, "E F G H J K L", ".rail-center") == "1480.0"
 }
 
 test "the counterweight's strip follows its own gauge" {

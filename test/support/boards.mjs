@@ -1,8 +1,8 @@
-// Trims a strip's printed pages, and pastes them together by their join lines, as she would.
+// Trims a strip's printed sheets, and glues them together by their join lines, as she would.
 import assert from "node:assert/strict";
 import { boxAround, crop, distance, isInside, isNear, isWhole, runOf, shapesLike, shift } from "./marks.mjs";
+import { shapes } from "./sheets.mjs";
 
-const joinLine = { width: 0, height: 120 };
 const boardWidth = 100;
 const overlap = 20;
 
@@ -44,9 +44,9 @@ function outlineIn(marks) {
   return only(found, "outline of a board");
 }
 
-// What's left to see of a page between its joins, measured from the top of the left one.
+// What's left to see of a sheet between its joins, measured from the top of the left one.
 function trim(sheet, isFirst, isLast) {
-  const joins = shapesLike(sheet.marks, joinLine);
+  const joins = shapesLike(sheet.marks, shapes.joinLine);
   assert.equal(joins.length, 2 - isFirst - isLast, "a sheet has a join line for each neighbor");
   const outline = outlineIn(sheet.marks);
   const from = isFirst ? outline.left : joins[0].x;
@@ -77,22 +77,22 @@ function complete(begun, rest) {
 
 // Returns the board's box and its marks, measured from its top left corner. It fails unless the
 // parts of each mark meet across the joins, with none of it lost.
-export function paste(sheets) {
-  const pasted = [];
+export function glue(sheets) {
+  const glued = [];
   let reached = 0;
   for (const [i, sheet] of sheets.entries()) {
     const piece = trim(sheet, i === 0, i === sheets.length - 1);
-    const earlier = [...pasted];
+    const earlier = [...glued];
     for (const mark of piece.marks.map((it) => shift(it, reached, 0))) {
       const begun = earlier.find((it) => isSameMark(it, mark));
       if (begun) complete(begun, mark);
-      else pasted.push(mark);
+      else glued.push(mark);
     }
     reached += piece.width;
   }
 
-  const outline = outlineIn(pasted);
-  const marks = pasted.filter((it) => isInside(it, outline)).map((it) => shift(it, 0, -outline.top));
+  const outline = outlineIn(glued);
+  const marks = glued.filter((it) => isInside(it, outline)).map((it) => shift(it, 0, -outline.top));
   for (const mark of marks.filter((it) => !isScale(it))) {
     assert(isWhole(mark), `part of the mark at ${mark.left.toFixed(1)}, ${mark.top.toFixed(1)} is lost`);
   }
