@@ -7,15 +7,9 @@ import ./survey { Reading, Span, Wall }
 
 pub type Rounding = down | up
 
-fn Rounding.divide(self, amount: Int, by: Int) -> Int {
-  match self {
-    :down => amount.floor_div(by)
-    :up => amount.ceil_div(by)
-  }
-}
-
-// It's in whole millimeters, and is negative for a point that's beyond the wall.
-pub fn distance_to_wall(point: Point, wall: Wall, rounding: Rounding) -> Int {
+// It's in whole millimeters, and is negative for a point that's beyond the wall. It's inline, so
+// that centering's inner loop doesn't choose between the roundings.
+pub inline fn distance_to_wall(point: Point, wall: Wall, rounding: Rounding) -> Int {
   // A clearance is rounded down, so it never flatters.
   claim if rounding == :down {
     every room: Int { (room <= result) == is_clear(point.x, point.y, wall, room) }
@@ -35,10 +29,17 @@ pub fn distance_to_wall(point: Point, wall: Wall, rounding: Rounding) -> Int {
     :back(at_1, at_2, span) => wall_at(point.x, at_1, at_2, span, rounding) - point.y
   }
 
-  rounding.divide(apart, 10)
+  if rounding == :down { apart.floor_div(10) } else { apart.ceil_div(10) }
 }
 
 // How far a front or back wall stands from the line through T1 and T2.
-fn wall_at(x: Tenths, at_1: Reading, at_2: Reading, span: Span, rounding: Rounding) -> Tenths {
-  tenths(at_1) + rounding.divide((at_2 - at_1) * x, span)
+inline fn wall_at(
+  x: Tenths,
+  at_1: Reading,
+  at_2: Reading,
+  span: Span,
+  rounding: Rounding,
+) -> Tenths {
+  slant = (at_2 - at_1) * x
+  tenths(at_1) + if rounding == :down { slant.floor_div(span) } else { slant.ceil_div(span) }
 }
