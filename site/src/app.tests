@@ -9,6 +9,26 @@ import ./survey { Landing, Tape }
 
 with test_tabs
 
+test "the example in README.md gives the figures that it shows" {
+  set_time_limit(120s)
+  tab = open_tab("/")
+  expect position(tab) == "541, -124" and tab.value("T1 left at landing 3") == "306"
+  expect gaps(tab) == ["50", "64", "107", "68"] and verdict_lines(tab) == ["Fits all 9 landings"]
+
+  enter(tab, "T1 left at landing 3", "290")
+  expect gaps(tab)[0] == "34" and tab.texts(css(".readout .need"))[0] == "6 short of 40"
+  expect verdict_lines(tab) == ["Fails at landing 3"]
+  expect printed_stamps(tab) == on_every_sheet("Fails at landing 3")
+
+  // The side walls now leave room from 547 to 565.
+  tab.click("Center the car")
+  expect position(tab) == "556, -124" and gaps(tab) == ["49", "49", "107", "68"]
+  expect verdict_lines(tab) == ["Fits all 9 landings"] and printed_stamps(tab) == ""
+  expect tab.is_visible("Print 24 sheets")
+  expect printed(tab, ".sheet-letter").join(" ")
+    == "Key 1 A B C D E F G H J K L M N P Q R S T U V W X"
+}
+
 test "the page fits a phone, with every reading in full" {
   tab = open_tab("/")
   tab.resize(360, 740)
